@@ -1,0 +1,13 @@
+// What a terminal sends for the keys that tests press.
+pub const up = "\x1b[A"
+pub const down = "\x1b[B"
+pub const right = "\x1b[C"
+pub const left = "\x1b[D"
+pub const page_up = "\x1b[5~"
+pub const page_down = "\x1b[6~"
+pub const ctrl_end = "\x1b[1;5F"
+pub const escape = "\x1b"
+pub const enter = "\r"
+pub const backspace = "\x7f"
+
+pub fn ctrl(letter: u8) -> Text { "{Char(letter & 0x1f)}" }
