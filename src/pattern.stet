@@ -1,0 +1,73 @@
+// An ending as grammars write it, such as lAr, DAn or (y)I, and how it's spelled after a word.
+//
+// A is a or e, and I is ı, i, u or ü, to match the last vowel. D is d or t, and C is c or ç, to
+// match the last letter. A letter in parentheses is there only to keep two vowels, or two
+// consonants, apart.
+import ./letters { Letters, Vowel, is_turkish, is_voiceless, is_vowel, vowel }
+
+pub type Pattern { link: Char?, body: Letters } where body.size > 0
+
+// What an ending has to suit in the word before it.
+pub data Sound { last_letter: Char, last_vowel: Vowel }
+
+pub fn parse(text: Str) -> Pattern? {
+  symbols = letters.of(text)
+  link: Char? = if symbols is ['(', optional, ')', ..] { optional } else { none }
+  body = if link is none { symbols[..] } else { symbols[3..] }
+  if body.is_empty() or not body.all(symbol => is_symbol(symbol)) { return none }
+  if link is some(symbol) and not is_symbol(symbol) { return none }
+  Pattern { link, body }
+}
+
+fn is_symbol(symbol: Char) -> Bool { is_turkish(symbol) or symbol is 'A' | 'I' | 'D' | 'C' }
+
+fn stands_for_vowel(symbol: Char) -> Bool { is_vowel(symbol) or symbol is 'A' | 'I' }
+
+// Whether the ending begins with a vowel when it follows a consonant.
+pub fn Pattern.brings_vowel(self) -> Bool {
+  stands_for_vowel(@body[0]) or (@link is some(link) and stands_for_vowel(link))
+}
+
+// Returns the ending's letters, and updates `sound` for the next ending.
+pub fn Pattern.spell(self, edit sound: Sound) -> Letters {
+  var spelled = Letters()
+  if @link is some(link) and stands_for_vowel(link) != is_vowel(sound.last_letter) {
+    spelled.push(sound.next_letter(link))
+  }
+
+  for symbol in @body { spelled.push(sound.next_letter(symbol)) }
+  spelled
+}
+
+fn Sound.next_letter(edit self, symbol: Char) -> Char {
+  // Front vowels follow front vowels, and back vowels follow back ones. I is also rounded to match.
+  claim if symbol is 'A' | 'I' {
+    vowel(result) is some(chosen)
+      and chosen.is_front == old @last_vowel.is_front
+      and chosen.is_rounded == (symbol == 'I' and old @last_vowel.is_rounded)
+  }
+
+  claim if symbol is 'D' | 'C' { is_voiceless(result) == is_voiceless(old @last_letter) }
+
+  letter = letter_for(symbol, self)
+  @last_letter = letter
+  @last_vowel = vowel(letter) else @last_vowel
+  letter
+}
+
+fn letter_for(symbol: Char, sound: Sound) -> Char {
+  match symbol {
+    'A' => if sound.last_vowel.is_front { 'e' } else { 'a' }
+    'I' => high_vowel(sound.last_vowel.is_front, sound.last_vowel.is_rounded)
+    'D' => if is_voiceless(sound.last_letter) { 't' } else { 'd' }
+    'C' => if is_voiceless(sound.last_letter) { 'ç' } else { 'c' }
+    else => symbol
+  }
+}
+
+table high_vowel(is_front: Bool, is_rounded: Bool) -> Char {
+  false | false => 'ı'
+  true  | false => 'i'
+  false | true  => 'u'
+  true  | true  => 'ü'
+}
