@@ -1,0 +1,30 @@
+fn mistake_in(text: Str) -> Text {
+  _ = parse(text) catch mistake { return "{mistake.line_number}: {mistake.reason}" }
+  "none"
+}
+
+test "the standard table has every person and case" {
+  grammar = parse(standard_text)
+  expect (grammar.plurals.size, grammar.possessives.size, grammar.cases.size) == (1, 6, 6)
+  expect grammar.possessives.filter(ending => ending.takes_n).map(ending => ending.name)
+    == ["his, her, its", "their"]
+  expect grammar.cases[2].after_n == pattern.parse("nDA")
+}
+
+test "comments, blank lines and Windows line breaks are passed over" {
+  grammar = parse("# çoğul\r\n\r\n[plural]\r\n  çoğul|lAr # ekler\r\n")
+  expect grammar.plurals.map(ending => ending.name) == ["çoğul"]
+}
+
+test "a mistake is reported with its line" {
+  expect mistake_in("plural | lAr") == "1: begin with a heading, such as [plural]"
+  expect mistake_in("\n[plurals]").starts_with("2: the headings are [plural], [possessive], [case]")
+  expect mistake_in("[case]\nDA") == "2: write name | ending, or name | ending | notes"
+  expect mistake_in("[case]\nat | D A") == "2: 'D A' isn't an ending like lAr or (y)I"
+  expect mistake_in("[case]\nat | DA | nDA, nA") == "2: 'nA' can't be a note here"
+  expect mistake_in("[plural]\nmany | lAr | takes n") == "2: 'takes n' can't be a note here"
+}
+
+test "any row is either read or reported" (section: Section, cells: List<Text>) {
+  _ = mistake_in("[{section.name}]\n{cells.join("|")}")
+}
