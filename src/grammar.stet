@@ -1,6 +1,7 @@
-// The table of endings, and how it's read from the text that the teacher edits. endings.txt is the
-// table that she starts with, and explains the format.
+// The table of endings and exceptions, and how it's read from the text that the teacher edits.
+// endings.txt is the table that she starts with, and explains the format.
 import unicode
+import ./noun { Analysis, Noun, Word }
 import ./pattern { Pattern }
 
 pub const standard_text: Str = embed "endings.txt"
@@ -12,20 +13,28 @@ pub data Ending {
   takes_n: Bool = false,
   // For a possessive that has a plural in it already, so that there's no ev-ler-leri.
   follows_plural: Bool = true,
+  // For the possessive that's part of a compound, such as the ı of buzdolabı.
+  ends_compounds: Bool = false,
   after_n: Pattern? = none,
 }
+
+// How a noun differs from the usual rules. For a compound, the rest describes its base.
+pub data Exception { bound_stem: Word? = none, is_front: Bool? = none, compound: Compound? = none }
+
+pub data Compound { base: Word, possessive: Ending }
 
 pub data Grammar {
   plurals: List<Ending> = [],
   possessives: List<Ending> = [],
   cases: List<Ending> = [],
+  exceptions: Map<Word, Exception> = Map(),
 }
 
 pub data Mistake { line_number: Int, reason: Text }
 
 data BadRow { reason: Text }
 
-type Section = plural | possessive | case
+type Section = plural | possessive | case | exceptions
 
 pub fn parse(text: Str) -> Grammar {
   var grammar = Grammar {}, section: Section? = none
@@ -59,6 +68,7 @@ fn Grammar.add_row(edit self, section: Section, row: Str) {
     :plural => @plurals.push(parse_ending(section, cells))
     :possessive => @possessives.push(parse_ending(section, cells))
     :case => @cases.push(parse_ending(section, cells))
+    :exceptions => @add_exception(cells)
   }
 }
 
@@ -72,12 +82,46 @@ fn parse_ending(section: Section, cells: [Str]) -> Ending {
     match (section, note) {
       (:possessive, "takes n") => ending.takes_n = true
       (:possessive, "not after plural") => ending.follows_plural = false
+      (:possessive, "ends compounds") => ending.ends_compounds = true
       (:case, _) if ending.after_n is none => ending.after_n = parse_pattern(note)
       else => fail BadRow { reason: "'{note}' can't be a note here" }
     }
   }
 
   ending
+}
+
+fn Grammar.add_exception(edit self, cells: [Str]) {
+  [typed, notes] = cells else fail BadRow { reason: "write noun | notes" }
+  word = parse_word(typed)
+  if @exceptions.has(word) { fail BadRow { reason: "'{typed}' has a row already" } }
+
+  var exception = Exception {}
+  for note in notes_in(notes) {
+    if note is "front" | "back" and exception.is_front is none {
+      exception.is_front = note == "front"
+    } else if note.strip_suffix("-") is some(stem) and exception.bound_stem is none {
+      exception.bound_stem = parse_word(stem)
+    } else if note.strip_prefix("compound of ") is some(base) and exception.compound is none {
+      possessive = @possessives.first_where(ending => ending.ends_compounds)
+        else fail BadRow { reason: "no possessive above has the note 'ends compounds'" }
+      exception.compound = Compound { base: parse_word(base), possessive }
+    } else {
+      fail BadRow { reason: "'{note}' can't be a note here" }
+    }
+  }
+
+  @exceptions[word] = exception
+
+  // A compound is rebuilt from its base, so a wrong base would misspell every form of it.
+  rebuilt = Noun(word, self).inflect(Analysis {}).spelling
+  if rebuilt != word {
+    fail BadRow { reason: "that makes '{Text.from_chars(rebuilt)}'" }
+  }
+}
+
+fn parse_word(text: Str) -> Word {
+  noun.parse_word(text) catch problem { fail BadRow { reason: "'{text}' {problem.message}" } }
 }
 
 fn notes_in(cell: Str) -> List<Str> {

@@ -25,6 +25,17 @@ test "a mistake is reported with its line" {
   expect mistake_in("[plural]\nmany | lAr | takes n") == "2: 'takes n' can't be a note here"
 }
 
+test "a mistake in an exception is reported" {
+  expect mistake_in("[exceptions]\nsaat") == "2: write noun | notes"
+  expect mistake_in("[exceptions]\nsaat | fronts") == "2: 'fronts' can't be a note here"
+  expect mistake_in("[exceptions]\nsaat | front, back") == "2: 'back' can't be a note here"
+  expect mistake_in("[exceptions]\nsaat | front\nSAAT | back") == "3: 'SAAT' has a row already"
+  expect mistake_in("[exceptions]\nsu | s y-") == "2: 's y' isn't one word in Turkish letters"
+  expect mistake_in("[exceptions]\nsoyadı | compound of soyad")
+    == "2: no possessive above has the note 'ends compounds'"
+  expect mistake_in("{standard_text}huzurevi | compound of huzur").ends_with("that makes 'huzuru'")
+}
+
 test "any row is either read or reported" (section: Section, cells: List<Text>) {
   _ = mistake_in("[{section.name}]\n{cells.join("|")}")
 }

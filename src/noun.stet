@@ -1,10 +1,10 @@
 // A noun, and how it's written with any choice of endings.
-import ./grammar { Ending, Grammar }
+import ./grammar { Ending, Exception, Grammar }
 import ./letters { Letters, Vowel, is_turkish, is_vowel, vowel }
 import ./pattern { Sound }
 
 // It's in small letters.
-pub type Word = Letters where it.size > 0
+pub type Word = Letters where it.size > 0 and it.any(letter => is_vowel(letter))
 
 pub type Noun {
   stem: Word,
@@ -12,12 +12,14 @@ pub type Noun {
   bound_stem: Word,
   // The vowel that the first ending has to match.
   harmony: Vowel,
+  // A compound has this unless it has another possessive: buzdolab-ı, but buzdolab-ım.
+  own_possessive: Ending?,
 }
 
 pub table NotANoun | message: Str {
-  empty            | "type a noun"
-  not_one_word     | "type one word, in Turkish letters only"
-  no_vowel         | "it has no vowel for the endings to match"
+  empty            | "is empty"
+  not_one_word     | "isn't one word in Turkish letters"
+  no_vowel         | "has no vowel for endings to match"
 }
 
 // The endings that a word has.
@@ -26,11 +28,23 @@ pub data Analysis { plural: Ending? = none, possessive: Ending? = none, case: En
 // A noun with its endings, in small letters.
 pub data Form { spelling: Letters, stem_size: Size } where stem_size <= spelling.size
 
-pub fn Noun.new(typed: Str) -> Noun {
-  stem = Word.of(letters.lowercase(letters.of(typed))) else fail NotANoun.empty
-  if not stem.all(letter => is_turkish(letter)) { fail NotANoun.not_one_word }
-  harmony = stem.filter_map(letter => vowel(letter)).last() else fail NotANoun.no_vowel
-  Noun { stem, bound_stem: softened(stem), harmony }
+pub fn parse_word(typed: Str) -> Word {
+  word = letters.lowercase(letters.of(typed))
+  if word.is_empty() { fail NotANoun.empty }
+  if not word.all(letter => is_turkish(letter)) { fail NotANoun.not_one_word }
+  Word.of(word) else fail NotANoun.no_vowel
+}
+
+pub fn Noun.new(word: Word, grammar: Grammar) -> Noun {
+  exception = grammar.exceptions.get(word) else Exception {}
+  stem = exception.compound?.base else word
+  last = stem.filter_map(letter => vowel(letter)).last() else panic("a Word has a vowel")
+  Noun {
+    stem,
+    bound_stem: exception.bound_stem else softened(stem),
+    harmony: Vowel { ..last, is_front: exception.is_front else last.is_front },
+    own_possessive: exception.compound?.possessive,
+  }
 }
 
 // A final p, ç or k usually softens in a word of several syllables, and stays in a word of one. A
@@ -74,7 +88,8 @@ pub fn Analysis.describe(self) -> Text {
 }
 
 pub fn Noun.inflect(self, analysis: Analysis) -> Form {
-  patterns = analysis.patterns()
+  patterns =
+    Analysis { ..analysis, possessive: analysis.possessive else @own_possessive }.patterns()
   stem = if patterns.first() is some(first) and first.brings_vowel() { @bound_stem } else { @stem }
   var spelling: Letters = copy stem
   var sound = Sound { last_letter: stem[stem.size - 1], last_vowel: @harmony }

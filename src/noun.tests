@@ -5,7 +5,7 @@ const standard = grammar.parse(grammar.standard_text) catch _ { panic("the table
 fn form(word: Str, endings: Str) -> Text {
   analysis = analyses(standard).first_where(each => each.describe() == endings)
     else panic("there's no {endings}")
-  Text.from_chars(Noun(word).inflect(analysis).spelling)
+  Text.from_chars(Noun(parse_word(word), standard).inflect(analysis).spelling)
 }
 
 // Returns the word in each case, after the endings that `before` names.
@@ -52,8 +52,28 @@ test "a last consonant softens by the usual rules" {
   expect accusatives("saç top ok at park sepet") == "saçı topu oku atı parkı sepeti"
 }
 
+test "exceptions change the stem before a vowel, and only there" {
+  expect cases("ağız") == "ağzı ağza ağızda ağızdan ağzın ağızla"
+  expect cases("su") == "suyu suya suda sudan suyun suyla"
+  expect possessives("su") == "suyum suyun suyu suyumuz suyunuz suları"
+  expect accusatives("hak kanat cep hukuk vakit kayıp") == "hakkı kanadı cebi hukuku vakti kaybı"
+}
+
+test "exceptions take front vowels" {
+  expect cases("saat") == "saati saate saatte saatten saatin saatle"
+  expect possessives("kalp") == "kalbim kalbin kalbi kalbimiz kalbiniz kalpleri"
+  expect accusatives("rol") == "rolü"
+}
+
+test "a compound's own possessive gives way to another" {
+  expect cases("anaokulu")
+    == "anaokulunu anaokuluna anaokulunda anaokulundan anaokulunun anaokuluyla"
+  expect form("buzdolabı", "plural + locative") == "buzdolaplarında"
+  expect form("buzdolabı", "my + locative") == "buzdolabımda"
+}
+
 test "what isn't a noun is refused" {
-  expect Noun("") fails :empty
-  expect Noun(each("büyük ev", "ev2", "ev'", "café")) fails :not_one_word
-  expect Noun("tv") fails :no_vowel
+  expect parse_word("") fails :empty
+  expect parse_word(each("büyük ev", "ev2", "ev'", "café")) fails :not_one_word
+  expect parse_word("tv") fails :no_vowel
 }
