@@ -1,6 +1,5 @@
 // The expected forms are as a Turkish grammar gives them.
-
-const standard = grammar.parse(grammar.standard_text) catch _ { panic("the table has a mistake") }
+import ./fixtures { standard }
 
 fn form(word: Str, endings: Str) -> Text {
   analysis = analyses(standard).first_where(each => each.describe() == endings)

@@ -1,0 +1,29 @@
+import ./fixtures { standard }
+
+fn readings_of(sought: Str, word: Str) -> List<Text> {
+  Finder(Noun(noun.parse_word(sought), standard), standard)
+    .readings(noun.parse_word(word))
+    .map(reading => reading.analysis.describe())
+}
+
+test "a word is read as its endings" {
+  expect readings_of("ev", "ev") == ["no ending"]
+  expect readings_of("ev", "evlerde") == ["plural + locative"]
+  expect readings_of("kitap", "kitabımızdan") == ["our + ablative"]
+}
+
+test "every reading is found" {
+  expect readings_of("ev", "evi") == ["accusative", "his, her, its"]
+  expect readings_of("ev", "evleri") == ["their", "plural + accusative", "plural + his, her, its"]
+}
+
+test "a word with a letter left over, or a misspelled ending, isn't the noun" {
+  expect readings_of("ev", each("evet", "evlat", "evren", "dev", "evdeki", "evlar", "evte")) == []
+  expect readings_of("kitap", each("kitab", "kitapı", "kitabda", "kitapçı")) == []
+}
+
+test "dotted and dotless i are different letters" {
+  expect readings_of("kır", each("kir", "KİR", "kıri")) == []
+  expect readings_of("kir", each("kır", "KIR", "KİRI")) == []
+  expect readings_of("kır", "KIR") == ["no ending"] and readings_of("kir", "KİR") == ["no ending"]
+}

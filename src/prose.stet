@@ -1,0 +1,39 @@
+// Where the words of a text are.
+import unicode
+import ./letters { soft_hyphen }
+
+// Some bytes of a text.
+pub data Span { start: Size, end: Size } where start <= end
+
+pub fn is_apostrophe(c: Char) -> Bool { c is '\'' | '’' | '‘' | 'ʼ' | '´' | '`' }
+
+// Endings can follow an apostrophe or a closing quote, as in Ankara'da and “ev”de.
+pub fn sets_off_endings(c: Char) -> Bool { is_apostrophe(c) or c is '"' | '”' | '»' }
+
+// Digits and accents count, so that no noun is found inside a longer word.
+fn is_in_word(c: Char) -> Bool {
+  if sets_off_endings(c) { return false }
+  unicode.is_letter(c)
+    or unicode.is_digit(c)
+    or unicode.category(c) is :nonspacing_mark
+    or c == soft_hyphen
+}
+
+pub fn words(text: Str) -> List<Span> {
+  var spans = List<Span>()
+
+  // Where the next character has to be to continue the last word.
+  var joins_at: Int? = none
+  for (at, c) in unicode.char_indices(text) {
+    end = at + c.utf8_size()
+    if is_in_word(c) {
+      start = if joins_at == at and spans.pop() is some(last) { last.start } else { at }
+      spans.push(Span { start, end })
+      joins_at = end
+    } else if sets_off_endings(c) and spans.last()?.end == at {
+      joins_at = end
+    }
+  }
+
+  spans
+}
