@@ -1,0 +1,43 @@
+// What a matched word could become.
+
+// One replacement, and the names of the analyses that give it.
+pub data Choice { text: Text, reasons: List<Text> }
+
+pub data Candidate { text: Text, reason: Text }
+
+// Analyses that agree on the replacement become one choice, so they need no question.
+pub fn merge(candidates: [Candidate]) -> List<Choice> {
+  // Every replacement is offered, once, and nothing else is.
+  claim every candidate in candidates {
+    any choice in result { choice.text == candidate.text }
+  }
+
+  claim every choice in result {
+    any candidate in candidates { choice.text == candidate.text }
+  }
+
+  claim every i in 0..result.size {
+    every j in 0..i { result[i].text != result[j].text }
+  }
+
+  var merged = List<Choice>()
+  for at, candidate in candidates {
+    invariant every i in 0..merged.size {
+      every j in 0..i { merged[i].text != merged[j].text }
+    }
+
+    invariant every done in candidates[..at] {
+      any choice in merged { choice.text == done.text }
+    }
+
+    invariant every choice in merged {
+      any given in candidates { choice.text == given.text }
+    }
+
+    if merged.any(choice => choice.text == candidate.text) { continue }
+    agreeing = candidates.filter(other => other.text == candidate.text)
+    merged.push(Choice { text: candidate.text, reasons: agreeing.map(other => other.reason) })
+  }
+
+  merged
+}

@@ -1,0 +1,59 @@
+import ./fixtures { standard }
+
+fn search_for(sought: Str, replacement: Str) -> Search {
+  Search(noun.parse_word(sought), noun.parse_word(replacement), standard)
+}
+
+// Returns the text with each match replaced by its choices, which have a / between them.
+fn offered(sought: Str, replacement: Str, text: Str) -> Text {
+  var result: Text = text
+  for found in reverse search_for(sought, replacement).run(text) {
+    result.replace_range(
+      found.span.start,
+      found.span.end,
+      found.choices.value.map(choice => choice.text).join("/"),
+    )
+  }
+
+  result
+}
+
+test "the spec's example" { expect offered("ev", "okul", "evlerde") == "okullarda" }
+
+test "only whole words that the endings account for are matched" {
+  expect offered("ev", "okul", "Evet, dev evlat eve gitti; evren evden büyük.")
+    == "Evet, dev evlat okula gitti; evren okuldan büyük."
+}
+
+test "vowels and consonants change in both the stem and the endings" {
+  expect offered("ev", "kitap", "eve evde evim evle") == "kitaba kitapta kitabım kitapla"
+  expect offered("ağız", "köprü", "ağza ağızdan ağzımız") == "köprüye köprüden köprümüz"
+  expect offered("okul", "saat", "okullarınızdan") == "saatlerinizden"
+}
+
+test "analyses that agree make one choice" {
+  expect offered("ev", "okul", "evi evin evleri evinde") == "okulu okulun okulları okulunda"
+  expect search_for("ev", "okul").run("evi")[0].choices.value[0].reasons
+    == ["accusative", "his, her, its"]
+}
+
+test "analyses that differ are all offered" {
+  expect offered("ev", "oda", "evi evin evinde") == "odayı/odası odanın/odan odanda/odasında"
+  expect offered("anaokulu", "ev", "anaokulunda") == "evde/evinde"
+  expect offered("ev", "buzdolabı", "ev evde evlerde") == "buzdolabı buzdolabında buzdolaplarında"
+}
+
+test "capitals carry over, with the right dots" {
+  expect offered("ev", "ip", "Evim EVİM evİM EVim EV") == "İpim İPİM ipİM İPim İP"
+  expect offered("ip", "ışık", "İpte İPİM Ip IP ıp") == "Işıkta IŞIĞIM Ip IP ıp"
+  expect offered("ev", "soyadı", "EV Ev") == "SOYADI Soyadı"
+}
+
+test "a letter that's stored in two pieces is matched" {
+  expect offered("iş", "okul", "I\u{307}s\u{327}te is\u{327}\u{301}") == "Okulda is\u{327}\u{301}"
+}
+
+test "each match knows its line" {
+  expect search_for("ev", "okul").run("ev\n\nev evde\r\nyok\neve").map(found => found.line_number)
+    == [1, 3, 3, 5]
+}
