@@ -1,7 +1,7 @@
 // A noun, and how it's written with any choice of endings.
 import ./grammar { Ending, Exception, Grammar }
 import ./letters { Letters, Vowel, is_turkish, is_vowel, vowel }
-import ./pattern { Sound }
+import ./pattern { Pattern, Sound }
 
 // It's in small letters.
 pub type Word = Letters where it.size > 0 and it.any(letter => is_vowel(letter))
@@ -23,7 +23,18 @@ pub table NotANoun | message: Str {
 }
 
 // The endings that a word has.
-pub data Analysis { plural: Ending? = none, possessive: Ending? = none, case: Ending? = none }
+pub data Analysis {
+  plural: Ending? = none,
+  possessive: Ending? = none,
+  case: Ending? = none,
+  // As in Ankara'da or Atatürk Okulu'nda.
+  apostrophe_before: Slot? = none,
+}
+
+// The places for endings, in order.
+pub type Slot = plural | possessive | case
+
+pub const apostrophe: Char = '\''
 
 // A noun with its endings, in small letters.
 pub data Form { spelling: Letters, stem_size: Size } where stem_size <= spelling.size
@@ -63,13 +74,17 @@ fn softened(stem: Word) -> Word {
   stem[..stem.size - 1] + [soft]
 }
 
-// Returns each choice of endings that the table allows, beginning with no endings.
+// Returns each choice of endings that the table allows, with each place for an apostrophe.
 pub fn analyses(grammar: Grammar) -> List<Analysis> {
   var all = List<Analysis>()
   for plural in none_or_one(grammar.plurals) {
     for possessive in none_or_one(grammar.possessives) {
       if plural is not none and possessive?.follows_plural == false { continue }
-      for case in none_or_one(grammar.cases) { all.push(Analysis { plural, possessive, case }) }
+      for case in none_or_one(grammar.cases) {
+        plain = Analysis { plural, possessive, case }
+        all.push(plain)
+        for slot in plain.filled_slots() { all.push(Analysis { ..plain, apostrophe_before: slot }) }
+      }
     }
   }
 
@@ -82,22 +97,55 @@ fn none_or_one(endings: [Ending]) -> List<Ending?> {
   choices
 }
 
+fn Analysis.ending(self, slot: Slot) -> read Ending? {
+  match slot {
+    :plural => @plural
+    :possessive => @possessive
+    :case => @case
+  }
+}
+
+fn Analysis.filled_slots(self) -> List<Slot> { Slot.all.filter(slot => @ending(slot) is not none) }
+
 pub fn Analysis.describe(self) -> Text {
-  names = [@plural, @possessive, @case].filter_map(ending => ending?.name)
+  names = Slot.all.filter_map(slot => @ending(slot)?.name)
   if names.is_empty() { "no ending" } else { names.join(" + ") }
+}
+
+// A name's endings follow an apostrophe, unless it's plural: Ahmet'e, but Ahmetlere.
+pub fn Analysis.for_name(self) -> Analysis {
+  if @plural is not none or @apostrophe_before is not none { return self }
+  Analysis { ..self, apostrophe_before: @filled_slots().first() }
 }
 
 pub fn Noun.inflect(self, analysis: Analysis) -> Form {
   patterns =
     Analysis { ..analysis, possessive: analysis.possessive else @own_possessive }.patterns()
-  stem = if patterns.first() is some(first) and first.brings_vowel() { @bound_stem } else { @stem }
+
+  // Before an apostrophe, a stem is written as it is: Zonguldak'a.
+  is_bound = patterns.first() is some((slot, first))
+    and first.brings_vowel()
+    and analysis.apostrophe_before != slot
+  stem = if is_bound { @bound_stem } else { @stem }
   var spelling: Letters = copy stem
   var sound = Sound { last_letter: stem[stem.size - 1], last_vowel: @harmony }
-  for each in patterns { spelling.extend(each.spell(edit sound)) }
+  for (each_slot, each) in patterns {
+    if analysis.apostrophe_before == each_slot { spelling.push(apostrophe) }
+    spelling.extend(each.spell(edit sound))
+  }
+
   Form { spelling, stem_size: stem.size }
 }
 
-fn Analysis.patterns(self) -> List<pattern.Pattern> {
-  after_n = if @possessive?.takes_n == true { @case?.after_n } else { none }
-  [@plural?.pattern, @possessive?.pattern, after_n else @case?.pattern].filter_map(each => each)
+fn Analysis.patterns(self) -> List<(Slot, Pattern)> {
+  var patterns = List<(Slot, Pattern)>(), follows_n = false
+  for slot in Slot.all {
+    ending = @ending(slot) else continue
+    patterns.push(
+      (slot, if follows_n { ending.after_n else ending.pattern } else { ending.pattern })
+    )
+    follows_n = ending.takes_n
+  }
+
+  patterns
 }

@@ -1,4 +1,4 @@
-// Where the words of a text are.
+// Where the words and sentences of a text are.
 import unicode
 import ./letters { soft_hyphen }
 
@@ -36,4 +36,20 @@ pub fn words(text: Str) -> List<Span> {
   }
 
   spans
+}
+
+fn ends_sentence(c: Char) -> Bool { c is '.' | '!' | '?' | '…' | '\n' }
+
+// Whether a word that starts here would have a capital even if it weren't a name. That's so at the
+// start of a sentence, a line, a quotation or an item such as "a)".
+pub fn calls_for_capital(text: Str, at: Size) -> Bool {
+  (earlier, gap) = unicode.split_suffix_where(text[..at], c => not is_in_word(c))
+  earlier.is_empty()
+    or gap.ends_with("\"")
+    or gap.char_list().any(c => ends_sentence(c) or c is ':' | '“' | '«')
+    or (gap.starts_with(")") and not has_open_parenthesis(earlier))
+}
+
+fn has_open_parenthesis(text: Str) -> Bool {
+  unicode.split_suffix_where(text, c => c is not '(' | ')' | '\n').0.ends_with("(")
 }

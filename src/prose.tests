@@ -14,3 +14,10 @@ test "an apostrophe or a quote joins only where letters are on both sides" {
 test "digits, accents and foreign letters don't split a word" {
   expect words_of("ev2 s\u{327}ev névé ev\u{ad}lat") == "ev2|s\u{327}ev|névé|ev\u{ad}lat"
 }
+
+fn is_capital_after(text: Str) -> Bool { calls_for_capital(text, text.size) }
+
+test "where a capital is called for" {
+  expect is_capital_after(each("", "— ", "Geldi. ", "Başlık\n", "a) ", "Dedi ki: ", "O, \"", "O “"))
+  expect not is_capital_after(each("Dün ", "Dün, ", "Dün (salı) ", "\"Gel\" dedi "))
+}

@@ -1,26 +1,52 @@
 // Finds a noun throughout a text, and works out what each match could become.
+import unicode
 import ./choices { Candidate, Choice }
 import ./finder { Finder, Reading }
 import ./grammar { Grammar }
-import ./letters { casing_of, with_casing }
-import ./noun { Noun, Word }
-import ./prose { Span }
+import ./letters { Casing, casing_of, with_casing }
+import ./noun { Analysis, Noun, Word, apostrophe }
+import ./prose { Span, sets_off_endings }
 
 pub data Match { span: Span, line_number: Int, choices: Frozen<List<Choice>> }
 
-pub type Search { finder: Finder, replacement: Noun }
+// A noun as the teacher typed it.
+pub data Term { word: Word, casing: Casing }
 
-pub fn Search.new(sought: Word, replacement: Word, grammar: Grammar) -> Search {
-  Search { finder: Finder(Noun(sought, grammar), grammar), replacement: Noun(replacement, grammar) }
+pub fn Term.new(typed: Str) -> Term {
+  trimmed = unicode.trim(typed)
+  Term { word: noun.parse_word(trimmed), casing: casing_of(letters.of(trimmed)) }
+}
+
+// A name has a capital wherever it stands, and an apostrophe before its endings.
+type Renaming = same_kind | to_name | from_name
+
+table renaming(sought: Casing, replacement: Casing) -> Renaming {
+  :small       | :capitalized => :to_name
+  :capitalized | :small       => :from_name
+  _            | _            => :same_kind
+}
+
+pub type Search { finder: Finder, replacement: Noun, renaming: Renaming }
+
+pub fn Search.new(sought: Term, replacement: Term, grammar: Grammar) -> Search {
+  Search {
+    finder: Finder(Noun(sought.word, grammar), grammar),
+    replacement: Noun(replacement.word, grammar),
+    renaming: renaming(sought.casing, replacement.casing),
+  }
 }
 
 // Returns the matches in order.
 pub fn Search.run(self, text: Str) -> List<Match> {
-  var matches = List<Match>(), known = Map<Text, Frozen<List<Choice>>>()
+  var matches = List<Match>(), known = Map<(Text, Bool), Frozen<List<Choice>>>()
   var line_number = 1, counted = 0
   for span in prose.words(text) {
     word = text[span.start..span.end]
-    found = known.get_or_insert_by(word, () => Frozen.of(@choices_for(word)))
+    loses_capital = @renaming is :from_name and not prose.calls_for_capital(text, span.start)
+    found = known.get_or_insert_by(
+      (word, loses_capital),
+      () => Frozen.of(@choices_for(word, loses_capital)),
+    )
     if found.value.is_empty() { continue }
 
     line_number += text[counted..span.start].count("\n")
@@ -31,29 +57,48 @@ pub fn Search.run(self, text: Str) -> List<Match> {
   matches
 }
 
-fn Search.choices_for(self, word: Str) -> List<Choice> {
+fn Search.choices_for(self, word: Str, loses_capital: Bool) -> List<Choice> {
   written = letters.of(word)
-  choices.merge(@finder.readings(letters.lowercase(written)).map(reading => Candidate {
-    text: @rebuild(written, reading),
+  spelling = letters.lowercase(written).map(c => if sets_off_endings(c) { apostrophe } else { c })
+  choices.merge(@finder.readings(spelling).map(reading => Candidate {
+    text: @rebuild(written, reading, loses_capital),
     reason: reading.analysis.describe(),
   }))
 }
 
-// The stem and the endings each keep their own capitals, since a worksheet may have evDE.
-fn Search.rebuild(self, written: [Char], reading: Reading) -> Text {
-  old_stem = written[..reading.form.stem_size]
-  old_endings = written[reading.form.stem_size..]
-  has_capital_endings = if old_endings.is_empty() {
-    casing_of(old_stem) is :capitals
-  } else {
-    old_endings.all(letter => letters.is_capital(letter))
+fn Search.rebuild(self, written: [Char], reading: Reading, loses_capital: Bool) -> Text {
+  // This is the word's own kind of apostrophe or quote, if it has one.
+  mark = written.first_where(c => sets_off_endings(c)) else apostrophe
+  form = @replacement.inflect(match @renaming {
+    :to_name => reading.analysis.for_name()
+    :from_name if prose.is_apostrophe(mark) => Analysis {
+      ..reading.analysis,
+      apostrophe_before: none,
+    }
+    :from_name | :same_kind => reading.analysis
+  })
+
+  (old_casing, endings_casing) = casings(written, reading.form.stem_size)
+  stem_casing: Casing = match old_casing {
+    :small if @renaming is :to_name => :capitalized
+    :capitalized if loses_capital => :small
+    else => old_casing
   }
 
-  form = @replacement.inflect(reading.analysis)
-  stem = with_casing(form.spelling[..form.stem_size], casing_of(old_stem))
-  endings = with_casing(
-    form.spelling[form.stem_size..],
-    if has_capital_endings { :capitals } else { :small },
-  )
-  Text.from_chars(stem + endings)
+  stem = with_casing(form.spelling[..form.stem_size], stem_casing)
+  endings = with_casing(form.spelling[form.stem_size..], endings_casing)
+  Text.from_chars(stem + endings.map(c => if c == apostrophe { mark } else { c }))
+}
+
+// The stem and the endings each keep their own capitals, since a worksheet may have evDE.
+fn casings(written: [Char], stem_size: Size) -> (Casing, Casing) {
+  stem = casing_of(written[..stem_size])
+  endings = written[stem_size..].filter(c => not sets_off_endings(c))
+  has_capitals = if endings.is_empty() {
+    stem is :capitals
+  } else {
+    endings.all(c => letters.is_capital(c))
+  }
+
+  (stem, if has_capitals { :capitals } else { :small })
 }

@@ -1,7 +1,7 @@
 import ./fixtures { standard }
 
 fn search_for(sought: Str, replacement: Str) -> Search {
-  Search(noun.parse_word(sought), noun.parse_word(replacement), standard)
+  Search(Term(sought), Term(replacement), standard)
 }
 
 // Returns the text with each match replaced by its choices, which have a / between them.
@@ -56,4 +56,28 @@ test "a letter that's stored in two pieces is matched" {
 test "each match knows its line" {
   expect search_for("ev", "okul").run("ev\n\nev evde\r\nyok\neve").map(found => found.line_number)
     == [1, 3, 3, 5]
+}
+
+test "endings after an apostrophe or a quote are rebuilt, and the stem stays as written" {
+  expect offered("Ankara", "İzmir", "Ankara'da Ankara’ya ANKARA'dan")
+    == "İzmir'de İzmir’e İZMİR'den"
+  expect offered("Ali", "Burak", "Ali'ye Aliler") == "Burak'a Buraklar"
+  expect offered("Ayşe", "Kemal", "Ayşe'yle") == "Kemal'le"
+  expect offered("okul", "ev", "Atatürk Okulu'nda “okul”da") == "Atatürk Evi'nde “ev”de"
+}
+
+test "an apostrophe doesn't hide letters that no ending accounts for" {
+  text = "Ankara'daki Ankara'lı Ankara'de Ank'ara Ankara'm'da"
+  expect offered("Ankara", "İzmir", text) == text
+}
+
+test "a name that replaces a common noun gets a capital and an apostrophe" {
+  expect offered("şehir", "Zonguldak", "şehir şehre şehirlerde ŞEHİRDE")
+    == "Zonguldak Zonguldak'a Zonguldaklarda ZONGULDAK'TA"
+  expect offered("şehir", "Kocaeli", "şehre") == "Kocaeli'ne"
+}
+
+test "a common noun that replaces a name loses them" {
+  expect offered("Ali", "çocuk", "Ali'ye sor. Dün Ali'ye, “Ali”ye sordum.")
+    == "Çocuğa sor. Dün çocuğa, “Çocuk”a sordum."
 }
