@@ -7,7 +7,7 @@ import screen_io { ScreenIo }
 import terminal
 import extra/term_ui as ui
 import ./app { App }
-import ./text_area { TextArea }
+import ./document { Document }
 import ./view
 
 // Edits a Turkish text, and replaces nouns together with their endings.
@@ -35,8 +35,8 @@ fn run_on_screen(edit app: App) -> ui.Ending {
 
 fn main() -> u8 {
   options = cli.read<Options>("mend") catch e { return cli.report(e) }
-  text = io.read_text(options.file.path()) catch e { return io.report(1, "mend: {e}") }
-  var app = App { name: options.file.text(), worksheet: TextArea.new(text) }
+  worksheet = Document.open(options.file.path(), "") catch e { return io.report(1, "mend: {e}") }
+  var app = App.new(worksheet)
   ending = run_on_screen(edit app) catch e {
     return io.report(1, "mend: can't use the terminal: {e}")
   }

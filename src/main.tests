@@ -1,7 +1,9 @@
 // These tests run the real main on a simulated machine.
 import extra/tui
-import server/scenarios { HostProcess, becomes_true, run_command, start_command, write_file }
-import ./keys { ctrl }
+import server/scenarios {
+  HostProcess, becomes_true, read_file, run_command, set_disk_fault, start_command, write_file,
+}
+import ./keys { ctrl, enter, escape }
 
 fn screen(program: HostProcess) -> Text {
   var pane = tui.Pane.new(80, 24, 0)
@@ -36,5 +38,78 @@ test "it says so if there's no terminal" with scenarios {
     write_file("sheet.txt", "ev")
     result = run_command("sheet.txt")
     expect result.exit_code == 1 and result.stderr.contains("can't use the terminal")
+  })
+}
+
+test "a file that isn't UTF-8 is refused" with scenarios {
+  scenarios.run(main, autostart: false, () => {
+    write_file("sheet.txt", [0xfd, 0xfe, 0xfd, 'k'])  // This is ışık in Windows-1254.
+    result = run_command("sheet.txt", has_terminal: true)
+    expect result.exit_code == 1 and (result.stdout + result.stderr).contains("UTF-8")
+  })
+}
+
+test "a new file is created by its first save" with scenarios {
+  scenarios.run(main, autostart: false, () => {
+    program = start_command("new.txt", has_terminal: true)
+    press(program, "", "This is a new file.")
+    press(program, "ağaç{enter}", "not saved")
+    expect read_file("new.txt") is none
+    press(program, ctrl('s'), "Saved new.txt.")
+    expect read_file("new.txt") == "ağaç\n" and not screen(program).contains("not saved")
+  })
+}
+
+test "quitting asks about unsaved work" with scenarios {
+  scenarios.run(main, autostart: false, () => {
+    program = open_worksheet("ev")
+    press(program, "bu {ctrl(each('q', 'c'))}", "Save your changes")
+    program.type_text(escape)
+    expect becomes_true(2s, () => not screen(program).contains("Save your changes"))
+    press(program, ctrl('q'), "Save your changes")
+    (key, kept) = each(("s", "bu ev"), ("d", "ev"))
+    program.type_text(key)
+    expect program.wait_for_exit(1s) == 0 and read_file("sheet.txt") == kept
+  })
+}
+
+test "a save that fails says so, and doesn't quit" with scenarios {
+  scenarios.run(main, autostart: false, () => {
+    program = open_worksheet("ev")
+    set_disk_fault(:full)
+    press(program, "bu {ctrl('q')}s", "Not saved: ")
+    expect read_file("sheet.txt") == "ev" and screen(program).contains("not saved")
+    set_disk_fault(:ok)
+    press(program, ctrl('s'), "Saved sheet.txt.")
+    expect read_file("sheet.txt") == "bu ev"
+  })
+}
+
+test "of two editors that save at once, the second asks before it overwrites" with scenarios {
+  scenarios.run(main, autostart: false, () => {
+    editors = [open_worksheet("ev"), open_worksheet("ev")]
+    for number, editor in editors { editor.type_text("{number}{ctrl('s')}") }
+    expect becomes_true(2s, () => editors.any(editor => screen(editor).contains("has changed")))
+    late = if screen(editors[0]).contains("has changed") { 0 } else { 1 }
+    press(editors[1 - late], "", "Saved sheet.txt.")
+    expect read_file("sheet.txt") == "{1 - late}ev"
+    press(editors[late], "o", "Saved sheet.txt.")
+    expect read_file("sheet.txt") == "{late}ev"
+  })
+}
+
+test "whatever fails during a save, the file is the old one or the new one" with scenarios {
+  scenarios.run(main, autostart: false, () => {
+    program = open_worksheet("ev")
+    press(program, "bu ", "bu ev")
+    simulate(() => {
+      program.type_text(ctrl('s'))
+      scenarios.wait(1s)
+    })
+
+    was_confirmed = screen(program).contains("Saved sheet.txt.")
+    scenarios.power_loss()
+    expect read_file("sheet.txt") == "bu ev"
+      or (not was_confirmed and read_file("sheet.txt") == "ev")
   })
 }

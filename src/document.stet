@@ -1,0 +1,74 @@
+// A text that's being edited, and the file that it's saved in.
+import io
+import ./text_area { TextArea }
+
+pub type Document {
+  path: Path,
+  pub area: TextArea,
+  layout: Layout,
+  // The text as it was last read or saved.
+  saved: Frozen<Text>,
+  pub readonly has_file: Bool,
+}
+
+// What Windows programs add to a text file. It's hidden while editing, and put back by a save.
+data Layout { has_byte_order_mark: Bool, uses_crlf: Bool }
+
+const byte_order_mark = "\u{feff}"
+
+// Another program has written the file since it was read or saved here.
+pub data ChangedOnDisk {}
+
+// If the file is missing, the document holds `initial`, and the first save creates it.
+pub fn Document.open(path: Path, initial: Str) -> Document {
+  contents: Text? = io.read_text(path) catch io.Error { reason: :missing, .. } { none }
+  (text, layout) = decode(contents else initial)
+  Document {
+    path,
+    area: TextArea.new(text),
+    layout,
+    saved: Frozen.of(text),
+    has_file: contents is not none,
+  }
+}
+
+pub fn Document.name(self) -> Text { @path.display() }
+
+pub fn Document.is_modified(self) -> Bool { @area.text() != @saved.value }
+
+pub fn Document.contents(self) -> Text { @layout.encode(@area.text()) }
+
+pub fn Document.save(edit self, overwrites_changes: Bool) {
+  // Work counts as saved only once it has been written.
+  claim if succeeds { io.update returned _ } else { @saved == old @saved }
+
+  contents = @contents()
+  expected = @layout.encode(@saved.value)
+  io.update(@path, had => {
+    if had is some(found) and found != expected.bytes and found != contents.bytes {
+      if not overwrites_changes { fail ChangedOnDisk {} }
+    }
+
+    copy contents.bytes
+  })
+
+  @saved = Frozen.of(@area.text())
+  @has_file = true
+}
+
+// A file that mixes the two kinds of line break keeps each as it is.
+fn decode(contents: Str) -> (Text, Layout) {
+  body = contents.trim_prefix(byte_order_mark)
+  breaks = body.count("\n")
+  layout = Layout {
+    has_byte_order_mark: body.size < contents.size,
+    uses_crlf: breaks > 0 and body.count("\r\n") == breaks,
+  }
+
+  (if layout.uses_crlf { body.replace("\r\n", "\n") } else { body }, layout)
+}
+
+fn Layout.encode(self, text: Str) -> Text {
+  start = if @has_byte_order_mark { byte_order_mark } else { "" }
+  start + if @uses_crlf { text.replace("\n", "\r\n") } else { text }
+}
