@@ -4,6 +4,8 @@ import ./text_area { TextArea }
 
 pub type Document {
   path: Path,
+  // A folder to create before saving.
+  folder: Path?,
   pub area: TextArea,
   layout: Layout,
   // The text as it was last read or saved.
@@ -20,11 +22,12 @@ const byte_order_mark = "\u{feff}"
 pub data ChangedOnDisk {}
 
 // If the file is missing, the document holds `initial`, and the first save creates it.
-pub fn Document.open(path: Path, initial: Str) -> Document {
+pub fn Document.open(path: Path, initial: Str, folder: Path? = none) -> Document {
   contents: Text? = io.read_text(path) catch io.Error { reason: :missing, .. } { none }
   (text, layout) = decode(contents else initial)
   Document {
     path,
+    folder,
     area: TextArea.new(text),
     layout,
     saved: Frozen.of(text),
@@ -44,6 +47,7 @@ pub fn Document.save(edit self, overwrites_changes: Bool) {
 
   contents = @contents()
   expected = @layout.encode(@saved.value)
+  if @folder is some(folder) { io.make_folders(folder) }
   io.update(@path, had => {
     if had is some(found) and found != expected.bytes and found != contents.bytes {
       if not overwrites_changes { fail ChangedOnDisk {} }

@@ -1,22 +1,43 @@
-// mend FILE
+// mend FILE [--endings TABLE]
 //
 // A Turkish text editor whose find and replace rebuilds a noun's endings to suit the new word.
 import cli
 import io
 import screen_io { ScreenIo }
+import settings
 import terminal
 import extra/term_ui as ui
 import ./app { App }
 import ./document { Document }
+import ./grammar
 import ./view
 
 // Edits a Turkish text, and replaces nouns together with their endings.
-data Options { file: cli.File }
+data Options {
+  file: cli.File,
+  endings: cli.File?,  // use this table of endings, and not ~/.config/mend/endings.txt
+}
 
-Options is cli.Cli { file as "FILE" }
+Options is cli.Cli { file as "FILE", endings as "--endings TABLE" }
 
 // How long the program has to finish after a signal such as SIGTERM.
 const time_to_stop = 5s
+
+fn own_folder() -> Path {
+  settings.path("XDG_CONFIG_HOME/mend")
+    else settings.path("HOME/.config/mend")
+    else fail settings.invalid("HOME", "it isn't set")
+}
+
+fn open_endings(named: cli.File?) -> Document {
+  if named is some(file) { return Document.open(file.path(), grammar.standard_text) }
+  folder = own_folder()
+  Document.open("{folder}/endings.txt", grammar.standard_text, folder)
+}
+
+fn open(options: Options) -> App {
+  App.new(Document.open(options.file.path(), ""), open_endings(options.endings))
+}
 
 // Takes over the terminal, runs the view until it ends, and then puts the terminal back.
 fn run_on_screen(edit app: App) -> ui.Ending {
@@ -35,8 +56,7 @@ fn run_on_screen(edit app: App) -> ui.Ending {
 
 fn main() -> u8 {
   options = cli.read<Options>("mend") catch e { return cli.report(e) }
-  worksheet = Document.open(options.file.path(), "") catch e { return io.report(1, "mend: {e}") }
-  var app = App.new(worksheet)
+  var app = open(options) catch e { return io.report(1, "mend: {e}") }
   ending = run_on_screen(edit app) catch e {
     return io.report(1, "mend: can't use the terminal: {e}")
   }

@@ -3,7 +3,9 @@ import extra/tui
 import server/scenarios {
   HostProcess, becomes_true, read_file, run_command, set_disk_fault, start_command, write_file,
 }
-import ./keys { ctrl, enter, escape }
+import ./keys { ctrl, ctrl_end, enter, escape }
+
+const home = "HOME=home"
 
 fn screen(program: HostProcess) -> Text {
   var pane = tui.Pane.new(80, 24, 0)
@@ -25,7 +27,7 @@ fn open_worksheet(contents: Str) -> HostProcess {
 }
 
 test "a worksheet is shown until the teacher quits" with scenarios {
-  scenarios.run(main, autostart: false, () => {
+  scenarios.run(main, autostart: false, settings: [home], () => {
     program = open_worksheet("Evlerde ışık var.\n")
     press(program, "", "Evlerde ışık var.")
     program.type_text(ctrl('q'))
@@ -34,7 +36,7 @@ test "a worksheet is shown until the teacher quits" with scenarios {
 }
 
 test "it says so if there's no terminal" with scenarios {
-  scenarios.run(main, autostart: false, () => {
+  scenarios.run(main, autostart: false, settings: [home], () => {
     write_file("sheet.txt", "ev")
     result = run_command("sheet.txt")
     expect result.exit_code == 1 and result.stderr.contains("can't use the terminal")
@@ -42,7 +44,7 @@ test "it says so if there's no terminal" with scenarios {
 }
 
 test "a file that isn't UTF-8 is refused" with scenarios {
-  scenarios.run(main, autostart: false, () => {
+  scenarios.run(main, autostart: false, settings: [home], () => {
     write_file("sheet.txt", [0xfd, 0xfe, 0xfd, 'k'])  // This is ışık in Windows-1254.
     result = run_command("sheet.txt", has_terminal: true)
     expect result.exit_code == 1 and (result.stdout + result.stderr).contains("UTF-8")
@@ -50,7 +52,7 @@ test "a file that isn't UTF-8 is refused" with scenarios {
 }
 
 test "a new file is created by its first save" with scenarios {
-  scenarios.run(main, autostart: false, () => {
+  scenarios.run(main, autostart: false, settings: [home], () => {
     program = start_command("new.txt", has_terminal: true)
     press(program, "", "This is a new file.")
     press(program, "ağaç{enter}", "not saved")
@@ -61,7 +63,7 @@ test "a new file is created by its first save" with scenarios {
 }
 
 test "quitting asks about unsaved work" with scenarios {
-  scenarios.run(main, autostart: false, () => {
+  scenarios.run(main, autostart: false, settings: [home], () => {
     program = open_worksheet("ev")
     press(program, "bu {ctrl(each('q', 'c'))}", "Save your changes")
     program.type_text(escape)
@@ -74,7 +76,7 @@ test "quitting asks about unsaved work" with scenarios {
 }
 
 test "a save that fails says so, and doesn't quit" with scenarios {
-  scenarios.run(main, autostart: false, () => {
+  scenarios.run(main, autostart: false, settings: [home], () => {
     program = open_worksheet("ev")
     set_disk_fault(:full)
     press(program, "bu {ctrl('q')}s", "Not saved: ")
@@ -86,7 +88,7 @@ test "a save that fails says so, and doesn't quit" with scenarios {
 }
 
 test "of two editors that save at once, the second asks before it overwrites" with scenarios {
-  scenarios.run(main, autostart: false, () => {
+  scenarios.run(main, autostart: false, settings: [home], () => {
     editors = [open_worksheet("ev"), open_worksheet("ev")]
     for number, editor in editors { editor.type_text("{number}{ctrl('s')}") }
     expect becomes_true(2s, () => editors.any(editor => screen(editor).contains("has changed")))
@@ -99,7 +101,7 @@ test "of two editors that save at once, the second asks before it overwrites" wi
 }
 
 test "whatever fails during a save, the file is the old one or the new one" with scenarios {
-  scenarios.run(main, autostart: false, () => {
+  scenarios.run(main, autostart: false, settings: [home], () => {
     program = open_worksheet("ev")
     press(program, "bu ", "bu ev")
     simulate(() => {
@@ -111,5 +113,30 @@ test "whatever fails during a save, the file is the old one or the new one" with
     scenarios.power_loss()
     expect read_file("sheet.txt") == "bu ev"
       or (not was_confirmed and read_file("sheet.txt") == "ev")
+  })
+}
+
+test "the table is checked as it's typed, and kept for the next run" with scenarios {
+  scenarios.run(main, autostart: false, settings: [home], () => {
+    program = open_worksheet("ev")
+    press(program, ctrl('t'), "13 endings and ")
+    press(program, "{ctrl_end}idrak | fro", "'fro' can't be a note here")
+    press(program, "nt", "13 endings and ")
+    press(program, ctrl('q'), "Save your changes")
+    program.type_text("s")
+    expect program.wait_for_exit(1s) == 0
+    expect read_file("home/.config/mend/endings.txt") == "{grammar.standard_text}idrak | front"
+    press(open_worksheet("ev"), ctrl('t') + ctrl_end, "idrak | front")
+  })
+}
+
+test "--endings names another table" with scenarios {
+  scenarios.run(main, autostart: false, () => {
+    write_file("easy.txt", "[plural]\nçoğul | lAr\n")
+    program = start_command("new.txt --endings easy.txt", has_terminal: true)
+    press(program, "", "new.txt")
+    press(program, ctrl('t'), "1 ending and 0 exceptions")
+    press(program, "# kolay{enter}{ctrl('s')}", "Saved easy.txt.")
+    expect read_file("easy.txt") == "# kolay\n[plural]\nçoğul | lAr\n"
   })
 }
