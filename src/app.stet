@@ -2,19 +2,35 @@
 import io
 import ./document { ChangedOnDisk, Document }
 import ./grammar { Grammar }
+import ./review { Decision, Review }
+import ./search { Search, Term }
 
 pub type Page = worksheet | endings
 
-pub type Dialog = confirm_quit | confirm_overwrite(Page)
+// `search` has the table as it was when the dialog opened.
+pub type Dialog = search(Frozen<Grammar>) | confirm_quit | confirm_overwrite(Page)
 
 // A message that stays until the next key.
 pub data Notice { text: Text, is_problem: Bool }
+
+// What's typed in one field of the search dialog, and what was typed there before.
+pub data Field { text: Text = "", history: List<Text> = [] }
+
+fn Field.start_again(edit self) {
+  if not @text.is_empty() { @history.push(replace(edit @text, "")) }
+}
+
+pub data Reviewing { review: Review, selected: Size = 0 }
 
 pub data App {
   worksheet: Document,
   // The table of endings and exceptions.
   endings: Document,
   page: Page = :worksheet,
+  sought: Field = Field {},
+  replacement: Field = Field {},
+  // A review covers the page, so the worksheet can't be edited while there is one.
+  reviewing: Reviewing? = none,
   dialog: Dialog? = none,
   notice: Notice? = none,
 }
@@ -67,3 +83,91 @@ pub fn App.save_all(edit self) -> Bool {
 
 // The table counts as it stands on the screen, whether or not it has been saved.
 pub fn App.grammar(self) -> Grammar { grammar.parse(@endings.area.text()) }
+
+pub fn App.open_search(edit self) {
+  listed = @grammar() catch mistake {
+    @page = :endings
+    @endings.area.move_to_line(mistake.line_number)
+    return @warn("Mend the table before searching. {mistake.describe()}")
+  }
+
+  @page = :worksheet
+  @sought.start_again()
+  @replacement.start_again()
+  @dialog = :search(Frozen.of(listed))
+}
+
+// Begins a review of the matches, or says why it can't.
+pub fn App.start_review(edit self, listed: Grammar) {
+  sought = @read_term(@sought.text) else return
+  replacement = @read_term(@replacement.text) else return
+  text = @worksheet.area.text()
+  matches = Search(sought, replacement, listed).run(text)
+  if matches.is_empty() {
+    return @warn("No word is '{@sought.text}' with endings from the table.")
+  }
+
+  @dialog = none
+  @reviewing = Reviewing { review: Review(text, matches) }
+}
+
+fn App.read_term(edit self, typed: Str) -> Term? {
+  Term(typed) catch problem {
+    @warn("'{typed}' {problem.message}.")
+    none
+  }
+}
+
+pub fn Reviewing.decide(edit self, decision: Decision) {
+  @review.decide(@selected, decision)
+  @select_next()
+}
+
+fn Reviewing.select_next(edit self) {
+  if @selected + 1 < @review.size() { @selected += 1 }
+}
+
+// Approves the next or the previous choice. This reaches those that have no digit key.
+pub fn Reviewing.cycle_choice(edit self, step: Int) {
+  next = if @review.decisions[@selected] is :approved(choice) {
+    choice + step
+  } else {
+    min(step, 0)
+  }
+
+  @review.decide(@selected, :approved(next.floor_mod(@review.choice_count(@selected))))
+}
+
+pub fn App.approve_selected(edit self) {
+  edit current = @reviewing else return
+  if current.review.approve(current.selected) { return current.select_next() }
+  @warn("This word can be read in more than one way. Choose one by its number.")
+}
+
+// Makes the approved changes and ends the review. Returns false if there are none.
+pub fn App.apply_review(edit self) -> Bool {
+  current = @reviewing else return false
+  review = current.review
+  first = review.decisions.find_where(decision => decision is :approved(_)) else {
+    @warn("Nothing is approved yet. Escape leaves without a change.")
+    return false
+  }
+
+  @worksheet.area.set_text(review.mended(), cursor: review.matches.value[first].span.start)
+  undecided = if review.open_count() > 0 {
+    ", and left {review.open_count()} undecided"
+  } else {
+    ""
+  }
+
+  @tell("Changed {review.approved_count().with_noun("word", "words")}{undecided}.")
+  @reviewing = none
+  true
+}
+
+pub fn App.cancel_review(edit self) {
+  edit area = @worksheet.area
+  current = @reviewing.take() else return
+  area.move_to(current.review.matches.value[current.selected].span.start)
+  @tell("Nothing was changed.")
+}

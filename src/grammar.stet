@@ -32,6 +32,8 @@ pub data Grammar {
 
 pub data Mistake { line_number: Int, reason: Text }
 
+pub fn Mistake.describe(self) -> Text { "Line {@line_number}: {@reason}" }
+
 data BadRow { reason: Text }
 
 type Section = plural | possessive | case | exceptions

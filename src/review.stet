@@ -33,6 +33,10 @@ pub fn Review.new(take text: Text, take matches: List<Match>) -> Review {
 
 pub fn Review.size(self) -> Size { @decisions.size }
 
+pub fn Review.approved_count(self) -> Int { @decisions.count(decision => decision is :approved(_)) }
+
+pub fn Review.open_count(self) -> Int { @decisions.count(decision => decision is :open) }
+
 pub fn Review.choice_count(self, at: Size) -> Size { @matches.value[at].choices.value.size }
 
 // Records a decision about one match.

@@ -31,6 +31,16 @@ pub fn TextArea.move_to(edit self, offset: Size) {
   @goal_column = none
 }
 
+pub fn TextArea.move_to_line(edit self, line_number: Int) {
+  @move_to(@text().split_inclusive('\n').first_items(line_number - 1).sum(line => line.size))
+}
+
+// This is one step to undo.
+pub fn TextArea.set_text(edit self, text: Str, cursor: Size) {
+  @editor.set_text(text[..cursor], text[cursor..])
+  @goal_column = none
+}
+
 // Returns false for an event that means nothing here.
 pub fn TextArea.handle(edit self, event: tui.Event, columns: Size, height: Size) -> Bool {
   text = @text()

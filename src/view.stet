@@ -1,8 +1,10 @@
 // What the screen shows, and what each key does.
 import extra/term_ui as ui
 import extra/tui { Style }
-import ./app { App, Notice, Page }
+import ./app { App, Field, Notice, Page }
 import ./document { Document }
+import ./grammar { Grammar }
+import ./review_view
 
 pub fn show(edit app: App) {
   ui.intercept_keys(event => {
@@ -14,35 +16,38 @@ pub fn show(edit app: App) {
     true
   })
 
-  // These come first, because the text area would take some of the same keys.
-  if ui.is_pressed(:char('s'), mods: :ctrl, help: "save") { _ = app.save(app.page) }
-  is_on_table = app.page is :endings
-  if ui.is_pressed(
-    :char('t'),
-    mods: :ctrl,
-    help: if is_on_table { "worksheet" } else { "endings" },
-  ) {
-    app.page = if is_on_table { :worksheet } else { :endings }
-  }
-
-  if ui.is_pressed(:char('q'), mods: :ctrl, help: "quit") { ask_to_quit(edit app) }
-
-  edit_document(edit app.document(app.page))
-  notice_line(app.notice else if is_on_table { table_status(app) } else { none })
+  if app.reviewing is none { show_page(edit app) } else { review_view.show(edit app) }
+  notice_line(status(app))
   ui.key_help()
 
   match app.dialog {
+    some(:search(listed)) => search_dialog(edit app, copy listed)
     some(:confirm_quit) => quit_dialog(edit app)
     some(:confirm_overwrite(page)) => overwrite_dialog(edit app, page)
     none => {}
   }
 }
 
+fn show_page(edit app: App) {
+  // These come first, because the text area would take some of the same keys.
+  if ui.is_pressed(:char('f'), mods: :ctrl, help: "find/replace") { app.open_search() }
+  if ui.is_pressed(:char('s'), mods: :ctrl, help: "save") { _ = app.save(app.page) }
+  other: Page = if app.page is :endings { :worksheet } else { :endings }
+  if ui.is_pressed(:char('t'), mods: :ctrl, help: other.name) { app.page = other }
+  if ui.is_pressed(:char('q'), mods: :ctrl, help: "quit") { ask_to_quit(edit app) }
+
+  edit_document(edit app.document(app.page))
+}
+
 fn ask_to_quit(edit app: App) {
+  if app.reviewing is some(current) and current.review.approved_count() > 0 {
+    return app.warn("Finish this first. Enter applies the approved changes, and Escape drops them.")
+  }
+
   if app.unsaved_pages().is_empty() { ui.quit() } else { app.dialog = :confirm_quit }
 }
 
-fn title_bar(left: Str, right: Str) {
+pub fn title_bar(left: Str, right: Str) {
   style = Style { reverse: true }
   ui.row(gap: 2, padding: (1, 0), style: style, () => {
     ui.label(left, style: style, width: :fill)
@@ -59,9 +64,14 @@ fn edit_document(edit document: Document) {
   })
 }
 
+fn status(app: App) -> Notice? {
+  if app.dialog is some(:search(_)) { return none }  // The dialog shows it.
+  app.notice else if app.page is :endings { table_status(app) } else { none }
+}
+
 fn table_status(app: App) -> Notice {
   listed = app.grammar() catch mistake {
-    return Notice { text: "Line {mistake.line_number}: {mistake.reason}", is_problem: true }
+    return Notice { text: mistake.describe(), is_problem: true }
   }
 
   endings = listed.plurals.size + listed.possessives.size + listed.cases.size
@@ -72,6 +82,37 @@ fn table_status(app: App) -> Notice {
 fn notice_line(notice: Notice?) {
   shown = notice else return ui.label("")
   ui.text(shown.text, style: Style { color: if shown.is_problem { :red } else { :green } })
+}
+
+fn search_dialog(edit app: App, listed: Frozen<Grammar>) {
+  ui.dialog("search", "Find and replace a noun", width: :fixed(60), gap: 1, () => {
+    ui.column(() => {
+      if field("sought", "Find", edit app.sought) { ui.focus("replacement") }
+      if field("replacement", "Replace with", edit app.replacement) {
+        app.start_review(listed.value)
+      }
+    })
+
+    if app.notice is none {
+      ui.text("Type each without endings, and a name with its capital.", style: Style { dim: true })
+    } else {
+      notice_line(app.notice)
+    }
+
+    if ui.is_pressed(:escape, help: "go back") { app.dialog = none }
+    ui.key_help()
+  })
+}
+
+// Returns true at Enter.
+fn field(name: Str, title: Str, edit typed: Field) -> Bool {
+  var is_entered = false
+  ui.row(() => {
+    ui.label(title, style: Style { bold: true }, width: :fixed(14))
+    is_entered = ui.text_input(name, edit typed.text, history: typed.history)
+  })
+
+  is_entered
 }
 
 fn quit_dialog(edit app: App) {

@@ -1,0 +1,105 @@
+// A Session runs the view with no terminal.
+import system { FakeDisk }
+import ./keys { ctrl, ctrl_end, down, enter, escape, left, right, up }
+
+with Fs, Disk, FileInfo, FileControl = FakeDisk.new()
+
+type Teacher { app: App, session: ui.Session }
+
+fn Teacher.new(text: Str) -> Teacher {
+  app = App.new(
+    Document.open("sheet.txt", text),
+    Document.open("endings.txt", grammar.standard_text),
+  )
+  Teacher { app, session: ui.Session.new((80, 24)) }
+}
+
+// Returns the screen that follows, with each run of spaces as one.
+fn Teacher.press(edit self, typed: Str) -> Text {
+  @session.send_keys(typed)
+  frame = @session.render((edit provider) => with ui.View = edit provider { show(edit @app) })
+  frame.text().lines().map(line => line.words().list().join(" ")).join("\n")
+}
+
+fn Teacher.replace(edit self, sought: Str, replacement: Str) -> Text {
+  @press("{ctrl('f')}{sought}{enter}{replacement}{enter}")
+}
+
+fn Teacher.text(self) -> Text { @app.worksheet.area.text() }
+
+test "changes are listed, and made only once they're approved and applied" {
+  var teacher = Teacher("Evlerde ışık var.\nEvet, eve gel. Ev güzel.")
+  screen = teacher.replace("ev", "okul")
+  expect screen.contains("1 Evlerde Okullarda\n2 eve okula\n2 Ev Okul\n")
+  expect teacher.press("yn").contains("1 of 3 approved, 1 to decide")
+  expect teacher.text().starts_with("Evlerde")
+  expect teacher.press(enter).contains("Changed 1 word, and left 1 undecided.")
+  expect teacher.text() == "Okullarda ışık var.\nEvet, eve gel. Ev güzel."
+}
+
+test "a word with two replacements waits for a choice" {
+  var teacher = Teacher("evi evi eve")
+  expect teacher.replace("ev", "oda").contains("evi odayı / odası ? choose")
+  expect teacher.press("y").contains("Choose one by its number.")
+  expect teacher.press("a3").contains("1 of 3 approved")
+  _ = teacher.press("21{enter}")
+  expect teacher.text() == "odası odayı odaya"
+}
+
+test "Left and Right go through the choices" {
+  var teacher = Teacher("evi evi")
+  _ = teacher.replace("ev", "oda")
+  _ = teacher.press("{right}{right}{right}{down}{left}{enter}")
+  expect teacher.text() == "odayı odası"
+}
+
+test "Escape changes nothing, and one undo takes back a whole replacement" {
+  var teacher = Teacher("ev eve")
+  _ = teacher.press("bu ")
+  _ = teacher.replace("ev", "okul")
+  expect teacher.press("a{escape}").contains("Nothing was changed.")
+    and teacher.text() == "bu ev eve"
+  _ = teacher.replace("ev", "okul")
+  _ = teacher.press("a{enter}")
+  expect teacher.text() == "bu okul okula"
+  _ = teacher.press(ctrl('z'))
+  expect teacher.text() == "bu ev eve"
+}
+
+test "a second Enter or a Ctrl-C doesn't lose the review" {
+  var teacher = Teacher("ev")
+  _ = teacher.replace("ev", "okul")
+  expect teacher.press(enter).contains("Nothing is approved yet.")
+  expect teacher.press("y{ctrl('c')}").contains("Enter applies") and not teacher.session.has_quit()
+  expect teacher.press(ctrl('s')).contains("Saved sheet.txt.")
+  expect Fs.files.get("sheet.txt") == "okul".bytes
+}
+
+test "a search that can't be run says why" {
+  var teacher = Teacher("kir")
+  expect teacher.replace("iki ev", "okul").contains("'iki ev' isn't one word in Turkish letters.")
+  _ = teacher.press(escape)
+  expect teacher.replace("kır", "okul").contains("No word is 'kır' with endings from the table.")
+}
+
+test "an ending that's added to the table is found and rebuilt" {
+  var teacher = Teacher("evdeki evindeki")
+  _ = teacher.press("{ctrl('t')}{ctrl_end}[case]{enter}in | DAki | nDAki{ctrl('t')}")
+  _ = teacher.replace("ev", "sınıf")
+  _ = teacher.press("a{enter}")
+  expect teacher.text() == "sınıftaki sınıfındaki"
+}
+
+test "a search goes to a mistake in the table" {
+  var teacher = Teacher("ev")
+  _ = teacher.press("{ctrl('t')}{down}{down}?{ctrl_end}{ctrl('t')}")
+  expect teacher.press(ctrl('f')).contains("Line 3: begin with a heading")
+  expect teacher.app.page is :endings and teacher.app.endings.area.line_number() == 3
+}
+
+test "Up brings back an earlier search" {
+  var teacher = Teacher("evde")
+  _ = teacher.replace("ev", "okul")
+  _ = teacher.press(escape)
+  expect teacher.press("{ctrl('f')}{up}{enter}{up}{enter}").contains("evde okulda")
+}
