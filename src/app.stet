@@ -123,6 +123,12 @@ pub fn Reviewing.decide(edit self, decision: Decision) {
   @select_next()
 }
 
+// Goes on to the first match that still needs a choice.
+pub fn Reviewing.approve_all(edit self) {
+  @review.approve_all()
+  @selected = @review.decisions.find(:open) else @selected
+}
+
 fn Reviewing.select_next(edit self) {
   if @selected + 1 < @review.size() { @selected += 1 }
 }

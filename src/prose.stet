@@ -53,3 +53,43 @@ pub fn calls_for_capital(text: Str, at: Size) -> Bool {
 fn has_open_parenthesis(text: Str) -> Bool {
   unicode.split_suffix_where(text, c => c is not '(' | ')' | '\n').0.ends_with("(")
 }
+
+pub data Sentence { span: Span, is_start_cut: Bool, is_end_cut: Bool }
+
+// A long sentence is cut at a space, no more than `reach` bytes from the word.
+pub fn sentence_around(text: Str, word: Span, reach: Size) -> Sentence {
+  var start = word.start - text[..word.start].last_bytes(reach).size
+  var end = word.end + text[word.end..].first_bytes(reach).size
+  var is_start_cut = start > 0, is_end_cut = end < text.size
+  gaps = sentence_gaps(text, start, end)
+  if gaps.last_where(at => at < word.start) is some(gap) {
+    (start, is_start_cut) = (gap + 1, false)
+  } else if is_start_cut and text[start..word.start].bytes.find(' ') is some(space) {
+    start += space + 1
+  }
+
+  if gaps.first_where(at => at >= word.end) is some(gap) {
+    (end, is_end_cut) = (gap, false)
+  } else if is_end_cut and text[word.end..end].bytes.find_last(' ') is some(space) {
+    end = word.end + space
+  }
+
+  Sentence { span: Span { start, end }, is_start_cut, is_end_cut }
+}
+
+fn sentence_gaps(text: Str, start: Size, end: Size) -> List<Size> {
+  var gaps = List<Size>()
+  for at in start..end {
+    if is_sentence_gap(text, at) { gaps.push(at) }
+  }
+
+  gaps
+}
+
+// Whether this byte is a line break, or the space after a sentence. "3. ev" means the third house.
+fn is_sentence_gap(text: Str, at: Size) -> Bool {
+  if text[at] != ' ' { return text[at] == '\n' }
+  var before = unicode.split_suffix_where(text[..at], c => sets_off_endings(c)).0
+  last = before.next_back() else return false
+  ends_sentence(last) and not (last == '.' and before.next_back() is some('0'..='9'))
+}

@@ -1,8 +1,9 @@
 // The screen on which the teacher goes through the matches.
 import unicode
 import extra/term_ui as ui
-import extra/tui { Style }
+import extra/tui { Run, Style }
 import ./app { App, Reviewing }
+import ./preview { Context }
 import ./review { Review }
 import ./view { title_bar }
 
@@ -13,29 +14,40 @@ const match_columns = [
   ui.TableColumn { title: "", width: :fixed(10) },
 ]
 
+const min_list_rows = 5
+const label_width = 6
+
 pub fn show(edit app: App) {
   edit current = app.reviewing else return
   title_bar(
     "{unicode.trim(app.sought.text)} → {unicode.trim(app.replacement.text)}",
     tally(current.review),
   )
-  current.selected = ui.table_list(
-    "matches",
-    match_columns,
-    current.review.size(),
-    current.selected,
-    (row, column) => match_cell(current.review, row, column),
-  )
+  ui.with_size((columns, rows) => {
+    current.selected = ui.table_list(
+      "matches",
+      match_columns,
+      current.review.size(),
+      current.selected,
+      (row, column) => match_cell(current.review, row, column),
+    )
+    preview_panel(current.review, current.selected, columns, rows - min_list_rows)
+  })
 
+  handle_keys(edit app)
+}
+
+fn handle_keys(edit app: App) {
+  if ui.is_pressed(:char('y'), help: "yes") { app.approve_selected() }
+  edit current = app.reviewing else return
   if ui.is_pressed(:char('n'), help: "no") { current.decide(:skipped) }
-  if ui.is_pressed(:char('a'), help: "all without a choice") { current.review.approve_all() }
+  if ui.is_pressed(:char('a'), help: "yes to all") { current.approve_all() }
   for choice in 0..min(current.review.choice_count(current.selected), 9) {
     if ui.is_pressed(:char(Char(u8('1' + choice)))) { current.decide(:approved(choice)) }
   }
 
   if ui.is_pressed(:right) { current.cycle_choice(1) }
   if ui.is_pressed(:left) { current.cycle_choice(-1) }
-  if ui.is_pressed(:char('y'), help: "yes") { app.approve_selected() }
   if ui.is_pressed(:enter, help: "apply") { _ = app.apply_review() }
   if ui.is_pressed(:char('s'), mods: :ctrl) and app.apply_review() { _ = app.save(:worksheet) }
   if ui.is_pressed(:escape, help: "cancel") { app.cancel_review() }
@@ -59,4 +71,46 @@ fn match_cell(review: Review, row: Size, column: Size) {
       :open => ui.label("")
     }
   }
+}
+
+// Shows the sentence as it is, and as it would be with each choice.
+fn preview_panel(review: Review, at: Size, columns: Size, rows: Int) {
+  choices = review.matches.value[at].choices.value
+  reach = sentence_reach(choices.size, columns, rows)
+  title = if choices.size > 1 { "Which do you mean? Press its number" } else { "Preview" }
+  ui.panel(title, padding: (1, 0), () => {
+    sentence("Now", preview.as_written(review, at, reach), review.original(at), :red)
+    context = preview.as_approved(review, at, reach)
+    for index, choice in choices {
+      name = if choices.size > 1 { "{index + 1}" } else { "New" }
+      mark = if review.decisions[at] == :approved(index) { " ✓" } else { "" }
+      sentence(name + mark, context, choice.text, :green)
+      labeled("", [Run { text: choice.reasons.join("  or  "), style: Style { dim: true } }])
+    }
+  })
+}
+
+// Returns how much of the sentence fits on each side of the word, with every choice in view.
+fn sentence_reach(choice_count: Size, columns: Size, rows: Int) -> Size {
+  // The border takes two rows, and each choice's analyses take one or two.
+  rows_each = max((rows - 2 - 2 * choice_count) / (choice_count + 1), 1)
+
+  // The word, and the ragged ends of the rows, need room too.
+  width = columns - label_width - 4
+  max((rows_each * (width - 5) - 15) / 2, 0)
+}
+
+fn sentence(name: Str, context: Context, word: Str, color: tui.Color) {
+  labeled(name, [
+    Run { text: context.before },
+    Run { text: word, style: Style { color, bold: true, underline: true } },
+    Run { text: context.after },
+  ])
+}
+
+fn labeled(name: Str, take runs: List<Run>) {
+  ui.row(() => {
+    ui.label(name, style: Style { bold: true }, width: :fixed(label_width))
+    ui.styled_text(runs, width: :fill)
+  })
 }

@@ -103,3 +103,21 @@ test "Up brings back an earlier search" {
   _ = teacher.press(escape)
   expect teacher.press("{ctrl('f')}{up}{enter}{up}{enter}").contains("evde okulda")
 }
+
+test "each choice is previewed in the sentence" {
+  var teacher = Teacher("Geldik. Evde evi gördüm. Çıktık.")
+  expect teacher.replace("ev", "oda")
+    .contains("Now Evde evi gördüm. │\n│ New Odada evi gördüm. │\n│ locative")
+  screen = teacher.press("y")
+  expect screen.contains("1 Odada odayı gördüm. │\n│ accusative")
+  expect screen.contains("2 Odada odası gördüm. │\n│ his, her, its")
+}
+
+test "every choice is in view, however long the sentence is" {
+  var teacher = Teacher("{"çok ".repeat(200)}evi{" güzel".repeat(200)}")
+  teacher.session.resize(each((80, 24), (50, 16), (120, 40)))
+  screen = teacher.replace("ev", "oda")
+  expect screen.count("odayı") == 2
+    and screen.count("odası") == 2
+    and screen.contains("his, her, its")
+}

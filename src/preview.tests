@@ -1,0 +1,47 @@
+import ./fixtures { standard }
+import ./search { Search, Term }
+
+const reach = 100
+
+fn review_of(text: Str) -> Review {
+  Review(text, Search(Term("ev"), Term("okul"), standard).run(text))
+}
+
+fn Context.shown(self) -> Text { "{@before}_{@after}" }
+
+test "a match is shown in its own sentence" {
+  review = review_of("Başlık\nGeldik. “Bu ev mi?” dedi. Evde kal!.. Eve\r\ngit")
+  expect as_written(review, 0, reach).shown() == "“Bu _ mi?”"
+  expect as_written(review, 1, reach).shown() == "_ kal!.."
+  expect as_written(review, 2, reach).shown() == "_"
+}
+
+test "the dot of a number doesn't end a sentence" {
+  expect as_written(review_of("Saat 8.30'da 3. eve git."), 0, reach).shown()
+    == "Saat 8.30'da 3. _ git."
+}
+
+test "the new sentence has the other approved changes" {
+  var review = review_of("Evden eve, evle evde.")
+  review.approve_all()
+  review.decide(2, :skipped)
+  expect as_written(review, 1, reach).shown() == "Evden _, evle evde."
+  expect as_approved(review, 1, reach).shown() == "Okuldan _, evle okulda."
+}
+
+test "a very long sentence is cut between words" {
+  context = as_written(review_of("{"ışık ".repeat(100)}ev{" çiçek".repeat(100)}"), 0, reach)
+  expect context.before.starts_with("…ışık ") and context.after.ends_with(" çiçek…")
+  expect context.shown().size < 300
+}
+
+test "the context is always the text around the word" (before: Text, after: Text) {
+  text = "{before} ev {after}"
+  review = review_of(text)
+  for at in 0..review.size() {
+    context = as_written(review, at, reach)
+    expect text.contains(
+      context.before.trim_prefix("…") + review.original(at) + context.after.trim_suffix("…")
+    )
+  }
+}
