@@ -20,7 +20,7 @@ fn Field.start_again(edit self) {
   if not @text.is_empty() { @history.push(replace(edit @text, "")) }
 }
 
-pub data Reviewing { review: Review, selected: Size = 0 }
+pub data Reviewing { review: Review, near_misses: Frozen<List<Text>>, selected: Size = 0 }
 
 pub data App {
   worksheet: Document,
@@ -102,13 +102,17 @@ pub fn App.start_review(edit self, listed: Grammar) {
   sought = @read_term(@sought.text) else return
   replacement = @read_term(@replacement.text) else return
   text = @worksheet.area.text()
-  matches = Search(sought, replacement, listed).run(text)
+  query = Search(sought, replacement, listed)
+  matches = query.run(text)
   if matches.is_empty() {
     return @warn("No word is '{@sought.text}' with endings from the table.")
   }
 
   @dialog = none
-  @reviewing = Reviewing { review: Review(text, matches) }
+  @reviewing = Reviewing {
+    near_misses: Frozen.of(query.near_misses(text)),
+    review: Review(text, matches),
+  }
 }
 
 fn App.read_term(edit self, typed: Str) -> Term? {

@@ -118,6 +118,10 @@ pub fn Analysis.for_name(self) -> Analysis {
   Analysis { ..self, apostrophe_before: @filled_slots().first() }
 }
 
+pub fn Noun.begins(self, word: [Char]) -> Bool {
+  word.first_items(@stem.size) == @stem or word.first_items(@bound_stem.size) == @bound_stem
+}
+
 pub fn Noun.inflect(self, analysis: Analysis) -> Form {
   patterns =
     Analysis { ..analysis, possessive: analysis.possessive else @own_possessive }.patterns()

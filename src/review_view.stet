@@ -34,6 +34,8 @@ pub fn show(edit app: App) {
     preview_panel(current.review, current.selected, columns, rows - min_list_rows)
   })
 
+  near_miss_line(current.near_misses.value)
+
   handle_keys(edit app)
 }
 
@@ -55,6 +57,14 @@ fn handle_keys(edit app: App) {
 
 fn tally(review: Review) -> Text {
   "{review.approved_count()} of {review.size()} approved, {review.open_count()} to decide"
+}
+
+fn near_miss_line(words: [Text]) {
+  if words.is_empty() { return }
+  ui.with_size(height: :fixed(1), (columns, _) => {
+    shown = words.first_items(columns).join(", ")
+    ui.label("Not matched ({words.size}): {shown}", style: Style { dim: true })
+  })
 }
 
 fn match_cell(review: Review, row: Size, column: Size) {

@@ -57,10 +57,25 @@ pub fn Search.run(self, text: Str) -> List<Match> {
   matches
 }
 
+// Returns the words that begin like the noun but don't match, once each. One of them may have an
+// ending that the table lacks.
+pub fn Search.near_misses(self, text: Str) -> List<Text> {
+  var words = Set<Text>()
+  for span in prose.words(text) { words.add(text[span.start..span.end]) }
+  words.keys().filter(word => {
+    spelling = spelling_of(letters.of(word))
+    @finder.noun.begins(spelling) and @finder.readings(spelling).is_empty()
+  })
+}
+
+// Returns the word as the finder spells its forms.
+fn spelling_of(written: [Char]) -> letters.Letters {
+  letters.lowercase(written).map(c => if sets_off_endings(c) { apostrophe } else { c })
+}
+
 fn Search.choices_for(self, word: Str, loses_capital: Bool) -> List<Choice> {
   written = letters.of(word)
-  spelling = letters.lowercase(written).map(c => if sets_off_endings(c) { apostrophe } else { c })
-  choices.merge(@finder.readings(spelling).map(reading => Candidate {
+  choices.merge(@finder.readings(spelling_of(written)).map(reading => Candidate {
     text: @rebuild(written, reading, loses_capital),
     reason: reading.analysis.describe(),
   }))

@@ -81,3 +81,8 @@ test "a common noun that replaces a name loses them" {
   expect offered("Ali", "çocuk", "Ali'ye sor. Dün Ali'ye, “Ali”ye sordum.")
     == "Çocuğa sor. Dün çocuğa, “Çocuk”a sordum."
 }
+
+test "words that only begin like the noun are listed" {
+  expect search_for("kitap", "ev").near_misses("kitapçı kitabı kitapçı kit Kitabevi kıtapçı")
+    == ["kitapçı", "Kitabevi"]
+}

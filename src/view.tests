@@ -31,6 +31,7 @@ test "changes are listed, and made only once they're approved and applied" {
   var teacher = Teacher("Evlerde ışık var.\nEvet, eve gel. Ev güzel.")
   screen = teacher.replace("ev", "okul")
   expect screen.contains("1 Evlerde Okullarda\n2 eve okula\n2 Ev Okul\n")
+  expect screen.contains("Not matched (1): Evet")
   expect teacher.press("yn").contains("1 of 3 approved, 1 to decide")
   expect teacher.text().starts_with("Evlerde")
   expect teacher.press(enter).contains("Changed 1 word, and left 1 undecided.")
