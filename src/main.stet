@@ -3,6 +3,7 @@
 // A Turkish text editor whose find and replace rebuilds a noun's endings to suit the new word.
 import cli
 import io
+import printf
 import screen_io { ScreenIo }
 import settings
 import terminal
@@ -10,6 +11,7 @@ import extra/term_ui as ui
 import ./app { App }
 import ./document { Document }
 import ./grammar
+import ./rescue
 import ./view
 
 // Edits a Turkish text, and replaces nouns together with their endings.
@@ -23,7 +25,7 @@ Options is cli.Cli { file as "FILE", endings as "--endings TABLE" }
 // How long the program has to finish after a signal such as SIGTERM.
 const time_to_stop = 5s
 
-fn own_folder() -> Path {
+fn config_folder() -> Path {
   settings.path("XDG_CONFIG_HOME/mend")
     else settings.path("HOME/.config/mend")
     else fail settings.invalid("HOME", "it isn't set")
@@ -31,7 +33,7 @@ fn own_folder() -> Path {
 
 fn open_endings(named: cli.File?) -> Document {
   if named is some(file) { return Document.open(file.path(), grammar.standard_text) }
-  folder = own_folder()
+  folder = config_folder()
   Document.open("{folder}/endings.txt", grammar.standard_text, folder)
 }
 
@@ -54,15 +56,35 @@ fn run_on_screen(edit app: App) -> ui.Ending {
   ending
 }
 
+// Approved changes count as work, even if they hadn't been applied yet.
+fn keep_unsaved_work(edit app: App) {
+  _ = app.apply_review()
+  for page in app.unsaved_pages() {
+    unsaved = app.document(page)
+    kept = rescue.keep(unsaved) catch e {
+      Log.line("mend: can't keep a copy of {unsaved.name()}, so it's printed instead: {e}")
+      for line in unsaved.area.text().lines() { Console.print(printable(line)) }
+      continue
+    }
+
+    Log.line("mend: {unsaved.name()} wasn't saved, so there's a copy in {kept.display()}")
+  }
+}
+
+fn printable(line: Str) -> Text {
+  line.split('\t').map(part => printf.replace_control_chars(part)).join("\t")
+}
+
 fn main() -> u8 {
   options = cli.read<Options>("mend") catch e { return cli.report(e) }
   var app = open(options) catch e { return io.report(1, "mend: {e}") }
+  if rescue.reminder() is some(reminder) { app.warn(reminder) }
   ending = run_on_screen(edit app) catch e {
+    keep_unsaved_work(edit app)
     return io.report(1, "mend: can't use the terminal: {e}")
   }
 
-  match ending {
-    :quit => 0
-    :interrupted => 130
-  }
+  if ending is :quit { return 0 }
+  keep_unsaved_work(edit app)
+  130
 }

@@ -140,3 +140,25 @@ test "--endings names another table" with scenarios {
     expect read_file("easy.txt") == "# kolay\n[plural]\nçoğul | lAr\n"
   })
 }
+
+test "if the editor is stopped, unsaved work is kept in a copy" with scenarios {
+  scenarios.run(main, autostart: false, settings: [home], () => {
+    program = open_worksheet("eve")
+    press(program, "bu {ctrl('f')}ev{enter}okul{enter}y", "1 of 1 approved")
+    program.signal(each(:hup, :term))
+    expect program.wait_for_exit(5s) is not none and read_file("sheet.txt") == "eve"
+    expect scenarios.count_files_containing("bu okula") == 1
+    press(open_worksheet("eve"), "", "Unsaved work from earlier is in home/.local/state/mend")
+  })
+}
+
+test "work that can't be kept is printed" with scenarios {
+  scenarios.run(main, autostart: false, settings: [home], () => {
+    program = open_worksheet("iki\nüç")
+    press(program, "bir ", "bir iki")
+    set_disk_fault(:full)
+    program.signal(:term)
+    expect program.wait_for_exit(5s) is not none
+    press(program, "", "bir iki\nüç")
+  })
+}
