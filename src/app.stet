@@ -84,29 +84,63 @@ pub fn App.save_all(edit self) -> Bool {
 // The table counts as it stands on the screen, whether or not it has been saved.
 pub fn App.grammar(self) -> Grammar { grammar.parse(@endings.area.text()) }
 
-pub fn App.open_search(edit self) {
+// Turns to the worksheet and returns the table, or else turns to the table's mistake.
+fn App.prepare_search(edit self) -> Grammar? {
   listed = @grammar() catch mistake {
     @page = :endings
     @endings.area.move_to_line(mistake.line_number)
-    return @warn("Mend the table before searching. {mistake.describe()}")
+    @warn("Mend the table before searching. {mistake.describe()}")
+    return none
   }
 
   @page = :worksheet
+  listed
+}
+
+pub fn App.open_search(edit self) {
+  listed = @prepare_search() else return
   @sought.start_again()
   @replacement.start_again()
   @dialog = :search(Frozen.of(listed))
 }
 
+pub fn App.submit_search(edit self, listed: Grammar) {
+  if @replacement.text.is_blank() {
+    @find_from(@worksheet.area.cursor(), listed)
+  } else {
+    @start_review(listed)
+  }
+}
+
+pub fn App.find_next(edit self) {
+  if @sought.text.is_empty() { return @open_search() }
+  listed = @prepare_search() else return
+  @find_from(@worksheet.area.cursor() + 1, listed)
+}
+
+// Moves the cursor to the first match at or after the offset, or else to the first of all.
+fn App.find_from(edit self, offset: Size, listed: Grammar) {
+  sought = @read_term(@sought.text) else return
+  matches = Search(sought, sought, listed).run(@worksheet.area.text())
+  if matches.is_empty() { return @warn_of_no_match() }
+  at = matches.find_where(found => found.span.start >= offset) else 0
+  @dialog = none
+  @worksheet.area.move_to(matches[at].span.start)
+  @tell("Match {at + 1} of {matches.size}. Ctrl-N goes to the next.")
+}
+
+fn App.warn_of_no_match(edit self) {
+  @warn("No word is '{@sought.text}' with endings from the table.")
+}
+
 // Begins a review of the matches, or says why it can't.
-pub fn App.start_review(edit self, listed: Grammar) {
+fn App.start_review(edit self, listed: Grammar) {
   sought = @read_term(@sought.text) else return
   replacement = @read_term(@replacement.text) else return
   text = @worksheet.area.text()
   query = Search(sought, replacement, listed)
   matches = query.run(text)
-  if matches.is_empty() {
-    return @warn("No word is '{@sought.text}' with endings from the table.")
-  }
+  if matches.is_empty() { return @warn_of_no_match() }
 
   @dialog = none
   @reviewing = Reviewing {

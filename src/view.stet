@@ -31,6 +31,7 @@ pub fn show(edit app: App) {
 fn show_page(edit app: App) {
   // These come first, because the text area would take some of the same keys.
   if ui.is_pressed(:char('f'), mods: :ctrl, help: "find/replace") { app.open_search() }
+  if ui.is_pressed(:char('n'), mods: :ctrl) { app.find_next() }
   if ui.is_pressed(:char('s'), mods: :ctrl, help: "save") { _ = app.save(app.page) }
   other: Page = if app.page is :endings { :worksheet } else { :endings }
   if ui.is_pressed(:char('t'), mods: :ctrl, help: other.name) { app.page = other }
@@ -84,17 +85,20 @@ fn notice_line(notice: Notice?) {
   ui.text(shown.text, style: Style { color: if shown.is_problem { :red } else { :green } })
 }
 
+const search_hint =
+  "Type each without endings, and a name with its capital. Leave the second empty to only find."
+
 fn search_dialog(edit app: App, listed: Frozen<Grammar>) {
   ui.dialog("search", "Find and replace a noun", width: :fixed(60), gap: 1, () => {
     ui.column(() => {
       if field("sought", "Find", edit app.sought) { ui.focus("replacement") }
       if field("replacement", "Replace with", edit app.replacement) {
-        app.start_review(listed.value)
+        app.submit_search(listed.value)
       }
     })
 
     if app.notice is none {
-      ui.text("Type each without endings, and a name with its capital.", style: Style { dim: true })
+      ui.text(search_hint, style: Style { dim: true })
     } else {
       notice_line(app.notice)
     }

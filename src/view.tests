@@ -122,3 +122,11 @@ test "every choice is in view, however long the sentence is" {
     and screen.count("odası") == 2
     and screen.contains("his, her, its")
 }
+
+test "with no replacement, a search goes from match to match" {
+  var teacher = Teacher("Kırda\nkirde\nKIRLAR")
+  expect teacher.replace("kır", "").contains("Match 1 of 2.")
+  expect teacher.press(ctrl('n')).contains("Match 2 of 2.")
+  expect teacher.app.worksheet.area.line_number() == 3
+  expect teacher.press(ctrl('n')).contains("Match 1 of 2.")
+}
