@@ -33,6 +33,8 @@ pub data App {
   reviewing: Reviewing? = none,
   dialog: Dialog? = none,
   notice: Notice? = none,
+  // Only the teacher's own answer sets this. Otherwise unsaved work is copied at the end.
+  discards_unsaved: Bool = false,
 }
 
 pub fn App.new(take worksheet: Document, take endings: Document) -> App {

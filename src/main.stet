@@ -84,7 +84,6 @@ fn main() -> u8 {
     return io.report(1, "mend: can't use the terminal: {e}")
   }
 
-  if ending is :quit { return 0 }
-  keep_unsaved_work(edit app)
-  130
+  if not app.discards_unsaved { keep_unsaved_work(edit app) }
+  if ending is :quit { 0 } else { 130 }
 }

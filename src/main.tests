@@ -162,3 +162,13 @@ test "work that can't be kept is printed" with scenarios {
     press(program, "", "bir iki\nüç")
   })
 }
+
+test "quitting keeps a copy unless the work is discarded" with scenarios {
+  scenarios.run(main, autostart: false, settings: [home], () => {
+    program = open_worksheet("ev")
+    (key, copies) = each(("k", 1), ("d", 0))
+    program.type_text("bu {ctrl('q')}{key}")
+    expect program.wait_for_exit(1s) == 0 and read_file("sheet.txt") == "ev"
+    expect scenarios.count_files_containing("bu ev") == copies
+  })
+}

@@ -1,4 +1,4 @@
-// Keeps unsaved work when the editor is stopped from outside, as by closing its terminal. The
+// Keeps work that's still unsaved when the editor ends, as it does if its terminal is closed. The
 // copies go in a folder of their own, because the teacher didn't ask to change her files.
 import io
 import settings

@@ -122,8 +122,13 @@ fn field(name: Str, title: Str, edit typed: Field) -> Bool {
 fn quit_dialog(edit app: App) {
   ui.dialog("quit", "Save your changes before quitting?", width: :fixed(60), gap: 1, () => {
     ui.text(app.unsaved_pages().map(page => app.document(page).name()).join("\n"))
-    if ui.is_pressed(:char('s'), help: "save and quit") and app.save_all() { ui.quit() }
-    if ui.is_pressed(:char('d'), help: "discard and quit") { ui.quit() }
+    if ui.is_pressed(:char('s'), help: "save") and app.save_all() { ui.quit() }
+    if ui.is_pressed(:char('k'), help: "keep a copy") { ui.quit() }
+    if ui.is_pressed(:char('d'), help: "discard") {
+      app.discards_unsaved = true
+      ui.quit()
+    }
+
     if ui.is_pressed(:escape, help: "go back") { app.dialog = none }
     ui.key_help()
   })
