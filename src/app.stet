@@ -153,7 +153,7 @@ fn App.start_review(edit self, listed: Grammar) {
 
 fn App.read_term(edit self, typed: Str) -> Term? {
   Term(typed) catch problem {
-    @warn("'{typed}' {problem.message}.")
+    @warn(if problem is :empty { "Type a noun to find." } else { "'{typed}' {problem.message}." })
     none
   }
 }

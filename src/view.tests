@@ -78,6 +78,8 @@ test "a second Enter or a Ctrl-C doesn't lose the review" {
 
 test "a search that can't be run says why" {
   var teacher = Teacher("kir")
+  expect teacher.replace("", "okul").contains("Type a noun to find.")
+  _ = teacher.press(escape)
   expect teacher.replace("iki ev", "okul").contains("'iki ev' isn't one word in Turkish letters.")
   _ = teacher.press(escape)
   expect teacher.replace("kır", "okul").contains("No word is 'kır' with endings from the table.")
