@@ -132,3 +132,37 @@ test "with no replacement, a search goes from match to match" {
   expect teacher.app.worksheet.area.line_number() == 3
   expect teacher.press(ctrl('n')).contains("Match 1 of 2.")
 }
+
+const some_keys = [
+  ctrl('f'),
+  ctrl('n'),
+  ctrl('t'),
+  ctrl('z'),
+  ctrl('c'),
+  enter,
+  escape,
+  up,
+  down,
+  left,
+  right,
+  "ev{enter}oda{enter}",
+  "{ctrl('f')}ev{enter}oda{enter}",
+  "y",
+  "n",
+  "a",
+  "1",
+  "2",
+]
+
+test "no keys break the screen, or edit the text under a review" (
+  picks: List<u8>,
+  columns: u8,
+  rows: u8,
+) {
+  var teacher = Teacher("Evi eve.\n\nEvin evet")
+  teacher.session.resize((columns % 90, rows % 30))
+  for pick in picks.first_items(30) {
+    _ = teacher.press(some_keys[pick % some_keys.size])
+    if teacher.app.reviewing is some(current) { expect current.review.text.value == teacher.text() }
+  }
+}
