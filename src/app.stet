@@ -201,7 +201,7 @@ pub fn App.apply_review(edit self) -> Bool {
 
   @worksheet.area.set_text(review.mended(), cursor: review.matches.value[first].span.start)
   undecided = if review.open_count() > 0 {
-    ", and left {review.open_count()} undecided"
+    ", and left {review.open_count().with_commas()} undecided"
   } else {
     ""
   }
