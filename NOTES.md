@@ -15,3 +15,23 @@
 5. **Only what I approve changes.** The rest of the worksheet stays as it was, byte for byte.
 6. **My work isn't lost.** A save is whole or doesn't happen, and nothing unsaved is thrown away
    unless I say so.
+
+## Other rules
+- A word is letters and digits. A hyphen or an underscore ends it, so `ev___` matches and `ev2`
+  doesn't. An apostrophe or a closing quote between letters doesn't end it.
+- â, î and û are letters of their own, so 'kâğıt' doesn't find 'kağıt'.
+- A letter that's stored as two code points counts as one, and a soft hyphen is passed over. A
+  replaced word has neither.
+- Each noun that's typed is one word with a vowel, in Turkish letters or q, w and x.
+- A search ignores capitals, even for a name: 'Deniz' finds 'denize' too.
+- A stem and its endings each keep their own capitals, so 'evDE' becomes 'okulDA'.
+- A name's plural takes no apostrophe: 'Ahmetlere'.
+- A common noun that replaces a name keeps the capital only at the start of a sentence, a line, a
+  quotation or an item of a list.
+- A noun has at most one row of exceptions.
+- A table with a mistake can be saved, but there's no search until it's mended.
+- A file has to be UTF-8. Its byte-order mark and line breaks are kept, and a missing file is
+  created by the first save.
+- If another program has changed a file since it was opened or saved, a save asks first.
+- The editor doesn't quit while approved changes are waiting to be applied or dropped.
+- It exits with 0 after a quit, 1 if it can't open a file or the terminal, and 2 for a wrong option.
