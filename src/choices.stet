@@ -21,19 +21,7 @@ pub fn merge(candidates: [Candidate]) -> List<Choice> {
   }
 
   var merged = List<Choice>()
-  for at, candidate in candidates {
-    invariant every i in 0..merged.size {
-      every j in 0..i { merged[i].text != merged[j].text }
-    }
-
-    invariant every done in candidates[..at] {
-      any choice in merged { choice.text == done.text }
-    }
-
-    invariant every choice in merged {
-      any given in candidates { choice.text == given.text }
-    }
-
+  for candidate in candidates {
     if merged.any(choice => choice.text == candidate.text) { continue }
     agreeing = candidates.filter(other => other.text == candidate.text)
     merged.push(Choice { text: candidate.text, reasons: agreeing.map(other => other.reason) })

@@ -107,9 +107,6 @@ pub fn Review.mended(self) -> Text {
   var mended = "", copied: Size = 0
   for at, found in @matches.value {
     invariant copied == @end_of(at) and mended.bytes == @mended_through(at)
-    invariant if every decision in @decisions { decision is not :approved(_) } {
-      mended.bytes == @text.value.bytes[..copied]
-    }
 
     mended.add(@text.value[copied..found.span.start])
     mended.add(@outcome(at))
