@@ -20,11 +20,11 @@
 - A word is letters and digits. A hyphen or an underscore ends it, so `ev___` matches and `ev2`
   doesn't. An apostrophe or a closing quote between letters doesn't end it.
 - â, î and û are letters of their own, so 'kâğıt' doesn't find 'kağıt'.
-- A letter that's stored as two code points counts as one, and a soft hyphen is passed over. A
-  replaced word has neither.
+- A letter that's stored as two code points counts as one, and a soft hyphen is passed over. A word
+  whose letters change has neither afterward.
 - Each noun that's typed is one word with a vowel, in Turkish letters or q, w and x.
 - A search ignores capitals, even for a name: 'Deniz' finds 'denize' too.
-- A stem and its endings each keep their own capitals, so 'evDE' becomes 'okulDA'.
+- The stem and each ending keep their own capitals, so 'evlerDE' becomes 'okullarDA'.
 - A name's plural takes no apostrophe: 'Ahmetlere'.
 - A common noun that replaces a name keeps the capital only at the start of a sentence, a line, a
   quotation or an item of a list.

@@ -77,14 +77,14 @@ pub fn casing_of(word: [Char]) -> Casing {
   if word.size > 1 and word.all(letter => is_capital(letter)) { :capitals } else { :capitalized }
 }
 
-pub fn with_casing(word: [Char], casing: Casing) -> Letters {
+// `capitals` says which of the letters are to be capitals.
+pub fn with_capitals(word: [Char], capitals: [Bool]) -> Letters {
+  require capitals.size == word.size
+
   claim has_same_dots(result, word)
   claim every at in 0..word.size { lower(result[at]) == lower(word[at]) }
 
-  List.filled_by(word.size, at => {
-    needs_capital = casing is :capitals or (casing is :capitalized and at == 0)
-    if needs_capital { upper(word[at]) } else { lower(word[at]) }
-  })
+  List.filled_by(word.size, at => if capitals[at] { upper(word[at]) } else { lower(word[at]) })
 }
 
 // Whether this is a small letter of the alphabet. That includes q, w and x, for foreign names.

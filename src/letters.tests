@@ -1,4 +1,9 @@
-fn recased(word: Str, casing: Casing) -> Text { Text.from_chars(with_casing(of(word), casing)) }
+fn recased(word: Str, casing: Casing) -> Text {
+  chars = of(word)
+  capitals =
+    List.filled_by(chars.size, at => casing is :capitals or (casing is :capitalized and at == 0))
+  Text.from_chars(with_capitals(chars, capitals))
+}
 
 test "the whole alphabet goes to capitals and back" {
   small = "abcçdefgğhıijklmnoöprsştuüvyzâîûqwx"

@@ -37,7 +37,13 @@ pub type Slot = plural | possessive | case
 pub const apostrophe: Char = '\''
 
 // A noun with its endings, in small letters.
-pub data Form { spelling: Letters, stem_size: Size } where stem_size <= spelling.size
+pub data Form {
+  spelling: Letters,
+  // Where the stem is, and then the ending in each slot. An apostrophe is in none of them.
+  parts: [Part; 4],
+}
+
+pub data Part { start: Size = 0, size: Size = 0 }
 
 pub fn parse_word(typed: Str) -> Word {
   word = letters.lowercase(letters.of(typed))
@@ -133,12 +139,15 @@ pub fn Noun.inflect(self, analysis: Analysis) -> Form {
   stem = if is_bound { @bound_stem } else { @stem }
   var spelling: Letters = copy stem
   var sound = Sound { last_letter: stem[stem.size - 1], last_vowel: @harmony }
+  var parts = [Part { size: stem.size }, Part {}, Part {}, Part {}]
   for (each_slot, each) in patterns {
     if analysis.apostrophe_before == each_slot { spelling.push(apostrophe) }
-    spelling.extend(each.spell(edit sound))
+    ending = each.spell(edit sound)
+    parts[1 + Int(each_slot)] = Part { start: spelling.size, size: ending.size }
+    spelling.extend(ending)
   }
 
-  Form { spelling, stem_size: stem.size }
+  Form { spelling, parts }
 }
 
 fn Analysis.patterns(self) -> List<(Slot, Pattern)> {

@@ -3,8 +3,8 @@ import unicode
 import ./choices { Candidate, Choice }
 import ./finder { Finder, Reading }
 import ./grammar { Grammar }
-import ./letters { Casing, casing_of, with_casing }
-import ./noun { Analysis, Noun, Word, apostrophe }
+import ./letters { Casing, Letters, casing_of }
+import ./noun { Analysis, Form, Noun, Word, apostrophe }
 import ./prose { Span, sets_off_endings }
 
 pub data Match { span: Span, line_number: Int, choices: Frozen<List<Choice>> }
@@ -69,19 +69,24 @@ pub fn Search.near_misses(self, text: Str) -> List<Text> {
 }
 
 // Returns the word as the finder spells its forms.
-fn spelling_of(written: [Char]) -> letters.Letters {
+fn spelling_of(written: [Char]) -> Letters {
   letters.lowercase(written).map(c => if sets_off_endings(c) { apostrophe } else { c })
 }
 
 fn Search.choices_for(self, word: Str, loses_capital: Bool) -> List<Choice> {
   written = letters.of(word)
-  choices.merge(@finder.readings(spelling_of(written)).map(reading => Candidate {
-    text: @rebuild(written, reading, loses_capital),
-    reason: reading.analysis.describe(),
+  choices.merge(@finder.readings(spelling_of(written)).map(reading => {
+    rebuilt = @rebuild(written, reading, loses_capital)
+
+    // A word whose letters don't change keeps its bytes too.
+    Candidate {
+      text: if rebuilt == written { word } else { Text.from_chars(rebuilt) },
+      reason: reading.analysis.describe(),
+    }
   }))
 }
 
-fn Search.rebuild(self, written: [Char], reading: Reading, loses_capital: Bool) -> Text {
+fn Search.rebuild(self, written: [Char], reading: Reading, loses_capital: Bool) -> Letters {
   // This is the word's own kind of apostrophe or quote, if it has one.
   mark = written.first_where(c => sets_off_endings(c)) else apostrophe
   form = @replacement.inflect(match @renaming {
@@ -93,27 +98,34 @@ fn Search.rebuild(self, written: [Char], reading: Reading, loses_capital: Bool) 
     :from_name | :same_kind => reading.analysis
   })
 
-  (old_casing, endings_casing) = casings(written, reading.form.stem_size)
-  stem_casing: Casing = match old_casing {
-    :small if @renaming is :to_name => :capitalized
-    :capitalized if loses_capital => :small
-    else => old_casing
+  var capitals = carry_capitals(written, reading.form, form)
+  if @renaming is :to_name { capitals[0] = true }
+  if loses_capital and not capitals[..form.parts[0].size].all(is_capital => is_capital) {
+    capitals[0] = false
   }
 
-  stem = with_casing(form.spelling[..form.stem_size], stem_casing)
-  endings = with_casing(form.spelling[form.stem_size..], endings_casing)
-  Text.from_chars(stem + endings.map(c => if c == apostrophe { mark } else { c }))
+  letters.with_capitals(form.spelling, capitals).map(c => if c == apostrophe { mark } else { c })
 }
 
-// The stem and the endings each keep their own capitals, since a worksheet may have evDE.
-fn casings(written: [Char], stem_size: Size) -> (Casing, Casing) {
-  stem = casing_of(written[..stem_size])
-  endings = written[stem_size..].filter(c => not sets_off_endings(c))
-  has_capitals = if endings.is_empty() {
-    stem is :capitals
-  } else {
-    endings.all(c => letters.is_capital(c))
+// Returns which letters of the new form are capitals. The stem and each ending follow their own
+// old part, since a worksheet may stress one, as in evlerDE.
+fn carry_capitals(written: [Char], before: Form, after: Form) -> List<Bool> {
+  var capitals = List.filled(after.spelling.size, false), is_all_capitals = false
+  for index, part in after.parts {
+    model = written[before.parts[index].start..][..before.parts[index].size]
+
+    // A part that the old word lacked, such as a compound's possessive, follows the one before it.
+    if index == 0 {
+      is_all_capitals = casing_of(model) is :capitals
+    } else if not model.is_empty() {
+      is_all_capitals = model.all(letter => letters.is_capital(letter))
+    }
+
+    for at in 0..part.size {
+      capitals[part.start + at] =
+        is_all_capitals or (at < model.size and letters.is_capital(model[at]))
+    }
   }
 
-  (stem, if has_capitals { :capitals } else { :small })
+  capitals
 }

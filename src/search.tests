@@ -49,6 +49,12 @@ test "capitals carry over, with the right dots" {
   expect offered("ev", "soyadı", "EV Ev") == "SOYADI Soyadı"
 }
 
+test "each ending keeps its own capitals" {
+  expect offered("ev", "oda", "evlerDE evLERde evE evimizDEN")
+    == "odalarDA odaLARda odaYA odamızDAN"
+  expect offered("ev", "ev", "EvlE eV e\u{ad}v") == "EvlE eV e\u{ad}v"
+}
+
 test "a letter that's stored in two pieces is matched" {
   expect offered("iş", "okul", "I\u{307}s\u{327}te is\u{327}\u{301}") == "Okulda is\u{327}\u{301}"
 }
