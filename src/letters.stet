@@ -102,6 +102,15 @@ pub table vowel(letter: Char) -> Vowel? {
   else              => none
 }
 
+pub proof fn vowels_are_as_grammars_group_them(letter: Char) {
+  claim (vowel(letter) is not none)
+    == (letter is 'a' | 'e' | 'ı' | 'i' | 'o' | 'ö' | 'u' | 'ü' | 'â' | 'î' | 'û')
+  claim if vowel(letter) is some(sound) {
+    sound.is_front == (letter is 'e' | 'i' | 'ö' | 'ü' | 'î')
+      and sound.is_rounded == (letter is 'o' | 'ö' | 'u' | 'ü' | 'û')
+  }
+}
+
 pub fn is_vowel(letter: Char) -> Bool { vowel(letter) is not none }
 
 pub fn is_voiceless(letter: Char) -> Bool {

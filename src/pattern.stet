@@ -30,6 +30,8 @@ pub fn Pattern.brings_vowel(self) -> Bool {
 
 // Returns the ending's letters, and updates `sound` for the next ending.
 pub fn Pattern.spell(self, edit sound: Sound) -> Letters {
+  claim result == @spelling_after(old sound) and sound == (old sound).after(result)
+
   var spelled = Letters()
   if @link is some(link) and stands_for_vowel(link) != is_vowel(sound.last_letter) {
     spelled.push(sound.next_letter(link))
@@ -48,6 +50,7 @@ fn Sound.next_letter(edit self, symbol: Char) -> Char {
   }
 
   claim if symbol is 'D' | 'C' { is_voiceless(result) == is_voiceless(old @last_letter) }
+  claim result == (old self).calls_for(symbol) and self == (old self).after([result])
 
   letter = letter_for(symbol, self)
   @last_letter = letter
@@ -70,4 +73,47 @@ table high_vowel(is_front: Bool, is_rounded: Bool) -> Char {
   true  | false => 'i'
   false | true  => 'u'
   true  | true  => 'ü'
+}
+
+// The rules of spelling, for claims. They name the letters themselves, so that a slip in one of
+// the code's lists can't change them too.
+
+pub spec fn Pattern.spelling_after(self, sound: Sound) -> [Char] {
+  sound.spelling_of(@link_after(sound) + @body)
+}
+
+// A vowel links only after a consonant, and a consonant only after a vowel.
+spec fn Pattern.link_after(self, sound: Sound) -> [Char] {
+  link = @link else return []
+  if (link is 'A' | 'I' or is_vowel(link)) == is_vowel(sound.last_letter) { [] } else { [link] }
+}
+
+// Each letter suits all that's written before it.
+spec fn Sound.spelling_of(self, symbols: [Char]) -> [Char] {
+  claim result.size == symbols.size
+
+  last = symbols.last() else return []
+  before = @spelling_of(symbols[..symbols.size - 1])
+  before + [@after(before).calls_for(last)]
+}
+
+pub spec fn Sound.after(self, written: [Char]) -> Sound {
+  last = written.last() else return self
+  Sound {
+    last_letter: last,
+    last_vowel: vowel(last) else @after(written[..written.size - 1]).last_vowel,
+  }
+}
+
+spec fn Sound.calls_for(self, symbol: Char) -> Char {
+  // Schools teach these as the consonants of "fıstıkçı şahap". q and x end in the sounds k and s.
+  is_hard = @last_letter is 'f' | 's' | 't' | 'k' | 'ç' | 'ş' | 'h' | 'p' | 'q' | 'x'
+  match symbol {
+    'A' => if @last_vowel.is_front { 'e' } else { 'a' }
+    'I' if @last_vowel.is_front => if @last_vowel.is_rounded { 'ü' } else { 'i' }
+    'I' => if @last_vowel.is_rounded { 'u' } else { 'ı' }
+    'D' => if is_hard { 't' } else { 'd' }
+    'C' => if is_hard { 'ç' } else { 'c' }
+    else => symbol
+  }
 }

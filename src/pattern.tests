@@ -27,6 +27,14 @@ test "D and C harden after a voiceless consonant" {
   expect attached("türk", ["CA"]) == "türkçe" and attached("alman", ["CA"]) == "almanca"
 }
 
+test "D suits every last letter of the alphabet" {
+  hard = "saç sınıf sabah ok top iraq ders kuş at linux"
+  soft = "oda web hac ad dede org dağ arı kedi garaj okul cam gün radyo banliyö yer kutu ütü ev "
+    + "show köy göz imlâ millî sû"
+  for word in hard.words() { expect attached(word, ["D"]) == "{word}t" }
+  for word in soft.words() { expect attached(word, ["D"]) == "{word}d" }
+}
+
 test "a letter in parentheses keeps vowels, or consonants, apart" {
   expect attached("oda", ["(s)I"]) == "odası" and attached("ev", ["(s)I"]) == "evi"
   expect attached("oda", ["(I)m"]) == "odam" and attached("ev", ["(I)m"]) == "evim"
