@@ -1,0 +1,94 @@
+// A plain declension, which is written from a school grammar and shares nothing with the table or
+// the code.
+
+// `base` is what the plural is added to, and `his` is the form for "his". For a compound, such as
+// buzdolabı, they're buzdolap and buzdolabı.
+pub data Entry { word: Text, base: Text, his: Text }
+
+pub type Person = nobody | my | your | his | our | yours_plural | their
+pub type Case = nominative | accusative | dative | locative | ablative | genitive | instrumental
+pub data Endings { is_plural: Bool, person: Person, case: Case }
+
+// The stem, the plural, the possessive and the case. An ending that's missing is empty.
+pub type Pieces = [Text; 4]
+
+const vowels = "aıâeiîouûöü"
+
+pub fn all_endings() -> List<Endings> {
+  var all = List<Endings>()
+  for is_plural in [false, true] {
+    for person in Person.all {
+      for case in Case.all { all.push(Endings { is_plural, person, case }) }
+    }
+  }
+
+  all
+}
+
+pub fn Entry.is_compound(self) -> Bool { @word != @base }
+
+pub fn Entry.decline(self, endings: Endings) -> Text { @pieces(endings).join("") }
+
+pub fn Entry.pieces(self, endings: Endings) -> Pieces {
+  person: Person = if endings.person is :nobody and @is_compound() { :his } else { endings.person }
+
+  // The endings follow the vowel that "his" has, and the last letter of the base.
+  sound = last_letter(@his) + last_letter(@base)
+  plural = if endings.is_plural { pick(sound, "lar ler lar ler") } else { "" }
+
+  // Su is the one stem that gains a consonant, which it has before a possessive or the genitive.
+  gains_y = @his == "{@base}yu"
+    and not endings.is_plural
+    and person is not :their
+    and (person is not :nobody or endings.case is :genitive)
+  counted = sound + if gains_y { "y" } else { plural }
+  possessive =
+    possessive_after(counted, if person is :their and endings.is_plural { :his } else { person })
+  case = case_after(counted + possessive, endings.case, person is :his | :their)
+  is_before_vowel = vowels.char_list().any(c => "{plural}{possessive}{case}".starts_with("{c}"))
+  stem = if is_before_vowel { @his.trim_suffix(last_letter(@his)) } else { @base[..] }
+  [stem, plural, possessive, case]
+}
+
+fn possessive_after(word: Str, person: Person) -> Text {
+  match person {
+    :nobody => ""
+    :my => ending(word, "ım im um üm", "m m m m")
+    :your => ending(word, "ın in un ün", "n n n n")
+    :his => ending(word, "ı i u ü", "sı si su sü")
+    :our => ending(word, "ımız imiz umuz ümüz", "mız miz muz müz")
+    :yours_plural => ending(word, "ınız iniz unuz ünüz", "nız niz nuz nüz")
+    :their => pick(word, "ları leri ları leri")
+  }
+}
+
+fn case_after(word: Str, case: Case, is_third_person: Bool) -> Text {
+  n = if is_third_person { "n" } else { "" }
+  locative =
+    n + pick(word, if ends_in(word + n, "fstkçşhp") { "ta te ta te" } else { "da de da de" })
+  match case {
+    :nominative => ""
+    :accusative => n + ending(word + n, "ı i u ü", "yı yi yu yü")
+    :dative => n + ending(word + n, "a e a e", "ya ye ya ye")
+    :locative => locative
+    :ablative => locative + "n"
+    :genitive => ending(word, "ın in un ün", "nın nin nun nün")
+    :instrumental => ending(word, "la le la le", "yla yle yla yle")
+  }
+}
+
+fn ending(word: Str, after_consonant: Str, after_vowel: Str) -> Text {
+  pick(word, if ends_in(word, vowels) { after_vowel } else { after_consonant })
+}
+
+fn last_letter(word: Str) -> Text { Text.from_chars(word.char_list().last_items(1)) }
+
+fn ends_in(word: Str, options: Str) -> Bool { options.contains(last_letter(word)) }
+
+// Picks from four spellings, for a last vowel of a or ı, e or i, o or u, and ö or ü.
+fn pick(word: Str, spellings: Str) -> Text {
+  last = word.char_list().last_where(c => vowels.contains("{c}")) else panic("no vowel")
+  group =
+    ["aıâ", "eiî", "ouû", "öü"].find_where(same => same.contains("{last}")) else panic("no group")
+  spellings.words().list()[group]
+}
