@@ -60,6 +60,13 @@ pub fn App.unsaved_pages(self) -> List<Page> {
 
 // Returns whether it was saved. If it wasn't, the screen says why.
 pub fn App.save(edit self, page: Page, overwrites_changes: Bool = false) -> Bool {
+  claim if result {
+    Document.save returned _ and not @document(page).is_modified()
+  }
+
+  claim page is :worksheet or identical(@worksheet, old @worksheet)
+  claim page is :endings or identical(@endings, old @endings)
+
   @dialog = none
   @document(page).save(overwrites_changes) catch e {
     match e {
@@ -76,6 +83,9 @@ pub fn App.save(edit self, page: Page, overwrites_changes: Bool = false) -> Bool
 
 // Stops at the first that can't be saved, and returns false.
 pub fn App.save_all(edit self) -> Bool {
+  claim if result { not @worksheet.is_modified() and not @endings.is_modified() }
+  claim before Document.save(_, overwrites_changes) { not overwrites_changes }
+
   for page in @unsaved_pages() {
     if not @save(page) { return false }
   }

@@ -41,23 +41,43 @@ pub fn Document.is_modified(self) -> Bool { @area.text() != @saved.value }
 
 pub fn Document.contents(self) -> Text { @layout.encode(@area.text()) }
 
+// The text on the screen, with the file's own byte-order mark and line breaks.
+pub spec fn Document.screen_as_file(self) -> [u8] { @layout.file_of(@area.text()) }
+
 pub fn Document.save(edit self, overwrites_changes: Bool) {
   // Work counts as saved only once it has been written.
   claim if succeeds { io.update returned _ } else { @saved == old @saved }
+  claim if succeeds { not @is_modified() }
+  claim identical(@area, old @area) and @layout == old @layout
+  claim before io.update(path, _, _, _) { path == old @path }
 
-  contents = @contents()
-  expected = @layout.encode(@saved.value)
   if @folder is some(folder) { io.make_folders(folder) }
   io.update(@path, had => {
-    if had is some(found) and found != expected.bytes and found != contents.bytes {
-      if not overwrites_changes { fail ChangedOnDisk {} }
-    }
+    claim if succeeds { result == @screen_as_file() }
 
-    copy contents.bytes
+    @bytes_to_save(had, overwrites_changes)
   })
 
   @saved = Frozen.of(@area.text())
   @has_file = true
+}
+
+// Returns what's to take the place of what the file has now.
+fn Document.bytes_to_save(self, had: [u8]?, overwrites_changes: Bool) -> List<u8> {
+  // It refuses just when another program's work would be lost without the teacher's word.
+  claim fails
+    == (not overwrites_changes
+      and had is some(found)
+      and found != @layout.file_of(@saved.value)
+      and found != @screen_as_file())
+
+  contents = @contents()
+  expected = @layout.encode(@saved.value)
+  if had is some(found) and found != expected.bytes and found != contents.bytes {
+    if not overwrites_changes { fail ChangedOnDisk {} }
+  }
+
+  contents.into_bytes()
 }
 
 // A file that mixes the two kinds of line break keeps each as it is.
@@ -75,4 +95,9 @@ fn decode(contents: Str) -> (Text, Layout) {
 fn Layout.encode(self, text: Str) -> Text {
   start = if @has_byte_order_mark { byte_order_mark } else { "" }
   start + if @uses_crlf { text.replace("\n", "\r\n") } else { text }
+}
+
+spec fn Layout.file_of(self, text: Str) -> [u8] {
+  body: [u8] = if @uses_crlf { text.bytes.replace("\n", "\r\n") } else { text.bytes }
+  if @has_byte_order_mark { [0xef, 0xbb, 0xbf] + body } else { body }
 }

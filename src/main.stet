@@ -22,6 +22,9 @@ data Options {
 
 Options is cli.Cli { file as "FILE", endings as "--endings TABLE" }
 
+// A file is written only by a save, or as a copy of unsaved work.
+claim never uses files except [files.read, Document.save, rescue.keep]
+
 // How long the program has to finish after a signal such as SIGTERM.
 const time_to_stop = 5s
 

@@ -172,3 +172,71 @@ test "quitting keeps a copy unless the work is discarded" with scenarios {
     expect scenarios.count_files_containing("bu ev") == copies
   })
 }
+
+// Returns what's in each copy of unsaved work.
+fn copies() -> List<Text> {
+  kept = scenarios.main_host().edit_disk(disk => disk.files.filter_map((path, contents) => {
+    if path.contains("mend/unsaved/") { contents.utf8_lossy() } else { none }
+  }))
+
+  kept.sorted()
+}
+
+test "a save and a copy both keep the byte-order mark and the line breaks" with scenarios {
+  scenarios.run(main, autostart: false, settings: [home], () => {
+    mark = each("", "\u{feff}")
+    (first, second, typed) =
+      each(("\n", "\n", "\n"), ("\r\n", "\r\n", "\r\n"), ("\r\n", "\n", "\n"))
+    original = "{mark}Eve{first}\tgel\x0c\r evde{second}"
+    expected = "{mark}1{typed}Okula{first}\tgel\x0c\r okulda{second}"
+    program = open_worksheet(original)
+    press(program, "1{enter}{ctrl('f')}ev{enter}okul{enter}a{enter}", "Changed 2 words.")
+    key = each("s", "k")
+    program.type_text(ctrl('q') + key)
+    expect program.wait_for_exit(1s) == 0
+    if key == "s" {
+      expect read_file("sheet.txt") == expected and copies() == []
+    } else {
+      expect read_file("sheet.txt") == original and copies() == [expected]
+    }
+  })
+}
+
+test "editors that are stopped at once each keep their worksheet and table" with scenarios {
+  scenarios.run(main, autostart: false, settings: [home], () => {
+    editors = [open_worksheet("ev"), open_worksheet("ev")]
+    for number, editor in editors { press(editor, "{number}{ctrl('t')}#{number}", "#{number}#") }
+    for editor in editors { editor.signal(:hup) }
+    for editor in editors { expect editor.wait_for_exit(5s) is not none }
+    expect copies() == ["#0{grammar.standard_text}", "#1{grammar.standard_text}", "0ev", "1ev"]
+  })
+}
+
+test "saving at a quit doesn't overwrite another program's work without asking" with scenarios {
+  scenarios.run(main, autostart: false, settings: [home], () => {
+    if each(true, false) { write_file("sheet.txt", "ev") }
+    program = start_command("sheet.txt", has_terminal: true)
+    press(program, "", "sheet.txt")
+    write_file("sheet.txt", "okul")
+    press(program, "bu {ctrl('q')}s", "has changed")
+    program.type_text(escape)
+    expect program.wait_for_exit(2s) is none and read_file("sheet.txt") == "okul"
+    expect screen(program).contains("not saved") and not screen(program).contains("has changed")
+  })
+}
+
+test "a table with a mistake is saved together with the worksheet" with scenarios {
+  scenarios.run(main, autostart: false, settings: [home], () => {
+    program = open_worksheet("ev")
+    press(program, "bu {ctrl('t')}?", "Line 1: ")
+    program.type_text("{ctrl('q')}s")
+    expect program.wait_for_exit(1s) == 0 and read_file("sheet.txt") == "bu ev"
+    expect read_file("home/.config/mend/endings.txt") == "?{grammar.standard_text}"
+  })
+}
+
+test "a wrong option exits with 2" with scenarios {
+  scenarios.run(main, autostart: false, settings: [home], () => {
+    expect run_command(each("", "sheet.txt --table easy.txt")).exit_code == 2
+  })
+}
