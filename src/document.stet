@@ -1,5 +1,6 @@
 // A text that's being edited, and the file that it's saved in.
 import io
+import ./line_breaks
 import ./text_area { TextArea }
 
 pub type Document {
@@ -23,6 +24,11 @@ pub data ChangedOnDisk {}
 
 // If the file is missing, the document holds `initial`, and the first save creates it.
 pub fn Document.open(path: Path, initial: Str, folder: Path? = none) -> Document {
+  // Until it's edited, a save would write back the bytes that were read.
+  claim if succeeds {
+    every io.read_text(_, _) returned read { result.screen_as_file() == read.bytes }
+  }
+
   contents: Text? = io.read_text(path) catch io.Error { reason: :missing, .. } { none }
   (text, layout) = decode(contents else initial)
   Document {
@@ -82,6 +88,8 @@ fn Document.bytes_to_save(self, had: [u8]?, overwrites_changes: Bool) -> List<u8
 
 // A file that mixes the two kinds of line break keeps each as it is.
 fn decode(contents: Str) -> (Text, Layout) {
+  claim result.1.file_of(result.0) == contents.bytes
+
   body = contents.trim_prefix(byte_order_mark)
   breaks = body.count("\n")
   layout = Layout {
@@ -89,6 +97,7 @@ fn decode(contents: Str) -> (Text, Layout) {
     uses_crlf: breaks > 0 and body.count("\r\n") == breaks,
   }
 
+  proof line_breaks.crlf_is_restored(body.bytes)
   (if layout.uses_crlf { body.replace("\r\n", "\n") } else { body }, layout)
 }
 
