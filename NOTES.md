@@ -25,7 +25,9 @@
 - Each noun that's typed is one word with a vowel, in Turkish letters or q, w and x.
 - A search ignores capitals, even for a name: 'Deniz' finds 'denize' too.
 - The stem and each ending keep their own capitals, so 'evlerDE' becomes 'okullarDA'.
-- A name's plural takes no apostrophe: 'Ahmetlere'.
+- A name that replaces a common noun takes no apostrophe in the plural: 'Ahmetlere'.
+- No apostrophe or quote splits a compound. It's Kocaeli'nde but Kocaelimizde, and a closing quote
+  moves past the possessive, so “ev”imde becomes “buzdolabım”da.
 - A common noun that replaces a name keeps the capital only at the start of a sentence, a line, a
   quotation or an item of a list.
 - A noun has at most one row of exceptions.

@@ -29,7 +29,8 @@ pub fn Entry.is_compound(self) -> Bool { @word != @base }
 
 pub fn Entry.decline(self, endings: Endings) -> Text { @pieces(endings).join("") }
 
-pub fn Entry.pieces(self, endings: Endings) -> Pieces {
+// A stem that's set off by an apostrophe or a quote doesn't change.
+pub fn Entry.pieces(self, endings: Endings, is_set_off: Bool = false) -> Pieces {
   person: Person = if endings.person is :nobody and @is_compound() { :his } else { endings.person }
 
   // The endings follow the vowel that "his" has, and the last letter of the base.
@@ -38,6 +39,7 @@ pub fn Entry.pieces(self, endings: Endings) -> Pieces {
 
   // Su is the one stem that gains a consonant, which it has before a possessive or the genitive.
   gains_y = @his == "{@base}yu"
+    and not is_set_off
     and not endings.is_plural
     and person is not :their
     and (person is not :nobody or endings.case is :genitive)
@@ -46,7 +48,12 @@ pub fn Entry.pieces(self, endings: Endings) -> Pieces {
     possessive_after(counted, if person is :their and endings.is_plural { :his } else { person })
   case = case_after(counted + possessive, endings.case, person is :his | :their)
   is_before_vowel = vowels.char_list().any(c => "{plural}{possessive}{case}".starts_with("{c}"))
-  stem = if is_before_vowel { @his.trim_suffix(last_letter(@his)) } else { @base[..] }
+  stem = if is_before_vowel and not is_set_off {
+    @his.trim_suffix(last_letter(@his))
+  } else {
+    @base[..]
+  }
+
   [stem, plural, possessive, case]
 }
 

@@ -27,7 +27,8 @@ pub data Analysis {
   plural: Ending? = none,
   possessive: Ending? = none,
   case: Ending? = none,
-  // As in Ankara'da or Atatürk Okulu'nda.
+  // As in Ankara'da or Atatürk Okulu'nda. It stands for a closing quote too, which may end the
+  // word.
   apostrophe_before: Slot? = none,
 }
 
@@ -120,8 +121,21 @@ pub fn Analysis.describe(self) -> Text {
 
 // A name's endings follow an apostrophe, unless it's plural: Ahmet'e, but Ahmetlere.
 pub fn Analysis.for_name(self) -> Analysis {
-  if @plural is not none or @apostrophe_before is not none { return self }
-  Analysis { ..self, apostrophe_before: @filled_slots().first() }
+  if @plural is not none { return @without_apostrophe() }
+  Analysis { ..self, apostrophe_before: @apostrophe_before else @filled_slots().first() }
+}
+
+pub fn Analysis.without_apostrophe(self) -> Analysis {
+  Analysis { ..self, apostrophe_before: none }
+}
+
+// A compound runs to the end of its possessive, and no mark may split it. A closing quote moves
+// there: “buzdolabım”da. An apostrophe only follows the name itself: Kocaeli'nde, but Kocaelimizde.
+pub fn Noun.keep_whole(self, analysis: Analysis, is_quote: Bool) -> Analysis {
+  if @own_possessive is none or analysis.apostrophe_before is none | some(:case) { return analysis }
+  follows_name =
+    analysis.plural is none and analysis.possessive == @own_possessive and analysis.case is not none
+  Analysis { ..analysis, apostrophe_before: if is_quote or follows_name { :case } else { none } }
 }
 
 pub fn Noun.begins(self, word: [Char]) -> Bool {
@@ -147,6 +161,7 @@ pub fn Noun.inflect(self, analysis: Analysis) -> Form {
     spelling.extend(ending)
   }
 
+  if analysis.apostrophe_before == :case and analysis.case is none { spelling.push(apostrophe) }
   Form { spelling, parts }
 }
 

@@ -89,14 +89,7 @@ fn Search.choices_for(self, word: Str, loses_capital: Bool) -> List<Choice> {
 fn Search.rebuild(self, written: [Char], reading: Reading, loses_capital: Bool) -> Letters {
   // This is the word's own kind of apostrophe or quote, if it has one.
   mark = written.first_where(c => sets_off_endings(c)) else apostrophe
-  form = @replacement.inflect(match @renaming {
-    :to_name => reading.analysis.for_name()
-    :from_name if prose.is_apostrophe(mark) => Analysis {
-      ..reading.analysis,
-      apostrophe_before: none,
-    }
-    :from_name | :same_kind => reading.analysis
-  })
+  form = @replacement.inflect(@place_mark(reading.analysis, not prose.is_apostrophe(mark)))
 
   var capitals = carry_capitals(written, reading.form, form)
   if @renaming is :to_name { capitals[0] = true }
@@ -105,6 +98,17 @@ fn Search.rebuild(self, written: [Char], reading: Reading, loses_capital: Bool) 
   }
 
   letters.with_capitals(form.spelling, capitals).map(c => if c == apostrophe { mark } else { c })
+}
+
+// A closing quote always stays, but an apostrophe comes and goes with a name.
+fn Search.place_mark(self, analysis: Analysis, is_quote: Bool) -> Analysis {
+  renamed = match @renaming {
+    :to_name if not is_quote => analysis.for_name()
+    :from_name if not is_quote => analysis.without_apostrophe()
+    else => analysis
+  }
+
+  @replacement.keep_whole(renamed, is_quote)
 }
 
 // Returns which letters of the new form are capitals. The stem and each ending follow their own

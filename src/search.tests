@@ -88,6 +88,18 @@ test "a common noun that replaces a name loses them" {
     == "Çocuğa sor. Dün çocuğa, “Çocuk”a sordum."
 }
 
+test "an apostrophe or a quote doesn't split a compound" {
+  expect offered("şehir", "Kocaeli", "şehri şehrimizde şehrinde")
+    == "Kocaeli'ni/Kocaeli Kocaelimizde Kocaelinde/Kocaeli'nde"
+  expect offered("Ankara", "Kocaeli", "Ankara'mız Ankara'sında") == "Kocaelimiz Kocaeli'nde"
+  expect offered("ev", "buzdolabı", "“ev”ler “ev”imde “ev”de")
+    == "“buzdolapları” “buzdolabım”da “buzdolabı”nda"
+}
+
+test "a name's plural loses a common noun's apostrophe, but not its quote" {
+  expect offered("ev", "Ahmet", "ev'ler evler'de “ev”ler") == "Ahmetler Ahmetlerde “Ahmet”ler"
+}
+
 test "words that only begin like the noun are listed" {
   expect search_for("kitap", "ev").near_misses("kitapçı kitabı kitapçı kit Kitabevi kıtapçı")
     == ["kitapçı", "Kitabevi"]

@@ -1,0 +1,173 @@
+// Compares the search with the plain declension on words as they're really written: each kind of
+// noun, as a name or not, with apostrophes, quotes and capitals, all at once.
+import ./declension { Endings, Entry, all_endings }
+import ./dictionary { look_up }
+import ./fixtures { standard }
+import ./search { Search, Term }
+
+// There's one of each kind of stem, and some begin with each kind of i.
+const nouns =
+  ["ışık", "isim", "ütü", "su", "hak", "kalp", "buzdolabı", "kocaeli"].map(word => look_up(word))
+
+// `stressed` has capitals in just one piece, where the stem is 0 and the case is 3.
+type Capitals = small | initial | all | stressed(Int)
+
+// `mark_at` is the piece that the apostrophe or the quote comes before.
+data Usage { endings: Endings, mark_at: Int? }
+
+data Trial {
+  sought: Entry,
+  replacement: Entry,
+  was_name: Bool,
+  is_name: Bool,
+  mark: Text,
+  capitals: Capitals,
+}
+
+fn in_capitals(word: Str) -> Text {
+  (small, capitals) =
+    ("abcçdefgğhıijklmnoöprsştuüvyz".char_list(), "ABCÇDEFGĞHIİJKLMNOÖPRSŞTUÜVYZ".char_list())
+  Text.from_chars(word.char_list()
+    .map(c => if small.find(c) is some(at) { capitals[at] } else { c }))
+}
+
+fn with_initial(word: Str, has_initial: Bool) -> Text {
+  first = word.first_chars(1)
+  if has_initial { in_capitals(first) + word[first.size..] } else { word }
+}
+
+fn filled_pieces(endings: Endings) -> List<Int> {
+  is_filled = [endings.is_plural, endings.person is not :nobody, endings.case is not :nominative]
+  [1, 2, 3].filter(piece => is_filled[piece - 1])
+}
+
+fn usages(entry: Entry) -> List<Usage> {
+  var all = List<Usage>()
+  for endings in all_endings() {
+    all.push(Usage { endings, mark_at: none })
+    for piece in filled_pieces(endings) {
+      if piece == 3 or not entry.is_compound() { all.push(Usage { endings, mark_at: piece }) }
+    }
+  }
+
+  all
+}
+
+fn Trial.write(self, entry: Entry, usage: Usage, mark: Str) -> Text {
+  is_set_off = usage.mark_at is not none
+    and not entry.is_compound()
+    and usage.mark_at == filled_pieces(usage.endings).first()
+  old_pieces = @sought.pieces(usage.endings)
+  var word = "", is_stressed = false
+  for at, piece in entry.pieces(usage.endings, is_set_off) {
+    if usage.mark_at == at { word.add(mark) }
+
+    // A piece that the old word lacked is written like the one before it.
+    if not old_pieces[at].is_empty() { is_stressed = @capitals == :stressed(at) }
+    word.add(if is_stressed or @capitals is :all { in_capitals(piece) } else { piece })
+  }
+
+  word
+}
+
+fn Trial.old_word(self, usage: Usage) -> Text {
+  with_initial(@write(@sought, usage, @mark), @capitals is :initial)
+}
+
+fn Trial.new_word(self, usage: Usage, starts_sentence: Bool) -> Text {
+  mark: Str = if usage.mark_at is none { "'" } else { @mark }
+  keeps_initial = starts_sentence or @is_name or not @was_name
+  with_initial(
+    @write(@replacement, Usage { ..usage, mark_at: @new_mark_at(usage) }, mark),
+    (@is_name and not @was_name) or (@capitals is :initial and keeps_initial),
+  )
+}
+
+fn Trial.new_mark_at(self, usage: Usage) -> Int? {
+  endings = usage.endings
+  if usage.mark_at is not none and @mark is "”" | "\"" | "»" {
+    return if @replacement.is_compound() { 3 } else { usage.mark_at }
+  }
+
+  piece = try match (@was_name, @is_name) {
+    (true, false) => none
+    (false, true) if endings.is_plural => none
+    (false, true) => usage.mark_at else filled_pieces(endings).first()
+    else => usage.mark_at
+  }
+
+  if piece == 3 or not @replacement.is_compound() { return piece }
+
+  // It's Kocaeli'nde, but Kocaelimizde.
+  if endings.person is :his and filled_pieces(endings) == [2, 3] { 3 } else { none }
+}
+
+// Each word is tried at the start of a sentence, and then inside it.
+fn Trial.check(self) {
+  all = usages(@sought)
+  words = all.map(usage => @old_word(usage))
+  matches = Search(
+    Term(with_initial(@sought.word, @was_name)),
+    Term(with_initial(@replacement.word, @is_name)),
+    standard,
+  ).run(words.map(word => "{word} {word}.").join(" "))
+  expect matches.size == 2 * words.size
+
+  spellings = words.map(word => in_capitals(word))
+  for place, starts_sentence in [true, false] {
+    expected = all.map(usage => @new_word(usage, starts_sentence))
+    var allowed = Map<Text, Set<Text>>()
+    for at, spelling in spellings {
+      allowed.get_or_insert(spelling, Set()).add(in_capitals(expected[at]))
+    }
+
+    for at, word in words {
+      offered = matches[2 * at + place].choices.value.map(choice => choice.text)
+      if @capitals is :stressed(_) {
+        // Another reading divides the word differently, so its capitals may fall elsewhere.
+        expect offered.has(expected[at])
+        expect Set.of(offered.map(text => in_capitals(text))) == allowed[spellings[at]]
+      } else {
+        var same = Set<Text>()
+        for other, text in expected {
+          if words[other] == word { same.add(text) }
+        }
+
+        expect (word, offered.sorted()) == (word, same.keys().sorted())
+      }
+    }
+  }
+}
+
+test "every kind of noun is rebuilt as a name or not, with its apostrophe or quote and capitals" {
+  Trial {
+    sought: nouns[each(0..nouns.size)],
+    replacement: nouns[each(0..nouns.size)],
+    was_name: each(false, true),
+    is_name: each(false, true),
+    mark: each("’", "”"),
+    capitals: each(Capitals.small, :initial, :all),
+  }.check()
+}
+
+test "the stem or an ending that's in capitals stays so" {
+  Trial {
+    sought: look_up(each("ışık", "isim", "kocaeli")),
+    replacement: look_up(each("isim", "ütü", "buzdolabı")),
+    was_name: each(false, true),
+    is_name: each(false, true),
+    mark: each("'", "”"),
+    capitals: :stressed(each(0..4)),
+  }.check()
+}
+
+test "every kind of apostrophe and closing quote is kept" {
+  Trial {
+    sought: look_up("isim"),
+    replacement: look_up(each("kalp", "kocaeli")),
+    was_name: each(false, true),
+    is_name: each(false, true),
+    mark: each("'", "’", "‘", "ʼ", "´", "`", "\"", "”", "»"),
+    capitals: :initial,
+  }.check()
+}
