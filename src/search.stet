@@ -21,9 +21,9 @@ pub fn Term.new(typed: Str) -> Term {
 type Renaming = same_kind | to_name | from_name
 
 table renaming(sought: Casing, replacement: Casing) -> Renaming {
-  :small       | :capitalized => :to_name
-  :capitalized | :small       => :from_name
-  _            | _            => :same_kind
+  :small or :capitals | :capitalized => :to_name
+  :capitalized        | :small       => :from_name
+  _                   | _            => :same_kind
 }
 
 pub type Search { finder: Finder, replacement: Noun, renaming: Renaming }
@@ -93,7 +93,7 @@ fn Search.rebuild(self, written: [Char], reading: Reading, loses_capital: Bool) 
 
   var capitals = carry_capitals(written, reading.form, form)
   if @renaming is :to_name { capitals[0] = true }
-  if loses_capital and not capitals[..form.parts[0].size].all(is_capital => is_capital) {
+  if loses_capital and casing_of(written[..reading.form.parts[0].size]) is not :capitals {
     capitals[0] = false
   }
 

@@ -100,6 +100,26 @@ test "a name's plural loses a common noun's apostrophe, but not its quote" {
   expect offered("ev", "Ahmet", "ev'ler evler'de “ev”ler") == "Ahmetler Ahmetlerde “Ahmet”ler"
 }
 
+test "a noun of one letter loses a name's capital too" {
+  expect offered("Ali", "o", "Dün Ali ve ALİ") == "Dün o ve O"
+}
+
+test "a search ignores the capitals that the noun is typed in" {
+  expect offered("Deniz", "Irmak", "Deniz'e denize") == "Irmak'a ırmağa"
+  expect offered("EV", each("okul", "OKUL"), "Dün Evde evde") == "Dün Okulda okulda"
+  expect offered(each("şehir", "ŞEHİR"), "Ankara", "şehirde") == "Ankara'da"
+}
+
+test "a circumflex makes another letter, and q, w and x are letters" {
+  expect offered("kâğıt", "ev", "kâğıda kağıda KÂĞIT") == "eve kağıda EV"
+  expect offered("kağıt", "ev", "kâğıda kağıda") == "kâğıda eve"
+  expect offered("Qwerty", "Linux", "Qwerty'de") == "Linux'ta"
+}
+
+test "a changed word has no soft hyphen, and no letter in two pieces" {
+  expect offered("göz", "gül", "go\u{308}\u{ad}zu\u{308}m") == "gülüm"
+}
+
 test "words that only begin like the noun are listed" {
   expect search_for("kitap", "ev").near_misses("kitapçı kitabı kitapçı kit Kitabevi kıtapçı")
     == ["kitapçı", "Kitabevi"]
