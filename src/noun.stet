@@ -83,22 +83,76 @@ fn softened(stem: Word) -> Word {
 
 // Returns each choice of endings that the table allows, with each place for an apostrophe.
 pub fn analyses(grammar: Grammar) -> List<Analysis> {
-  var all = List<Analysis>()
-  for plural in none_or_one(grammar.plurals) {
-    for possessive in none_or_one(grammar.possessives) {
-      if plural is not none and possessive?.follows_plural == false { continue }
-      for case in none_or_one(grammar.cases) {
-        plain = Analysis { plural, possessive, case }
-        all.push(plain)
-        for slot in plain.filled_slots() { all.push(Analysis { ..plain, apostrophe_before: slot }) }
-      }
-    }
+  claim every analysis in result { analysis.is_allowed_by(grammar) }
+  claim every analysis: Analysis {
+    if analysis.is_allowed_by(grammar) { result.has(analysis) }
   }
 
-  all
+  none_or_one(grammar.plurals).flat_map(plural => Analysis { plural }.with_each_possessive(grammar))
+}
+
+fn Analysis.with_each_possessive(self, grammar: Grammar) -> List<Analysis> {
+  claim every each: Analysis {
+    result.has(each)
+      == (each.plural == @plural
+        and is_listed(each.possessive, grammar.possessives)
+        and is_listed(each.case, grammar.cases)
+        and each.is_well_formed())
+  }
+
+  none_or_one(grammar.possessives)
+    .filter(possessive => @plural is none or possessive?.follows_plural != false)
+    .flat_map(possessive => Analysis { ..self, possessive }.with_each_case(grammar.cases))
+}
+
+fn Analysis.with_each_case(self, cases: [Ending]) -> List<Analysis> {
+  claim every each: Analysis {
+    result.has(each)
+      == (each.plural == @plural
+        and each.possessive == @possessive
+        and is_listed(each.case, cases)
+        and each.has_no_stray_apostrophe())
+  }
+
+  none_or_one(cases).flat_map(case => Analysis { ..self, case }.with_each_apostrophe())
+}
+
+fn Analysis.with_each_apostrophe(self) -> List<Analysis> {
+  claim every each: Analysis {
+    result.has(each) == (each.has_endings_of(self) and each.has_no_stray_apostrophe())
+  }
+
+  [@without_apostrophe()]
+    + @filled_slots().map(slot => Analysis { ..self, apostrophe_before: slot })
+}
+
+pub spec fn Analysis.has_endings_of(self, other: Analysis) -> Bool {
+  @plural == other.plural and @possessive == other.possessive and @case == other.case
+}
+
+spec fn Analysis.has_no_stray_apostrophe(self) -> Bool {
+  if @apostrophe_before is some(slot) { @ending(slot) is not none } else { true }
+}
+
+// Each ending is listed for its slot, and an apostrophe has an ending after it.
+pub spec fn Analysis.is_allowed_by(self, grammar: Grammar) -> Bool {
+  is_listed(@plural, grammar.plurals)
+    and is_listed(@possessive, grammar.possessives)
+    and is_listed(@case, grammar.cases)
+    and @is_well_formed()
+}
+
+spec fn Analysis.is_well_formed(self) -> Bool {
+  (@plural is none or @possessive?.follows_plural != false) and @has_no_stray_apostrophe()
+}
+
+spec fn is_listed(chosen: Ending?, endings: [Ending]) -> Bool {
+  if chosen is some(ending) { endings.has(ending) } else { true }
 }
 
 fn none_or_one(endings: [Ending]) -> List<Ending?> {
+  claim every chosen: Ending? { result.has(chosen) == is_listed(chosen, endings) }
+
   var choices: List<Ending?> = [none]
   for ending in endings { choices.push(ending) }
   choices
@@ -143,37 +197,68 @@ pub fn Noun.begins(self, word: [Char]) -> Bool {
 }
 
 pub fn Noun.inflect(self, analysis: Analysis) -> Form {
-  patterns =
-    Analysis { ..analysis, possessive: analysis.possessive else @own_possessive }.patterns()
+  claim result.spelling == @spelling_with(analysis)
 
-  // Before an apostrophe, a stem is written as it is: Zonguldak'a.
-  is_bound = patterns.first() is some((slot, first))
-    and first.brings_vowel()
-    and analysis.apostrophe_before != slot
-  stem = if is_bound { @bound_stem } else { @stem }
-  var spelling: Letters = copy stem
+  endings = Analysis { ..analysis, possessive: analysis.possessive else @own_possessive }
+  stem = if endings.binds_stem() { @bound_stem } else { @stem }
   var sound = Sound { last_letter: stem[stem.size - 1], last_vowel: @harmony }
-  var parts = [Part { size: stem.size }, Part {}, Part {}, Part {}]
-  for (each_slot, each) in patterns {
-    if analysis.apostrophe_before == each_slot { spelling.push(apostrophe) }
-    ending = each.spell(edit sound)
-    parts[1 + Int(each_slot)] = Part { start: spelling.size, size: ending.size }
-    spelling.extend(ending)
-  }
-
-  if analysis.apostrophe_before == :case and analysis.case is none { spelling.push(apostrophe) }
-  Form { spelling, parts }
+  var form = Form { spelling: stem, parts: [Part { size: stem.size }, Part {}, Part {}, Part {}] }
+  form.attach(endings, :plural, edit sound)
+  form.attach(endings, :possessive, edit sound)
+  form.attach(endings, :case, edit sound)
+  form
 }
 
-fn Analysis.patterns(self) -> List<(Slot, Pattern)> {
-  var patterns = List<(Slot, Pattern)>(), follows_n = false
+// Before an apostrophe, a stem is written as it is: Zonguldak'a.
+fn Analysis.binds_stem(self) -> Bool {
   for slot in Slot.all {
-    ending = @ending(slot) else continue
-    patterns.push(
-      (slot, if follows_n { ending.after_n else ending.pattern } else { ending.pattern })
-    )
-    follows_n = ending.takes_n
+    if @ending(slot) is some(first) {
+      return first.pattern.brings_vowel() and @apostrophe_before != slot
+    }
   }
 
-  patterns
+  false
+}
+
+fn Form.attach(edit self, endings: Analysis, slot: Slot, edit sound: Sound) {
+  spec added = endings.letters_in(slot, old sound)
+  claim @spelling == old @spelling + endings.mark_before(slot) + added
+  claim sound == (old sound).after(added)
+
+  if endings.apostrophe_before == slot { @spelling.push(apostrophe) }
+  ending = endings.ending(slot) else return
+  follows_n = slot is :case and endings.possessive?.takes_n == true
+  chosen = if follows_n { ending.after_n else ending.pattern } else { ending.pattern }
+  spelled = chosen.spell(edit sound)
+  @parts[1 + Int(slot)] = Part { start: @spelling.size, size: spelled.size }
+  @spelling.extend(spelled)
+}
+
+// The stem, the plural, the possessive and the case, each spelled to suit what's before it.
+pub spec fn Noun.spelling_with(self, analysis: Analysis) -> [Char] {
+  opaque
+  endings = Analysis { ..analysis, possessive: analysis.possessive else @own_possessive }
+  stem = if endings.binds_stem() { @bound_stem } else { @stem }
+  sound = Sound { last_letter: stem[stem.size - 1], last_vowel: @harmony }
+  plural = endings.letters_in(:plural, sound)
+  possessive = endings.letters_in(:possessive, sound.after(plural))
+  case = endings.letters_in(:case, sound.after(plural).after(possessive))
+  counted = stem + endings.mark_before(:plural) + plural
+  owned = counted + endings.mark_before(:possessive) + possessive
+  owned + endings.mark_before(:case) + case
+}
+
+spec fn Analysis.mark_before(self, slot: Slot) -> [Char] {
+  if @apostrophe_before == slot { [apostrophe] } else { [] }
+}
+
+spec fn Analysis.letters_in(self, slot: Slot, sound: Sound) -> [Char] {
+  match slot {
+    :plural if @plural is some(plural) => plural.pattern.spelling_after(sound)
+    :possessive if @possessive is some(possessive) => possessive.pattern.spelling_after(sound)
+    :case if @possessive?.takes_n == true and @case?.after_n is some(with_n) =>
+      with_n.spelling_after(sound)
+    :case if @case is some(case) => case.pattern.spelling_after(sound)
+    else => []
+  }
 }
