@@ -10,6 +10,9 @@ pub data Reading { analysis: Analysis, form: Form }
 
 pub type Finder { pub readonly noun: Noun, pub readonly forms: List<Reading> }
   claim every reading in @forms { reading.form == @noun.inflect(reading.analysis) }
+  claim every reading in @forms {
+    reading.form.spelling == @noun.spelling_with(reading.analysis)
+  }
 
 pub fn Finder.new(sought: Noun, grammar: Grammar) -> Finder {
   claim result.noun == sought

@@ -59,7 +59,29 @@ spec fn has_same_dots(a: [Char], b: [Char]) -> Bool {
 pub const soft_hyphen = '\u{ad}'
 
 // Returns one Char for each letter, even if its dot or cedilla was stored apart from it.
-pub fn of(word: Str) -> Letters { unicode.nfc(word).char_list().filter(c => c != soft_hyphen) }
+pub fn of(word: Str) -> Letters {
+  claim result == in_word(word)
+
+  unicode.nfc(word).char_list().filter(c => c != soft_hyphen)
+}
+
+pub spec fn in_word(word: Str) -> [Char] {
+  opaque
+  composed = unicode.nfc_spec(word).utf8() else return []
+  if composed.size > Size.max_items() { return [] }  // No real text is so long.
+  composed.chars.remaining().filter(c => c != '\u{ad}')
+}
+
+pub fn to_text(word: [Char]) -> Text {
+  claim result.chars.remaining() == word
+
+  text = Text.from_chars(word)
+  spec decoded = text.chars.remaining()
+  prove decoded.map(c => Int(u32(c))) == word.map(c => Int(u32(c)))
+  prove decoded.size == word.size
+  prove every at in 0..word.size { decoded.map(c => Int(u32(c)))[at] == Int(u32(word[at])) }
+  text
+}
 
 pub fn lowercase(word: [Char]) -> Letters {
   claim has_same_dots(result, word)

@@ -5,6 +5,8 @@ import ./letters { soft_hyphen }
 // Some bytes of a text.
 pub data Span { start: Size, end: Size } where start <= end
 
+pub fn Span.text_in(self, text: Str) -> Str? { text.slice(@start, @end) }
+
 pub fn is_apostrophe(c: Char) -> Bool { c is '\'' | '’' | '‘' | 'ʼ' | '´' | '`' }
 
 // Endings can follow an apostrophe or a closing quote, as in Ankara'da and “ev”de.

@@ -29,6 +29,15 @@ table renaming(sought: Casing, replacement: Casing) -> Renaming {
 pub type Search { finder: Finder, replacement: Noun, renaming: Renaming }
 
 pub fn Search.new(sought: Term, replacement: Term, grammar: Grammar) -> Search {
+  claim result.finder.noun == Noun(sought.word, grammar)
+  claim result.replacement == Noun(replacement.word, grammar)
+  claim every reading in result.finder.forms { reading.analysis.is_allowed_by(grammar) }
+  claim every analysis: Analysis {
+    if analysis.is_allowed_by(grammar) {
+      any reading in result.finder.forms { reading.analysis == analysis }
+    }
+  }
+
   Search {
     finder: Finder(Noun(sought.word, grammar), grammar),
     replacement: Noun(replacement.word, grammar),
@@ -38,9 +47,31 @@ pub fn Search.new(sought: Term, replacement: Term, grammar: Grammar) -> Search {
 
 // Returns the matches in order.
 pub fn Search.run(self, text: Str) -> List<Match> {
+  // Each match is a word that's a form of the noun, and is offered just its own replacements.
+  claim every found in result { prose.words(text).has(found.span) and @is_right(found, text) }
+
+  // Every such word is a match.
+  claim every span in prose.words(text) {
+    if span.text_in(text) is some(word) and @is_form(word) {
+      any found in result { found.span == span }
+    }
+  }
+
   var matches = List<Match>(), known = Map<(Text, Bool), Frozen<List<Choice>>>()
   var line_number = 1, counted = 0
-  for span in prose.words(text) {
+  spans = prose.words(text)
+  for at, span in spans {
+    invariant every key, offered in known {
+      @offers(offered.value, key.0) and offered.value.is_empty() != @is_form(key.0)
+    }
+
+    invariant every each in matches { spans.has(each.span) and @is_right(each, text) }
+    invariant every done in spans[..at] {
+      if done.text_in(text) is some(seen) and @is_form(seen) {
+        any each in matches { each.span == done }
+      }
+    }
+
     word = text[span.start..span.end]
     loses_capital = @renaming is :from_name and not prose.calls_for_capital(text, span.start)
     found = known.get_or_insert_by(
@@ -70,23 +101,67 @@ pub fn Search.near_misses(self, text: Str) -> List<Text> {
 
 // Returns the word as the finder spells its forms.
 fn spelling_of(written: [Char]) -> Letters {
+  claim result == written.map(c => plain(c))
+
   letters.lowercase(written).map(c => if sets_off_endings(c) { apostrophe } else { c })
 }
 
 fn Search.choices_for(self, word: Str, loses_capital: Bool) -> List<Choice> {
-  written = letters.of(word)
-  choices.merge(@finder.readings(spelling_of(written)).map(reading => {
-    rebuilt = @rebuild(written, reading, loses_capital)
+  claim @offers(result, word)
+  claim result.is_empty() != @is_form(word)
 
-    // A word whose letters don't change keeps its bytes too.
-    Candidate {
-      text: if rebuilt == written { word } else { Text.from_chars(rebuilt) },
-      reason: reading.analysis.describe(),
+  written = letters.of(word)
+  readings = @finder.readings(spelling_of(written))
+  prove every reading in readings {
+    @finder.forms.has(reading) and @reads_as(word, reading.analysis)
+  }
+
+  prove every reading in @finder.forms {
+    if @reads_as(word, reading.analysis) { readings.has(reading) }
+  }
+
+  candidates = readings.map(reading => @candidate(word, written, reading, loses_capital))
+  prove every at, reading in readings {
+    @keeps_endings(candidates[at].text, word, reading.analysis)
+  }
+
+  merged = choices.merge(candidates)
+  prove every at, reading in readings {
+    any choice in merged {
+      choice.text == candidates[at].text and @keeps_endings(choice.text, word, reading.analysis)
     }
-  }))
+  }
+
+  prove every choice in merged {
+    any reading in readings { @keeps_endings(choice.text, word, reading.analysis) }
+  }
+
+  merged
+}
+
+fn Search.candidate(
+  self,
+  word: Str,
+  written: [Char],
+  reading: Reading,
+  loses_capital: Bool,
+) -> Candidate {
+  proved require written == letters.in_word(word)
+
+  claim @keeps_endings(result.text, word, reading.analysis)
+
+  rebuilt = @rebuild(written, reading, loses_capital)
+
+  // A word whose letters don't change keeps its bytes too.
+  Candidate {
+    text: if rebuilt == written { word } else { letters.to_text(rebuilt) },
+    reason: reading.analysis.describe(),
+  }
 }
 
 fn Search.rebuild(self, written: [Char], reading: Reading, loses_capital: Bool) -> Letters {
+  claim @is_replacement_with(result, reading.analysis)
+
   // This is the word's own kind of apostrophe or quote, if it has one.
   mark = written.first_where(c => sets_off_endings(c)) else apostrophe
   form = @replacement.inflect(@place_mark(reading.analysis, not prose.is_apostrophe(mark)))
@@ -102,6 +177,8 @@ fn Search.rebuild(self, written: [Char], reading: Reading, loses_capital: Bool) 
 
 // A closing quote always stays, but an apostrophe comes and goes with a name.
 fn Search.place_mark(self, analysis: Analysis, is_quote: Bool) -> Analysis {
+  claim result.has_endings_of(analysis)
+
   renamed = match @renaming {
     :to_name if not is_quote => analysis.for_name()
     :from_name if not is_quote => analysis.without_apostrophe()
@@ -132,4 +209,67 @@ fn carry_capitals(written: [Char], before: Form, after: Form) -> List<Bool> {
   }
 
   capitals
+}
+
+// What a search has to return.
+
+spec fn Search.is_right(self, found: Match, text: Str) -> Bool {
+  found.span.text_in(text) is some(word) and @is_form(word) and @offers(found.choices.value, word)
+}
+
+spec fn Search.is_form(self, word: Str) -> Bool {
+  any reading in @finder.forms { @reads_as(word, reading.analysis) }
+}
+
+// The sought noun's stem and these endings account for every letter.
+spec fn Search.reads_as(self, word: Str, analysis: Analysis) -> Bool {
+  opaque
+  letters.in_word(word).map(c => plain(c)) == @finder.noun.spelling_with(analysis)
+}
+
+// Each way to read the word has a choice, each choice comes from one, and no two are the same.
+spec fn Search.offers(self, offered: [Choice], word: Str) -> Bool {
+  opaque
+  has_each = every reading in @finder.forms {
+    if @reads_as(word, reading.analysis) {
+      any choice in offered { @keeps_endings(choice.text, word, reading.analysis) }
+    }
+  }
+
+  has_no_other = every choice in offered {
+    any reading in @finder.forms {
+      @reads_as(word, reading.analysis) and @keeps_endings(choice.text, word, reading.analysis)
+    }
+  }
+
+  has_each and has_no_other and every i in 0..offered.size {
+    every j in 0..i { offered[i].text != offered[j].text }
+  }
+}
+
+// The second case is a word that's already right, and is left as it's stored.
+spec fn Search.keeps_endings(self, new_word: Str, word: Str, analysis: Analysis) -> Bool {
+  opaque
+  @is_replacement_with(new_word.chars.remaining(), analysis)
+    or (new_word == word and @is_replacement_with(letters.in_word(word), analysis))
+}
+
+// These letters are the new noun with the same plural, possessive and case.
+spec fn Search.is_replacement_with(self, written: [Char], analysis: Analysis) -> Bool {
+  any marked: Analysis {
+    marked.has_endings_of(analysis) and is_spelled_as(written, @replacement.spelling_with(marked))
+  }
+}
+
+spec fn is_spelled_as(written: [Char], spelling: [Char]) -> Bool {
+  written.size == spelling.size
+    and every at in 0..written.size { plain(written[at]) == plain(spelling[at]) }
+}
+
+// A letter without its capital, and any apostrophe or closing quote as the plain one.
+spec fn plain(c: Char) -> Char {
+  // So neither finding nor rebuilding takes one i for the other.
+  claim (result == 'i') == (c is 'i' | 'İ') and (result == 'ı') == (c is 'ı' | 'I')
+
+  if sets_off_endings(c) { apostrophe } else { letters.lower(c) }
 }
