@@ -147,6 +147,24 @@ fn App.warn_of_no_match(edit self) {
 
 // Begins a review of the matches, or says why it can't.
 fn App.start_review(edit self, listed: Grammar) {
+  // It searches the worksheet for the nouns as they were typed, and reviews all that's found.
+  claim before Search.new(from, to, table) {
+    from == Term(old @sought.text)
+      and to == Term(old @replacement.text)
+      and identical(table, listed)
+  }
+
+  claim every Search.run(_, searched) returned found {
+    searched == @worksheet.area.text()
+      and (found.is_empty()
+        or (@reviewing is some(current)
+          and current.review.text.value == searched
+          and current.review.matches.value == found
+          and every decision in current.review.decisions { decision is :open }))
+  }
+
+  claim identical(@worksheet, old @worksheet)
+
   sought = @read_term(@sought.text) else return
   replacement = @read_term(@replacement.text) else return
   text = @worksheet.area.text()
@@ -202,6 +220,17 @@ pub fn App.approve_selected(edit self) {
 
 // Makes the approved changes and ends the review. Returns false if there are none.
 pub fn App.apply_review(edit self) -> Bool {
+  claim result
+    == (old @reviewing is some(was)
+      and any decision in was.review.decisions { decision is :approved(_) })
+  claim if result {
+    old @reviewing is some(was)
+      and @worksheet.area.text() == was.review.mended()
+      and @reviewing is none
+  } else {
+    identical(@worksheet, old @worksheet)
+  }
+
   current = @reviewing else return false
   review = current.review
   first = review.decisions.find_where(decision => decision is :approved(_)) else {
@@ -222,6 +251,8 @@ pub fn App.apply_review(edit self) -> Bool {
 }
 
 pub fn App.cancel_review(edit self) {
+  claim @worksheet.area.text() == (old @worksheet).area.text() and @reviewing is none
+
   edit area = @worksheet.area
   current = @reviewing.take() else return
   area.move_to(current.review.matches.value[current.selected].span.start)

@@ -37,6 +37,8 @@ pub fn TextArea.move_to_line(edit self, line_number: Int) {
 
 // This is one step to undo.
 pub fn TextArea.set_text(edit self, text: Str, cursor: Size) {
+  claim @text() == text
+
   @editor.set_text(text[..cursor], text[cursor..])
   @goal_column = none
 }

@@ -166,3 +166,59 @@ test "no keys break the screen, or edit the text under a review" (
     if teacher.app.reviewing is some(current) { expect current.review.text.value == teacher.text() }
   }
 }
+
+type ReviewKey = yes | no | yes_to_all | first | second | third | previous | next
+
+table typed_for(key: ReviewKey) -> Str {
+  :yes        => "y"
+  :no         => "n"
+  :yes_to_all => "a"
+  :first      => "1"
+  :second     => "2"
+  :third      => "3"
+  :previous   => up
+  :next       => down
+}
+
+test "after any keys in a review, just the approved words change" (
+  keys: List<ReviewKey>,
+  applies: Bool,
+) {
+  words = ["Evi", "eve", "evin", "EVDE"]
+  offered: List<List<Text>> = [["Odayı", "Odası"], ["odaya"], ["odanın", "odan"], ["ODADA"]]
+  gap = ",\tevet…\n"
+  var teacher = Teacher(words.join(gap)), at = 0
+
+  // What each word is to become, or none until that's decided.
+  var decided: List<Text?> = [none, none, none, none]
+  _ = teacher.replace("ev", "oda")
+  for key in keys {
+    _ = teacher.press(typed_for(key))
+    answer: Text? = match key {
+      :yes if offered[at].size == 1 => offered[at][0]
+      :no => words[at]
+      :first => offered[at].get(0)
+      :second => offered[at].get(1)
+      else => none
+    }
+
+    if answer is not none { decided[at] = answer }
+    if answer is not none or key is :next { at = min(at + 1, words.size - 1) }
+    if key is :previous { at = max(at - 1, 0) }
+    for index, texts in offered {
+      if key is :yes_to_all and texts.size == 1 { decided[index] = decided[index] else texts[0] }
+    }
+  }
+
+  _ = teacher.press(if applies { enter } else { escape })
+  approved = List.filled_by(words.size, index => decided[index] else Text(words[index]))
+  expect teacher.text() == if applies { approved.join(gap) } else { words.join(gap) }
+}
+
+test "the keys of a review do nothing behind the question about quitting" {
+  var teacher = Teacher("ev")
+  _ = teacher.press("bu ")
+  _ = teacher.replace("ev", "okul")
+  expect teacher.press("{ctrl('c')}ya1{enter}").contains("Save your changes")
+  expect teacher.press(escape).contains("0 of 1 approved") and teacher.text() == "bu ev"
+}
