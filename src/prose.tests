@@ -21,3 +21,33 @@ test "where a capital is called for" {
   expect is_capital_after(each("", "— ", "Geldi. ", "Başlık\n", "a) ", "Dedi ki: ", "O, \"", "O “"))
   expect not is_capital_after(each("Dün ", "Dün, ", "Dün (salı) ", "\"Gel\" dedi "))
 }
+
+// Whether the character is a letter, or a mark with a letter on each side.
+fn is_inside(chars: [Char], at: Int) -> Bool {
+  is_letter = [at - 1, at, at + 1].map(each => chars.get(each) is some('e' | 'ş' | '7'))
+  is_letter[1] or (chars.get(at) is some('\'' | '”') and is_letter[0] and is_letter[2])
+}
+
+test "every short text is split where a plain rule splits it" {
+  alphabet = "eş7'” …".char_list()
+  size = each(0..=6)
+  for number in 0..alphabet.size.pow(size) {
+    chars = List.filled_by(size, at => alphabet[number / alphabet.size.pow(at) % alphabet.size])
+    var expected = List<Span>(), start = 0, end = 0
+    for at, c in chars {
+      end += c.utf8_size()
+      if not is_inside(chars, at) {
+        start = end
+      } else if not is_inside(chars, at + 1) {
+        expected.push(Span { start, end })
+      }
+    }
+
+    text = Text.from_chars(chars)
+    expect (text, words(text)) == (text, expected)
+  }
+}
+
+test "each way to end a sentence or open a quotation calls for a capital" {
+  expect is_capital_after(each("Gel! ", "Geldi mi? ", "Geldi… ", "O «", "(bir)\nb) "))
+}
