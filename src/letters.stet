@@ -75,12 +75,7 @@ pub spec fn in_word(word: Str) -> [Char] {
 pub fn to_text(word: [Char]) -> Text {
   claim result.chars.remaining() == word
 
-  text = Text.from_chars(word)
-  spec decoded = text.chars.remaining()
-  prove decoded.map(c => Int(u32(c))) == word.map(c => Int(u32(c)))
-  prove decoded.size == word.size
-  prove every at in 0..word.size { decoded.map(c => Int(u32(c)))[at] == Int(u32(word[at])) }
-  text
+  Text.from_chars(word)
 }
 
 pub fn lowercase(word: [Char]) -> Letters {

@@ -14,7 +14,6 @@ pub proof fn crlf_is_restored(text: [u8]) {
     crlf_is_restored(rest)
     counts_line_feeds(rest)
     prove text[at] == '\r' and text[at + 1] == '\n'
-    prove text == line + ['\r', '\n'] + rest
     prove text.count_of('\n') == line.count_of('\n') + 1 + rest.count_of('\n')
     if not line.has('\n') { restores_first_line(line, rest.replace("\r\n", "\n")) }
   }
@@ -24,13 +23,7 @@ proof fn counts_line_feeds(text: [u8]) {
   decreases text.size
   claim text.count_occurrences("\n") == text.count_of('\n')
 
-  prove every at in 0..text.size { appears_at(text, "\n", at) == (text[at] == '\n') }
-
-  if text.find_bytes("\n") is some(at) {
-    counts_line_feeds(text[at + 1..])
-    prove not text[..at].has('\n')
-    prove text == text[..at] + ['\n'] + text[at + 1..]
-  }
+  if text.find_bytes("\n") is some(at) { counts_line_feeds(text[at + 1..]) }
 }
 
 proof fn restores_first_line(line: [u8], rest: [u8]) {
@@ -40,6 +33,4 @@ proof fn restores_first_line(line: [u8], rest: [u8]) {
 
   text = line + ['\n'] + rest
   prove appears_at(text, "\n", line.size)
-  prove every at in 0..line.size { not appears_at(text, "\n", at) }
-  prove text.find_bytes("\n") == line.size
 }
