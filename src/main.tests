@@ -240,3 +240,15 @@ test "a wrong option exits with 2" with scenarios {
     expect run_command(each("", "sheet.txt --table easy.txt")).exit_code == 2
   })
 }
+
+test "a file that can't be read isn't taken for a new one" with scenarios {
+  scenarios.run(main, autostart: false, settings: [home], () => {
+    write_file("sheets/first.txt", "ev")
+    program = start_command(each("sheets", "new.txt --endings sheets"), has_terminal: true)
+    expect program.wait_for_exit(1s) == 1
+  })
+}
+
+test "printed work keeps its tabs, and can't clear the screen" {
+  expect printable("bir\tiki") == "bir\tiki" and not printable("\x1b[2J").contains("\x1b")
+}

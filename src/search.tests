@@ -124,3 +124,24 @@ test "words that only begin like the noun are listed" {
   expect search_for("kitap", "ev").near_misses("kitapçı kitabı kitapçı kit Kitabevi kıtapçı")
     == ["kitapçı", "Kitabevi"]
 }
+
+test "each kind of row that a teacher adds is used" {
+  rows = """
+    şerit | şerid-
+    kristal | front
+    huzurevi | compound of huzurev
+    madensuyu | compound of madensu, madensuy-
+    twitter | back
+    """
+  listed = grammar.parse(grammar.standard_text + rows)
+  (word, expected) = each(
+    ("şerit", "şeridim şeritlerde"),
+    ("kristal", "kristalim kristallerde"),
+    ("huzurevi", "huzurevim huzurevlerinde"),
+    ("madensuyu", "madensuyum madensularında"),
+    ("Twitter", "Twitter'ım Twitterlarda"),
+  )
+  matches = Search(Term("ev"), Term(word), listed).run("evim evlerde")
+  expect matches.flat_map(found => found.choices.value.map(choice => choice.text)).join(" ")
+    == expected
+}
