@@ -4,6 +4,8 @@
 - The spec names plural, possessive and case endings. So 'evdeki' and 'evdir' aren't matches for
   'ev' until the teacher adds those endings to the table. Should they be there from the start?
 - The spec doesn't say what language the screens are in. They're in English, as the spec is.
+- A compound name takes another possessive with no apostrophe, as in 'Kocaelimiz'. The common
+  spelling Kocaeli'miz is listed as not matched. Should it match?
 
 ## Rules that must always hold
 1. **Only my noun is found.** A word matches only if the stem and listed endings account for every
