@@ -208,6 +208,8 @@ test "after any keys in a review, just the approved words change" (
     for index, texts in offered {
       if key is :yes_to_all and texts.size == 1 { decided[index] = decided[index] else texts[0] }
     }
+
+    if key is :yes_to_all { at = decided.find_where(word => word is none) else at }
   }
 
   _ = teacher.press(if applies { enter } else { escape })
