@@ -75,7 +75,14 @@ pub spec fn in_word(word: Str) -> [Char] {
 pub fn to_text(word: [Char]) -> Text {
   claim result.chars.remaining() == word
 
-  Text.from_chars(word)
+  text = Text.from_chars(word)
+
+  // from_chars only claims that the code points agree, so compare those one at a time.
+  prove every at in 0..word.size {
+    text.chars.remaining().map(c => Int(u32(c)))[at] == Int(u32(word[at]))
+  }
+
+  text
 }
 
 pub fn lowercase(word: [Char]) -> Letters {
