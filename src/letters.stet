@@ -78,8 +78,11 @@ pub fn to_text(word: [Char]) -> Text {
   text = Text.from_chars(word)
 
   // from_chars only claims that the code points agree, so compare those one at a time.
-  prove every at in 0..word.size {
-    text.chars.remaining().map(c => Int(u32(c)))[at] == Int(u32(word[at]))
+  prove text.chars.remaining() == word by {
+    codes = text.chars.remaining().map(c => Int(u32(c)))
+    prove codes == word.map(c => Int(u32(c)))
+    prove text.chars.remaining().size == word.size
+    prove every at in 0..word.size { codes[at] == Int(u32(word[at])) }
   }
 
   text
