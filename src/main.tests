@@ -252,3 +252,21 @@ test "a file that can't be read isn't taken for a new one" with scenarios {
 test "printed work keeps its tabs, and can't clear the screen" {
   expect printable("bir\tiki") == "bir\tiki" and not printable("\x1b[2J").contains("\x1b")
 }
+
+test "typing on after a save doesn't overwrite another program's work" with scenarios {
+  scenarios.run(main, autostart: false, settings: [home], () => {
+    program = open_worksheet("ev")
+    write_file("sheet.txt", "okul")
+    program.type_text("bu{ctrl('s')} sonra")
+    scenarios.wait(1s)
+    expect read_file("sheet.txt") == "okul" and screen(program).contains("has changed")
+  })
+}
+
+test "typing on after Ctrl-C doesn't throw the work away" with scenarios {
+  scenarios.run(main, autostart: false, settings: [home], () => {
+    program = open_worksheet("ev")
+    program.type_text("bu {ctrl('c')}evde")
+    expect program.wait_for_exit(1s) is none and screen(program).contains("Save your changes")
+  })
+}
