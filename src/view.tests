@@ -1,6 +1,6 @@
 // A Session runs the view with no terminal.
 import system { FakeDisk }
-import ./keys { ctrl, ctrl_end, down, enter, escape, left, right, up }
+import ./keys { backspace, ctrl, ctrl_end, down, enter, escape, left, right, up }
 
 with Fs, Disk, FileInfo, FileControl = FakeDisk.new()
 
@@ -223,4 +223,24 @@ test "the keys of a review do nothing behind the question about quitting" {
   _ = teacher.replace("ev", "okul")
   expect teacher.press("{ctrl('c')}ya1{enter}").contains("Save your changes")
   expect teacher.press(escape).contains("0 of 1 approved") and teacher.text() == "bu ev"
+}
+
+// Every key that she may press while she thinks that she's still editing.
+fn editing_keys() -> List<Text> {
+  var keys: List<Text> = [enter, "\t", backspace, up, down, left, right]
+  for code in 32..127 { keys.push("{Char(u8(code))}") }
+  for letter in "çğıöşüÇĞİÖŞÜ".chars { keys.push("{letter}") }
+  for letter in "acfnqstvxyz".bytes { keys.push(ctrl(letter)) }
+  keys
+}
+
+test "no key for editing answers a question in a way that loses work" {
+  var teacher = Teacher("ev")
+  Fs.files["sheet.txt"] = copy "okul".bytes
+  (asking, question) =
+    each((ctrl('s'), "has changed"), (ctrl('q'), "Save your"), (ctrl('c'), "Save your"))
+  expect teacher.press("bu {asking}").contains(question)
+  keys = editing_keys()
+  _ = teacher.press(keys[each(0..keys.size)] + enter)
+  expect Fs.files.get("sheet.txt") == "okul".bytes and not teacher.app.discards_unsaved
 }
