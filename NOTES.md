@@ -38,5 +38,7 @@
 - A file has to be UTF-8. Its byte-order mark and line breaks are kept, and a missing file is
   created by the first save.
 - If another program has changed a file since it was opened or saved, a save asks first.
+- No key for editing answers a question in a way that loses work. Overwriting takes Ctrl-O, and
+  discarding takes Ctrl-D.
 - The editor doesn't quit while approved changes are waiting to be applied or dropped.
 - It exits with 0 after a quit, 1 if it can't open a file or the terminal, and 2 for a wrong option.

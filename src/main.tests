@@ -69,7 +69,7 @@ test "quitting asks about unsaved work" with scenarios {
     program.type_text(escape)
     expect becomes_true(2s, () => not screen(program).contains("Save your changes"))
     press(program, ctrl('q'), "Save your changes")
-    (key, kept) = each(("s", "bu ev"), ("d", "ev"))
+    (key, kept) = each(("s", "bu ev"), (ctrl('d'), "ev"))
     program.type_text(key)
     expect program.wait_for_exit(1s) == 0 and read_file("sheet.txt") == kept
   })
@@ -95,7 +95,7 @@ test "of two editors that save at once, the second asks before it overwrites" wi
     late = if screen(editors[0]).contains("has changed") { 0 } else { 1 }
     press(editors[1 - late], "", "Saved sheet.txt.")
     expect read_file("sheet.txt") == "{1 - late}ev"
-    press(editors[late], "o", "Saved sheet.txt.")
+    press(editors[late], ctrl('o'), "Saved sheet.txt.")
     expect read_file("sheet.txt") == "{late}ev"
   })
 }
@@ -166,7 +166,7 @@ test "work that can't be kept is printed" with scenarios {
 test "quitting keeps a copy unless the work is discarded" with scenarios {
   scenarios.run(main, autostart: false, settings: [home], () => {
     program = open_worksheet("ev")
-    (key, copies) = each(("k", 1), ("d", 0))
+    (key, copies) = each(("k", 1), (ctrl('d'), 0))
     program.type_text("bu {ctrl('q')}{key}")
     expect program.wait_for_exit(1s) == 0 and read_file("sheet.txt") == "ev"
     expect scenarios.count_files_containing("bu ev") == copies

@@ -119,12 +119,14 @@ fn field(name: Str, title: Str, edit typed: Field) -> Bool {
   is_entered
 }
 
+// She may type on without seeing a question. So here and below, the answer that loses work is a key
+// that she doesn't edit with.
 fn quit_dialog(edit app: App) {
   ui.dialog("quit", "Save your changes before quitting?", width: :fixed(60), gap: 1, () => {
     ui.text(app.unsaved_pages().map(page => app.document(page).name()).join("\n"))
     if ui.is_pressed(:char('s'), help: "save") and app.save_all() { ui.quit() }
     if ui.is_pressed(:char('k'), help: "keep a copy") { ui.quit() }
-    if ui.is_pressed(:char('d'), help: "discard") {
+    if ui.is_pressed(:char('d'), mods: :ctrl, help: "discard") {
       app.discards_unsaved = true
       ui.quit()
     }
@@ -139,7 +141,10 @@ fn overwrite_dialog(edit app: App, page: Page) {
     ui.text(
       "Another program has written {app.document(page).name()}. Saving would replace what it wrote."
     )
-    if ui.is_pressed(:char('o'), help: "overwrite") { _ = app.save(page, overwrites_changes: true) }
+    if ui.is_pressed(:char('o'), mods: :ctrl, help: "overwrite") {
+      _ = app.save(page, overwrites_changes: true)
+    }
+
     if ui.is_pressed(:escape, help: "go back") { app.dialog = none }
     ui.key_help()
   })
