@@ -145,3 +145,12 @@ test "each kind of row that a teacher adds is used" {
   expect matches.flat_map(found => found.choices.value.map(choice => choice.text)).join(" ")
     == expected
 }
+
+test "a character that can't be seen neither hides a word nor splits one" {
+  expect offered("ev", "okul", "✔\u{fe0f}Evde") == "✔\u{fe0f}Okulda"
+  expect offered("ev", "okul", "ev\u{200b}lat ev\u{200e}lerde") == "ev\u{200b}lat okullarda"
+}
+
+test "an i with a separate dot is a dotted i" {
+  expect offered("iş", "okul", "i\u{307}şte") == "okulda"
+}
