@@ -154,3 +154,27 @@ test "a character that can't be seen neither hides a word nor splits one" {
 test "an i with a separate dot is a dotted i" {
   expect offered("iş", "okul", "i\u{307}şte") == "okulda"
 }
+
+// A soft hyphen, spaces and joiners of no width, marks of direction, and an emoji's selectors.
+const unseen =
+  "\u{ad}\u{200b}\u{200c}\u{200d}\u{2060}\u{feff}\u{200e}\u{202c}\u{2069}\u{fe0e}\u{fe0f}"
+
+test "texts that look the same are mended the same" {
+  text = "İşte ✔işlerde, işçi “iş”i iş'e giriş iş2 ış."
+  expected = "Okulda ✔okullarda, işçi “okul”u okul'a giriş iş2 ış."
+  decomposed = unicode.nfd(text)
+  chars = each(Text(text), decomposed, decomposed.replace("i", "i\u{307}")).char_list()
+  for extra in unseen.chars {
+    for at in 0..=chars.size {
+      if chars.get(at) is some('\u{300}'..='\u{36f}') { continue }  // That's inside a letter.
+      mended = offered("iş", "okul", Text.from_chars(chars[..at] + [extra] + chars[at..]))
+      expect unicode.nfc(mended.replace("{extra}", "").replace("i\u{307}", "i")) == expected
+    }
+  }
+}
+
+test "what can't be seen beside a word is kept" {
+  for extra in unseen.chars {
+    expect offered("ev", "okul", "{extra}eve{extra}") == "{extra}okula{extra}"
+  }
+}
