@@ -22,8 +22,8 @@
 - A word is letters and digits. A hyphen or an underscore ends it, so `ev___` matches and `ev2`
   doesn't. An apostrophe or a closing quote between letters doesn't end it.
 - â, î and û are letters of their own, so 'kâğıt' doesn't find 'kağıt'.
-- A letter that's stored as two code points counts as one, and a soft hyphen is passed over. A word
-  whose letters change has neither afterward.
+- A letter that's stored as two code points counts as one, and a character that can't be seen, such
+  as a soft hyphen, is passed over. A word whose letters change has neither inside it afterward.
 - Each noun that's typed is one word with a vowel, in Turkish letters or q, w and x.
 - A search ignores capitals, even for a name: 'Deniz' finds 'denize' too.
 - A noun that's typed all in capitals isn't a name, so 'ŞEHİR' to 'Ankara' gives Ankara'da.

@@ -56,20 +56,21 @@ spec fn has_same_dots(a: [Char], b: [Char]) -> Bool {
   }
 }
 
-pub const soft_hyphen = '\u{ad}'
-
-// Returns one Char for each letter, even if its dot or cedilla was stored apart from it.
+// Returns one Char for each letter, even if its dot or cedilla was stored apart from it. What can't
+// be seen, such as a soft hyphen, is left out.
 pub fn of(word: Str) -> Letters {
   claim result == in_word(word)
 
-  unicode.nfc(word).char_list().filter(c => c != soft_hyphen)
+  // A program that doesn't know Turkish makes İ small as an i and a dot, which NFC leaves apart.
+  composed = unicode.nfc(word).replace("i\u{307}", "i")
+  composed.char_list().filter(c => not unicode.is_default_ignorable(c))
 }
 
 pub spec fn in_word(word: Str) -> [Char] {
   opaque
-  composed = unicode.nfc_spec(word).utf8() else return []
+  composed = unicode.nfc_spec(word).replace("i\u{307}", "i").utf8() else return []
   if composed.size > Size.max_items() { return [] }  // No real text is so long.
-  composed.chars.remaining().filter(c => c != '\u{ad}')
+  composed.chars.remaining().filter(c => not unicode.is_default_ignorable(c))
 }
 
 pub fn to_text(word: [Char]) -> Text {

@@ -1,6 +1,5 @@
 // Where the words and sentences of a text are.
 import unicode
-import ./letters { soft_hyphen }
 
 // Some bytes of a text.
 pub data Span { start: Size, end: Size } where start <= end
@@ -15,26 +14,22 @@ pub fn sets_off_endings(c: Char) -> Bool { is_apostrophe(c) or c is '"' | '”' 
 // Digits and accents count, so that no noun is found inside a longer word.
 fn is_in_word(c: Char) -> Bool {
   if sets_off_endings(c) { return false }
-  unicode.is_letter(c)
-    or unicode.is_digit(c)
-    or unicode.category(c) is :nonspacing_mark
-    or c == soft_hyphen
+  unicode.is_letter(c) or unicode.is_digit(c) or unicode.category(c) is :nonspacing_mark
 }
 
+// A character that can't be seen neither begins a word nor ends one.
 pub fn words(text: Str) -> List<Span> {
-  var spans = List<Span>()
-
-  // Where the next character has to be to continue the last word.
-  var joins_at: Int? = none
+  var spans = List<Span>(), follows_letter = false, continues_word = false
   for (at, c) in unicode.char_indices(text) {
-    end = at + c.utf8_size()
-    if is_in_word(c) {
-      start = if joins_at == at and spans.pop() is some(last) { last.start } else { at }
-      spans.push(Span { start, end })
-      joins_at = end
-    } else if sets_off_endings(c) and spans.last()?.end == at {
-      joins_at = end
+    if unicode.is_default_ignorable(c) { continue }
+    is_letter = is_in_word(c)
+    if is_letter {
+      start = if continues_word and spans.pop() is some(last) { last.start } else { at }
+      spans.push(Span { start, end: at + c.utf8_size() })
     }
+
+    continues_word = is_letter or (follows_letter and sets_off_endings(c))
+    follows_letter = is_letter
   }
 
   spans
