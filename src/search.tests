@@ -178,3 +178,10 @@ test "what can't be seen beside a word is kept" {
     expect offered("ev", "okul", "{extra}eve{extra}") == "{extra}okula{extra}"
   }
 }
+
+test "a name's capital stays at the start of an item, a quotation or a page" {
+  expect offered("Ali", "çocuk", "1- Ali geldi") == "1- Çocuk geldi"
+  expect offered("Ali", "çocuk", "(a) Ali (b) Ali") == "(a) Çocuk (b) Çocuk"
+  expect offered("Ali", "çocuk", "O, ‘Ali geldi’ dedi") == "O, ‘Çocuk geldi’ dedi"
+  expect offered("Ali", "çocuk", "Başlık\x0cAli") == "Başlık\x0cÇocuk"
+}

@@ -244,3 +244,8 @@ test "no key for editing answers a question in a way that loses work" {
   _ = teacher.press(keys[each(0..keys.size)] + enter)
   expect Fs.files.get("sheet.txt") == "okul".bytes and not teacher.app.discards_unsaved
 }
+
+test "a poem from a word processor doesn't push a choice off the screen" {
+  var teacher = Teacher("{"çok\x0b".repeat(20)}evi")
+  expect teacher.replace("ev", "oda").contains("2 odası")
+}
