@@ -1,3 +1,5 @@
+import extra/tui
+
 fn words_of(text: Str) -> Text {
   words(text).map(span => text[span.start..span.end]).join("|")
 }
@@ -50,4 +52,53 @@ test "every short text is split where a plain rule splits it" {
 
 test "each way to end a sentence or open a quotation calls for a capital" {
   expect is_capital_after(each("Gel! ", "Geldi mi? ", "Geldi… ", "O «", "(bir)\nb) "))
+}
+
+// The screen decides what a line is, so these come from the code that wraps it.
+fn line_breaks_on_screen() -> List<Text> {
+  var breaks: List<Text> = ["\r\n"]
+  for code in 0..0x2100 {
+    c = Char.of(u32(code)) else panic("it's below the surrogates")
+    if tui.wrap([tui.Run { text: "a{c}b" }], 80).size > 1 { breaks.push("{c}") }
+  }
+
+  breaks
+}
+
+test "whatever begins a line on the screen begins a sentence" {
+  breaks = line_breaks_on_screen()
+  expect breaks.has("\n") and breaks.has("\u{2028}")
+  for gap in breaks {
+    expect (gap, is_capital_after("bir{gap}")) == (gap, true)
+    text = "bir{gap}bu ev iyi{gap}üç"
+    expect sentence_around(text, words(text)[2], 100).span.text_in(text) == "bu ev iyi"
+  }
+}
+
+test "every style of list calls for a capital, wherever its item stands" {
+  place = each("", "Başlık\n", "Başlık\n  ", "elma   ", "elma\t")
+  for label in ["1", "12", "a", "Ç", "C\u{327}", "IV", "iii"] {
+    for style in ["#. ", "#) ", "#)", "#- ", "#-", "# - ", "# – ", "#-) ", "(#) ", "[#] ", "#\t"] {
+      before = place + style.replace("#", label)
+      expect (before, is_capital_after(before)) == (before, true)
+    }
+  }
+
+  for bullet in ["• ", "1\u{fe0f}\u{20e3} "] { expect is_capital_after(place + bullet) }
+}
+
+test "an opening quote calls for a capital, and a closing one doesn't" {
+  for pair in ["“”", "‘’", "«»", "\"\"", "''"] {
+    [opening, closing] = pair.char_list() else panic("it's a pair")
+    expect is_capital_after("O, {opening}")
+    expect not is_capital_after("O, {opening}gel{closing} ")
+  }
+}
+
+test "what only looks like a label doesn't call for a capital" {
+  expect not is_capital_after(each("Dün 3 ", "Dün o ", "Dün o, ", "Ayşe-", "Ayşe - ", "Dün ("))
+}
+
+test "what can't be seen makes no difference to a capital" {
+  expect is_capital_after(each("✔\u{fe0f} ", "a\u{200b}) ", "O, \"\u{200e}", "Geldi. \u{ad}"))
 }
