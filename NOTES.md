@@ -32,7 +32,7 @@
 - No apostrophe or quote splits a compound. It's Kocaeli'nde but Kocaelimizde, and a closing quote
   moves past the possessive, so “ev”imde becomes “buzdolabım”da.
 - A common noun that replaces a name keeps the capital only at the start of a sentence, a line, a
-  quotation or an item of a list.
+  quotation or an item of a list. Any dot counts as a sentence's end, even the one in 'Dr. Ali'.
 - A noun has at most one row of exceptions.
 - A table with a mistake can be saved, but there's no search until it's mended.
 - A file has to be UTF-8. Its byte-order mark and line breaks are kept, and a missing file is

@@ -1,5 +1,6 @@
 // Where the words and sentences of a text are.
 import unicode
+import ./letters
 
 // Some bytes of a text.
 pub data Span { start: Size, end: Size } where start <= end
@@ -13,7 +14,7 @@ pub fn sets_off_endings(c: Char) -> Bool { is_apostrophe(c) or c is '"' | '”' 
 
 // Digits and accents count, so that no noun is found inside a longer word.
 fn is_in_word(c: Char) -> Bool {
-  if sets_off_endings(c) { return false }
+  if sets_off_endings(c) or unicode.is_default_ignorable(c) { return false }
   unicode.is_letter(c) or unicode.is_digit(c) or unicode.category(c) is :nonspacing_mark
 }
 
@@ -35,16 +36,38 @@ pub fn words(text: Str) -> List<Span> {
   spans
 }
 
-fn ends_sentence(c: Char) -> Bool { c is '.' | '!' | '?' | '…' | '\n' }
+// These include the breaks that word processors write.
+fn is_line_break(c: Char) -> Bool { c is '\n'..='\r' | '\u{85}' | '\u{2028}' | '\u{2029}' }
+
+fn ends_sentence(c: Char) -> Bool { c is '.' | '!' | '?' | '…' or is_line_break(c) }
 
 // Whether a word that starts here would have a capital even if it weren't a name. That's so at the
-// start of a sentence, a line, a quotation or an item such as "a)".
+// start of a sentence, a line, a quotation or an item of a list.
 pub fn calls_for_capital(text: Str, at: Size) -> Bool {
-  (earlier, gap) = unicode.split_suffix_where(text[..at], c => not is_in_word(c))
+  (earlier, between) = unicode.split_suffix_where(text[..at], c => not is_in_word(c))
+  gap = between.chars.filter(c => not unicode.is_default_ignorable(c))
   earlier.is_empty()
-    or gap.ends_with("\"")
-    or gap.char_list().any(c => ends_sentence(c) or c is ':' | '“' | '«')
-    or (gap.starts_with(")") and not has_open_parenthesis(earlier))
+    or (gap.last() is some('"' | '\''))
+    or gap.any(c => ends_sentence(c) or c is ':' | '“' | '‘' | '«' | '•')
+    or ends_label(earlier, gap)
+}
+
+// This makes an emoji of the digit before it.
+const keycap = '\u{20e3}'
+
+// Whether the gap makes the word before it an item's label, as in "a)", "(b)", "3-" or "[IV]".
+fn ends_label(earlier: Str, gap: [Char]) -> Bool {
+  mark = gap.first_where(c => c != ' ') else return false
+  if mark == ')' and not has_open_parenthesis(earlier) { return true }
+  if mark is not ')' | ']' | '-' | '–' | '\t' and mark != keycap { return false }
+  (_, word) = unicode.split_suffix_where(earlier, c => is_in_word(c) or sets_off_endings(c))
+  is_label(letters.of(word))
+}
+
+fn is_label(word: [Char]) -> Bool {
+  word.size == 1
+    or (word.size <= 3 and word.all(c => c.is_digit()))  // A longer number is likely to be a year.
+    or word.all(c => c is 'I' | 'V' | 'X' | 'i' | 'v' | 'x')
 }
 
 fn has_open_parenthesis(text: Str) -> Bool {
@@ -59,14 +82,14 @@ pub fn sentence_around(text: Str, word: Span, reach: Size) -> Sentence {
   var end = word.end + text[word.end..].first_bytes(reach).size
   var is_start_cut = start > 0, is_end_cut = end < text.size
   gaps = sentence_gaps(text, start, end)
-  if gaps.last_where(at => at < word.start) is some(gap) {
-    (start, is_start_cut) = (gap + 1, false)
+  if gaps.last_where(each => each.end <= word.start) is some(gap) {
+    (start, is_start_cut) = (gap.end, false)
   } else if is_start_cut and text[start..word.start].bytes.find(' ') is some(space) {
     start += space + 1
   }
 
-  if gaps.first_where(at => at >= word.end) is some(gap) {
-    (end, is_end_cut) = (gap, false)
+  if gaps.first_where(each => each.start >= word.end) is some(gap) {
+    (end, is_end_cut) = (gap.start, false)
   } else if is_end_cut and text[word.end..end].bytes.find_last(' ') is some(space) {
     end = word.end + space
   }
@@ -74,19 +97,21 @@ pub fn sentence_around(text: Str, word: Span, reach: Size) -> Sentence {
   Sentence { span: Span { start, end }, is_start_cut, is_end_cut }
 }
 
-fn sentence_gaps(text: Str, start: Size, end: Size) -> List<Size> {
-  var gaps = List<Size>()
-  for at in start..end {
-    if is_sentence_gap(text, at) { gaps.push(at) }
+fn sentence_gaps(text: Str, start: Size, end: Size) -> List<Span> {
+  var gaps = List<Span>()
+  for (offset, c) in unicode.char_indices(text[start..end]) {
+    at = start + offset
+    if is_line_break(c) or (c == ' ' and is_sentence_over(text[..at])) {
+      gaps.push(Span { start: at, end: at + c.utf8_size() })
+    }
   }
 
   gaps
 }
 
-// Whether this byte is a line break, or the space after a sentence. "3. ev" means the third house.
-fn is_sentence_gap(text: Str, at: Size) -> Bool {
-  if text[at] != ' ' { return text[at] == '\n' }
-  var before = unicode.split_suffix_where(text[..at], c => sets_off_endings(c)).0
+// The dot of a number doesn't count, since "3. ev" means the third house.
+fn is_sentence_over(text: Str) -> Bool {
+  var before = unicode.split_suffix_where(text, c => sets_off_endings(c)).0
   last = before.next_back() else return false
   ends_sentence(last) and not (last == '.' and before.next_back() is some('0'..='9'))
 }

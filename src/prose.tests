@@ -97,6 +97,7 @@ test "an opening quote calls for a capital, and a closing one doesn't" {
 
 test "what only looks like a label doesn't call for a capital" {
   expect not is_capital_after(each("Dün 3 ", "Dün o ", "Dün o, ", "Ayşe-", "Ayşe - ", "Dün ("))
+  expect not is_capital_after(each("Ahmet'e - ", "Okul (1923) "))
 }
 
 test "what can't be seen makes no difference to a capital" {
