@@ -185,3 +185,8 @@ test "a name's capital stays at the start of an item, a quotation or a page" {
   expect offered("Ali", "çocuk", "O, ‘Ali geldi’ dedi") == "O, ‘Çocuk geldi’ dedi"
   expect offered("Ali", "çocuk", "Başlık\x0cAli") == "Başlık\x0cÇocuk"
 }
+
+test "a closing single quote isn't dropped as a name's apostrophe" {
+  expect offered("Ali", "çocuk", "‘Ali’ye bir ek getir.") == "‘Çocuk’a bir ek getir."
+  expect offered("ev", "buzdolabı", "'ev'imde") == "'buzdolabım'da"
+}
