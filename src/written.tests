@@ -171,3 +171,41 @@ test "every kind of apostrophe and closing quote is kept" {
     capitals: :initial,
   }.check()
 }
+
+// Returns the choices for each word, with the closing mark as a *.
+fn choices_in(query: Search, text: Str, closing: Str) -> List<Text> {
+  query.run(text)
+    .map(found => found.choices.value.map(choice => choice.text.replace(closing, "*")).join("/"))
+}
+
+test "single quotes are treated as double ones are" {
+  trial = Trial {
+    sought: look_up(each("isim", "buzdolabı")),
+    replacement: look_up(each("ışık", "kocaeli")),
+    was_name: each(false, true),
+    is_name: each(false, true),
+    mark: "*",
+    capitals: :initial,
+  }
+
+  query = Search(
+    Term(with_initial(trial.sought.word, trial.was_name)),
+    Term(with_initial(trial.replacement.word, trial.is_name)),
+    standard,
+  )
+  words = usages(trial.sought)
+    .filter(usage => usage.mark_at is not none)
+    .map(usage => trial.old_word(usage))
+  (opening, closing) = each(("‘", "’"), ("'", "'"))
+
+  // The quote closes before an ending.
+  named = words.map(word => "<{word} ve Ayşe*ye").join(each(" ", "\n"))
+  expect choices_in(query, named.replace("<", opening).replace("*", closing), closing)
+    == choices_in(query, named.replace("<", "“").replace("*", "”"), "”")
+
+  // The quote closes later, so the mark in the word is an apostrophe.
+  rest = each("", " ve\nAyşe*ye.")
+  quoted = words.map(word => "<{word}{rest}>").join(" ").replace("*", closing)
+  expect choices_in(query, quoted.replace("<", opening).replace(">", closing), closing)
+    == choices_in(query, quoted.replace("<", "“").replace(">", "”"), closing)
+}
