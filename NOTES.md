@@ -31,6 +31,8 @@
 - A name that replaces a common noun takes no apostrophe in the plural: 'Ahmetlere'.
 - No apostrophe or quote splits a compound. It's Kocaeli'nde but Kocaelimizde, and a closing quote
   moves past the possessive, so “ev”imde becomes “buzdolabım”da.
+- The mark in ‘ev’de is a closing quote if a single quote opens just before the word, and nothing
+  later closes it. Otherwise it's an apostrophe.
 - A common noun that replaces a name keeps the capital only at the start of a sentence, a line, a
   quotation or an item of a list. Any dot counts as a sentence's end, even the one in 'Dr. Ali'.
 - A noun has at most one row of exceptions.

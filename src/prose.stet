@@ -36,6 +36,27 @@ pub fn words(text: Str) -> List<Span> {
   spans
 }
 
+// Whether an apostrophe in this word is really a closing quote, as in ‘ev’de. It is if a single
+// quote opens just before the word, and nothing after the word closes it.
+pub fn closes_single_quote(text: Str, word: Span) -> Bool {
+  (before, after) = (text[..word.start], text[word.end..])
+  if not (before.ends_with("‘") or before.ends_with("'")) { return false }
+
+  var follows_letter = true
+  for (at, c) in unicode.char_indices(after) {
+    if is_apostrophe(c) {
+      precedes_letter = after[at + c.utf8_size()..].chars.first() is some(next) and is_in_word(next)
+      opens_another = after[..at].ends_with(" ") or (precedes_letter and not follows_letter)
+      if opens_another { return true }
+      if not precedes_letter { return false }
+    }
+
+    follows_letter = is_in_word(c)
+  }
+
+  true
+}
+
 // These include the breaks that word processors write.
 fn is_line_break(c: Char) -> Bool { c is '\n'..='\r' | '\u{85}' | '\u{2028}' | '\u{2029}' }
 

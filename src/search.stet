@@ -26,6 +26,9 @@ table renaming(sought: Casing, replacement: Casing) -> Renaming {
   _                   | _            => :same_kind
 }
 
+// What the text around a word means for its replacement.
+data Place { loses_capital: Bool, closes_single_quote: Bool }
+
 pub type Search { finder: Finder, replacement: Noun, renaming: Renaming }
 
 pub fn Search.new(sought: Term, replacement: Term, grammar: Grammar) -> Search {
@@ -57,7 +60,7 @@ pub fn Search.run(self, text: Str) -> List<Match> {
     }
   }
 
-  var matches = List<Match>(), known = Map<(Text, Bool), Frozen<List<Choice>>>()
+  var matches = List<Match>(), known = Map<(Text, Place), Frozen<List<Choice>>>()
   var line_number = 1, counted = 0
   spans = prose.words(text)
   for at, span in spans {
@@ -73,11 +76,12 @@ pub fn Search.run(self, text: Str) -> List<Match> {
     }
 
     word = text[span.start..span.end]
-    loses_capital = @renaming is :from_name and not prose.calls_for_capital(text, span.start)
-    found = known.get_or_insert_by(
-      (word, loses_capital),
-      () => Frozen.of(@choices_for(word, loses_capital)),
-    )
+    place = Place {
+      loses_capital: @renaming is :from_name and not prose.calls_for_capital(text, span.start),
+      closes_single_quote: prose.closes_single_quote(text, span),
+    }
+
+    found = known.get_or_insert_by((word, place), () => Frozen.of(@choices_for(word, place)))
     if found.value.is_empty() { continue }
 
     line_number += text[counted..span.start].count("\n")
@@ -106,7 +110,7 @@ fn spelling_of(written: [Char]) -> Letters {
   letters.lowercase(written).map(c => if sets_off_endings(c) { apostrophe } else { c })
 }
 
-fn Search.choices_for(self, word: Str, loses_capital: Bool) -> List<Choice> {
+fn Search.choices_for(self, word: Str, place: Place) -> List<Choice> {
   claim @offers(result, word)
   claim result.is_empty() != @is_form(word)
 
@@ -120,7 +124,7 @@ fn Search.choices_for(self, word: Str, loses_capital: Bool) -> List<Choice> {
     if @reads_as(word, reading.analysis) { readings.has(reading) }
   }
 
-  candidates = readings.map(reading => @candidate(word, written, reading, loses_capital))
+  candidates = readings.map(reading => @candidate(word, written, reading, place))
   prove every at, reading in readings {
     @keeps_endings(candidates[at].text, word, reading.analysis)
   }
@@ -139,18 +143,12 @@ fn Search.choices_for(self, word: Str, loses_capital: Bool) -> List<Choice> {
   merged
 }
 
-fn Search.candidate(
-  self,
-  word: Str,
-  written: [Char],
-  reading: Reading,
-  loses_capital: Bool,
-) -> Candidate {
+fn Search.candidate(self, word: Str, written: [Char], reading: Reading, place: Place) -> Candidate {
   proved require written == letters.in_word(word)
 
   claim @keeps_endings(result.text, word, reading.analysis)
 
-  rebuilt = @rebuild(written, reading, loses_capital)
+  rebuilt = @rebuild(written, reading, place)
 
   // A word whose letters don't change keeps its bytes too.
   Candidate {
@@ -159,16 +157,18 @@ fn Search.candidate(
   }
 }
 
-fn Search.rebuild(self, written: [Char], reading: Reading, loses_capital: Bool) -> Letters {
+fn Search.rebuild(self, written: [Char], reading: Reading, place: Place) -> Letters {
   claim @is_replacement_with(result, reading.analysis)
 
   // This is the word's own kind of apostrophe or quote, if it has one.
   mark = written.first_where(c => sets_off_endings(c)) else apostrophe
-  form = @replacement.inflect(@place_mark(reading.analysis, not prose.is_apostrophe(mark)))
+  is_quote = reading.analysis.apostrophe_before is not none
+    and (place.closes_single_quote or not prose.is_apostrophe(mark))
+  form = @replacement.inflect(@place_mark(reading.analysis, is_quote))
 
   var capitals = carry_capitals(written, reading.form, form)
   if @renaming is :to_name { capitals[0] = true }
-  if loses_capital and casing_of(written[..reading.form.parts[0].size]) is not :capitals {
+  if place.loses_capital and casing_of(written[..reading.form.parts[0].size]) is not :capitals {
     capitals[0] = false
   }
 
