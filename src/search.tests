@@ -190,3 +190,10 @@ test "a closing single quote isn't dropped as a name's apostrophe" {
   expect offered("Ali", "çocuk", "‘Ali’ye bir ek getir.") == "‘Çocuk’a bir ek getir."
   expect offered("ev", "buzdolabı", "'ev'imde") == "'buzdolabım'da"
 }
+
+test "a stressed letter doesn't put a capital in the middle of the new word" {
+  expect offered("su", "okul", "suYU suYA SUyu") == "okulU okulA OKULu"
+  expect offered("kitap", "bilgisayar", "kitaBI") == "bilgisayarI"
+  expect offered("iPhone", "telefon", "iPhone") == "telefon"
+  expect offered("oda", "ev", "odamIz odayA") == "evimİz evE"
+}
