@@ -1,6 +1,6 @@
 // Compares the search with the plain declension on words as they're really written: each kind of
 // noun, as a name or not, with apostrophes, quotes and capitals, all at once.
-import ./declension { Endings, Entry, all_endings }
+import ./declension { Endings, Entry, Pieces, all_endings }
 import ./dictionary { look_up }
 import ./fixtures { standard }
 import ./search { Search, Term }
@@ -208,4 +208,37 @@ test "single quotes are treated as double ones are" {
   quoted = words.map(word => "<{word}{rest}>").join(" ").replace("*", closing)
   expect choices_in(query, quoted.replace("<", opening).replace(">", closing), closing)
     == choices_in(query, quoted.replace("<", "“").replace(">", "”"), closing)
+}
+
+fn capitals_in(word: Str) -> List<Bool> { word.chars.map(c => in_capitals("{c}") == "{c}") }
+
+// Whether the stem's capitals are ordinary ones, and each ending's letters are capitals where they
+// were. Two spellings of an ending differ at the start, so they're compared from the end.
+fn has_no_stray_capital(was: Str, old_pieces: Pieces, word: Str, pieces: Pieces) -> Bool {
+  var before = capitals_in(was), after = capitals_in(word)
+  for at in reverse 1..4 {
+    old_ending = before.split_off(before.size - old_pieces[at].char_count())
+    ending = after.split_off(after.size - pieces[at].char_count())
+    if ending.last_items(old_ending.size) != old_ending.last_items(ending.size) { return false }
+  }
+
+  after[0] == before[0] and (not after.has(false) or not after[1..].has(true))
+}
+
+test "whichever letters are capitals, none strays to another letter" (
+  endings: Endings,
+  capitals: [Bool; 24],
+) {
+  for sought in nouns {
+    old_pieces = sought.pieces(endings)
+    var was = ""
+    for at, c in sought.decline(endings).char_list() { was.add(with_initial("{c}", capitals[at])) }
+    for replacement in ["oda", "arkeolog"].map(word => look_up(word)) {
+      matches = Search(Term(sought.word), Term(replacement.word), standard).run(was)
+      expect matches[0].choices.value.any(choice => {
+        in_capitals(choice.text) == in_capitals(replacement.decline(endings))
+          and has_no_stray_capital(was, old_pieces, choice.text, replacement.pieces(endings))
+      })
+    }
+  }
 }
