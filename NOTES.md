@@ -27,7 +27,8 @@
 - Each noun that's typed is one word with a vowel, in Turkish letters or q, w and x.
 - A search ignores capitals, even for a name: 'Deniz' finds 'denize' too.
 - A noun that's typed all in capitals isn't a name, so 'ŞEHİR' to 'Ankara' gives Ankara'da.
-- The stem and each ending keep their own capitals, so 'evlerDE' becomes 'okullarDA'.
+- The stem and each ending keep their own capitals, so 'evlerDE' becomes 'okullarDA'. A new stem
+  takes only a first capital or all capitals, so 'iPhone' becomes 'telefon'.
 - A name that replaces a common noun takes no apostrophe in the plural: 'Ahmetlere'.
 - No apostrophe or quote splits a compound. It's Kocaeli'nde but Kocaelimizde, and a closing quote
   moves past the possessive, so “ev”imde becomes “buzdolabım”da.

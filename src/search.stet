@@ -3,7 +3,7 @@ import unicode
 import ./choices { Candidate, Choice }
 import ./finder { Finder, Reading }
 import ./grammar { Grammar }
-import ./letters { Casing, Letters, casing_of }
+import ./letters { Casing, Letters, casing_of, is_capital }
 import ./noun { Analysis, Form, Noun, Word, apostrophe }
 import ./prose { Span, sets_off_endings }
 
@@ -168,10 +168,7 @@ fn Search.rebuild(self, written: [Char], reading: Reading, place: Place) -> Lett
 
   var capitals = carry_capitals(written, reading.form, form)
   if @renaming is :to_name { capitals[0] = true }
-  if place.loses_capital and casing_of(written[..reading.form.parts[0].size]) is not :capitals {
-    capitals[0] = false
-  }
-
+  if place.loses_capital and not has_stem_in_capitals(written) { capitals[0] = false }
   letters.with_capitals(form.spelling, capitals).map(c => if c == apostrophe { mark } else { c })
 }
 
@@ -191,25 +188,33 @@ fn Search.place_mark(self, analysis: Analysis, is_quote: Bool) -> Analysis {
 // Returns which letters of the new form are capitals. The stem and each ending follow their own
 // old part, since a worksheet may stress one, as in evlerDE.
 fn carry_capitals(written: [Char], before: Form, after: Form) -> List<Bool> {
-  var capitals = List.filled(after.spelling.size, false), is_all_capitals = false
-  for index, part in after.parts {
-    model = written[before.parts[index].start..][..before.parts[index].size]
+  var capitals = List.filled(after.spelling.size, false)
+  var is_all_capitals = has_stem_in_capitals(written)
+  stem = after.spelling[..after.parts[0].size]
+  is_same_stem = stem == before.spelling[..before.parts[0].size]
+  for at in 0..stem.size {
+    capitals[at] = if at == 0 or is_same_stem { is_capital(written[at]) } else { is_all_capitals }
+  }
+
+  for index in 1..after.parts.size {
+    (old_part, part) = (before.parts[index], after.parts[index])
+    model = written[old_part.start..][..old_part.size]
 
     // A part that the old word lacked, such as a compound's possessive, follows the one before it.
-    if index == 0 {
-      is_all_capitals = casing_of(model) is :capitals
-    } else if not model.is_empty() {
-      is_all_capitals = model.all(letter => letters.is_capital(letter))
-    }
+    if not model.is_empty() { is_all_capitals = model.all(letter => is_capital(letter)) }
 
-    for at in 0..part.size {
-      capitals[part.start + at] =
-        is_all_capitals or (at < model.size and letters.is_capital(model[at]))
+    // A linking letter may come or go, so the two line up at their ends.
+    for back in 1..=part.size {
+      capitals[part.start + part.size - back] =
+        is_all_capitals or (back <= model.size and is_capital(model[model.size - back]))
     }
   }
 
   capitals
 }
+
+// The first two letters decide, since a stem's last may be written with its ending, as in SUyu.
+fn has_stem_in_capitals(written: [Char]) -> Bool { casing_of(written.first_items(2)) is :capitals }
 
 // What a search has to return.
 
