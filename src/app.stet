@@ -64,6 +64,7 @@ pub fn App.save(edit self, page: Page, overwrites_changes: Bool = false) -> Bool
     Document.save returned _ and not @document(page).is_modified()
   }
 
+  claim before Document.save(_, overwrites) { overwrites == overwrites_changes }
   claim page is :worksheet or identical(@worksheet, old @worksheet)
   claim page is :endings or identical(@endings, old @endings)
 
@@ -193,6 +194,8 @@ pub fn Reviewing.decide(edit self, decision: Decision) {
 
 // Goes on to the first match that still needs a choice.
 pub fn Reviewing.approve_all(edit self) {
+  claim @review.guesses_nothing_since(old @review)
+
   @review.approve_all()
   @selected = @review.decisions.find(:open) else @selected
 }
@@ -213,6 +216,10 @@ pub fn Reviewing.cycle_choice(edit self, step: Int) {
 }
 
 pub fn App.approve_selected(edit self) {
+  claim if old @reviewing is some(was) {
+    @reviewing is some(now) and now.review.guesses_nothing_since(was.review)
+  }
+
   edit current = @reviewing else return
   if current.review.approve(current.selected) { return current.select_next() }
   @warn("This word can be read in more than one way. Choose one by its number.")

@@ -43,7 +43,12 @@ pub fn Document.open(path: Path, initial: Str, folder: Path? = none) -> Document
 
 pub fn Document.name(self) -> Text { @path.display() }
 
-pub fn Document.is_modified(self) -> Bool { @area.text() != @saved.value }
+pub fn Document.is_modified(self) -> Bool {
+  // Nothing on the screen is missing from the file of a document that counts as saved.
+  claim result or @screen_as_file() == @layout.file_of(@saved.value)
+
+  @area.text() != @saved.value
+}
 
 pub fn Document.contents(self) -> Text { @layout.encode(@area.text()) }
 
@@ -56,10 +61,18 @@ pub fn Document.save(edit self, overwrites_changes: Bool) {
   claim if succeeds { not @is_modified() }
   claim identical(@area, old @area) and @layout == old @layout
   claim before io.update(path, _, _, _) { path == old @path }
+  claim never uses files except [io.make_folders, io.update]
 
   if @folder is some(folder) { io.make_folders(folder) }
   io.update(@path, had => {
     claim if succeeds { result == @screen_as_file() }
+
+    // It refuses just when another program's work would be lost without the teacher's word.
+    claim fails
+      == (not overwrites_changes
+        and had is some(found)
+        and found != @layout.file_of(@saved.value)
+        and found != @screen_as_file())
 
     @bytes_to_save(had, overwrites_changes)
   })
@@ -70,13 +83,6 @@ pub fn Document.save(edit self, overwrites_changes: Bool) {
 
 // Returns what's to take the place of what the file has now.
 fn Document.bytes_to_save(self, had: [u8]?, overwrites_changes: Bool) -> List<u8> {
-  // It refuses just when another program's work would be lost without the teacher's word.
-  claim fails
-    == (not overwrites_changes
-      and had is some(found)
-      and found != @layout.file_of(@saved.value)
-      and found != @screen_as_file())
-
   contents = @contents()
   expected = @layout.encode(@saved.value)
   if had is some(found) and found != expected.bytes and found != contents.bytes {

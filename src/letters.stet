@@ -30,6 +30,7 @@ pub fn upper(letter: Char) -> Char {
   claim is_dotted_i(result) == is_dotted_i(letter)
   claim is_dotless_i(result) == is_dotless_i(letter)
   claim lower(result) == lower(letter)
+  claim result is not 'i' | 'ı'
 
   match letter {
     'ı' => 'I'

@@ -83,6 +83,13 @@ pub fn Review.approve_all(edit self) {
   })
 }
 
+// Each word with several replacements stands as it did.
+pub spec fn Review.guesses_nothing_since(self, earlier: Review) -> Bool {
+  @matches == earlier.matches and every at, found in @matches.value {
+    found.choices.value.size == 1 or @decisions[at] == earlier.decisions[at]
+  }
+}
+
 pub fn Review.original(self, at: Size) -> Str {
   span = @matches.value[at].span
   @text.value[span.start..span.end]

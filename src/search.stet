@@ -13,6 +13,11 @@ pub data Match { span: Span, line_number: Int, choices: Frozen<List<Choice>> }
 pub data Term { word: Word, casing: Casing }
 
 pub fn Term.new(typed: Str) -> Term {
+  // The noun has just the letters that were typed, so each i is of the same kind.
+  claim if succeeds {
+    result.word == letters.in_word(unicode.trim(typed)).map(c => letters.lower(c))
+  }
+
   trimmed = unicode.trim(typed)
   Term { word: noun.parse_word(trimmed), casing: casing_of(letters.of(trimmed)) }
 }
