@@ -197,3 +197,8 @@ test "a stressed letter doesn't put a capital in the middle of the new word" {
   expect offered("iPhone", "telefon", "iPhone") == "telefon"
   expect offered("oda", "ev", "odamIz odayA") == "evimİz evE"
 }
+
+test "the y of su is stressed with its ending" {
+  expect offered("su", "oda", "suYa") == "odaYa"
+  expect offered("oda", "su", "odaYa odaYA ODAya") == "suYa suYA SUya"
+}
