@@ -206,7 +206,19 @@ pub fn Noun.inflect(self, analysis: Analysis) -> Form {
   form.attach(endings, :plural, edit sound)
   form.attach(endings, :possessive, edit sound)
   form.attach(endings, :case, edit sound)
+  if stem.size > @stem.size and is_vowel(@stem[@stem.size - 1]) {
+    give_link_to_ending(edit form.parts)
+  }
+
   form
+}
+
+// The table lists the y of suyu with the stem, but it links the ending, as the y of odayı does.
+fn give_link_to_ending(edit parts: [Part; 4]) {
+  parts[0].size -= 1
+  edit first =
+    parts[1..].first_where(part => part.size > 0) else panic("a bound stem has an ending")
+  first = Part { start: first.start - 1, size: first.size + 1 }
 }
 
 // Before an apostrophe, a stem is written as it is: Zonguldak'a.

@@ -218,7 +218,7 @@ fn carry_capitals(written: [Char], before: Form, after: Form) -> List<Bool> {
   capitals
 }
 
-// The first two letters decide, since a stem's last may be written with its ending, as in SUyu.
+// The first two letters decide, since a stem's last may be written with its ending, as in HAKkı.
 fn has_stem_in_capitals(written: [Char]) -> Bool { casing_of(written.first_items(2)) is :capitals }
 
 // What a search has to return.
