@@ -2,7 +2,8 @@
 # Each row is  name | ending | notes.  A # begins a comment.
 #
 # In an ending, A is a or e, I is ı, i, u or ü, D is d or t, and C is c or ç.
-# A letter in parentheses comes only between two vowels, or two consonants.
+# In parentheses, a consonant comes only after a vowel, and a vowel only after a
+# consonant.
 
 [plural]
 plural         | lAr

@@ -1,8 +1,8 @@
 // An ending as grammars write it, such as lAr, DAn or (y)I, and how it's spelled after a word.
 //
 // A is a or e, and I is ı, i, u or ü, to match the last vowel. D is d or t, and C is c or ç, to
-// match the last letter. A letter in parentheses is there only to keep two vowels, or two
-// consonants, apart.
+// match the last letter. In parentheses, a consonant comes only after a vowel, and a vowel only
+// after a consonant.
 import ./letters { Letters, Vowel, is_turkish, is_voiceless, is_vowel, vowel }
 
 pub type Pattern { link: Char?, body: Letters } where body.size > 0
