@@ -5,7 +5,16 @@
   'ev' until the teacher adds those endings to the table. Should they be there from the start?
 - The spec doesn't say what language the screens are in. They're in English, as the spec is.
 - A compound name takes another possessive with no apostrophe, as in 'Kocaelimiz'. The common
-  spelling Kocaeli'miz is listed as not matched. Should it match?
+  spelling Kocaeli'miz is listed as not matched, and so are Kocaeli'de and Kocaeli'ye, which lack
+  the n. Should they match?
+- After a mark, 'su' takes regular endings, which suits the name (Su'nun) but not the quoted noun
+  (“su”nun, and “su”yun isn't matched). Should a quote keep the y?
+- Only a typed noun's first capital counts, so 'YouTube' is written 'Youtube' and 'NATO' 'nato' or
+  'Nato'. Should a replacement keep the capitals that it's typed in?
+- If `--endings` names a missing file, the standard table is used without a word, so a mistyped
+  name goes unnoticed. Should it warn, or refuse?
+- In a review or a dialog, Ctrl-Z suspends the editor, as it does other terminal programs, and `fg`
+  brings it back. Should it do nothing there, or take back a decision?
 
 ## Rules that must always hold
 1. **Only my noun is found.** A word matches only if the stem and listed endings account for every
@@ -26,7 +35,8 @@
   as a soft hyphen, is passed over. A word whose letters change has neither inside it afterward.
 - Each noun that's typed is one word with a vowel, in Turkish letters or q, w and x.
 - A search ignores capitals, even for a name: 'Deniz' finds 'denize' too.
-- A noun that's typed all in capitals isn't a name, so 'ŞEHİR' to 'Ankara' gives Ankara'da.
+- A sought noun that's typed all in capitals isn't a name, so 'ŞEHİR' to 'Ankara' gives Ankara'da.
+  A replacement that's typed so is a name only if the sought noun is.
 - The stem and each ending keep their own capitals, so 'evlerDE' becomes 'okullarDA'. A new stem
   takes only a first capital or all capitals, so 'iPhone' becomes 'telefon'.
 - A name that replaces a common noun takes no apostrophe in the plural: 'Ahmetlere'.
@@ -38,6 +48,8 @@
   quotation or an item of a list. Any dot counts as a sentence's end, even the one in 'Dr. Ali'.
 - A noun has at most one row of exceptions.
 - A table with a mistake can be saved, but there's no search until it's mended.
+- The editor won't start if the table in its config folder is a link to a file elsewhere. Name that
+  file with `--endings`.
 - A file has to be UTF-8. Its byte-order mark and line breaks are kept, and a missing file is
   created by the first save.
 - If another program has changed a file since it was opened or saved, a save asks first.
