@@ -45,7 +45,8 @@
 - The mark in ‘ev’de is a closing quote if a single quote opens just before the word, and nothing
   later closes it. Otherwise it's an apostrophe.
 - A common noun that replaces a name keeps the capital only at the start of a sentence, a line, a
-  quotation or an item of a list. Any dot counts as a sentence's end, even the one in 'Dr. Ali'.
+  quotation or an item of a list. Any dot counts as a sentence's end, even the one in 'Dr. Ali',
+  and anything like '(12)' or 'a-' counts as an item's label, even inside a sentence.
 - A noun has at most one row of exceptions.
 - A table with a mistake can be saved, but there's no search until it's mended.
 - The editor won't start if the table in its config folder is a link to a file elsewhere. Name that
