@@ -202,3 +202,16 @@ test "the y of su is stressed with its ending" {
   expect offered("su", "oda", "suYa") == "odaYa"
   expect offered("oda", "su", "odaYa odaYA ODAya") == "suYa suYA SUya"
 }
+
+test "a name keeps the capitals that it's typed with" {
+  expect offered("okul", "ODTÜ", "Okula gitti, okulda okudu. OKULDA")
+    == "ODTÜ'ye gitti, ODTÜ'de okudu. ODTÜ'DE"
+  expect offered("Ankara", "ODTÜ", "Ankara'da") == "ODTÜ'de"
+  expect offered("site", "TikTok", "Siteye gir, sitede ara. SİTEDE")
+    == "TikTok'a gir, TikTok'ta ara. TİKTOK'TA"
+}
+
+test "two nouns that are typed with Caps Lock on aren't names" {
+  expect offered("EV", "OKUL", "Evde, evde, EVDE") == "Okulda, okulda, OKULDA"
+  expect offered("O", "OKUL", "Oda, oda, ODA") == "Okulda, okulda, OKULDA"
+}
