@@ -231,14 +231,56 @@ test "whichever letters are capitals, none strays to another letter" (
 ) {
   for sought in nouns {
     old_pieces = sought.pieces(endings)
-    var was = ""
-    for at, c in sought.decline(endings).char_list() { was.add(with_initial("{c}", capitals[at])) }
+    was = with_capitals(sought.decline(endings), capitals)
     for replacement in ["oda", "arkeolog"].map(word => look_up(word)) {
       matches = Search(Term(sought.word), Term(replacement.word), standard).run(was)
       expect matches[0].choices.value.any(choice => {
         in_capitals(choice.text) == in_capitals(replacement.decline(endings))
           and has_no_stray_capital(was, old_pieces, choice.text, replacement.pieces(endings))
       })
+    }
+  }
+}
+
+fn with_capitals(word: Str, capitals: [Bool]) -> Text {
+  var written = ""
+  for at, c in word.char_list() { written.add(with_initial("{c}", capitals[at])) }
+  written
+}
+
+// Returns a word that begins with the name, with the name's own capitals. Only a compound's base
+// is left before a plural.
+fn with_name_as_typed(word: Str, name: Entry, typed: Str) -> Text {
+  is_whole = in_capitals(word).starts_with(in_capitals(name.word))
+  stem = if is_whole { name.word } else { name.base }
+  with_capitals(stem, capitals_in(typed)) + word[word.first_chars(stem.char_count()).size..]
+}
+
+test "whichever capitals a name is typed with, it has them in every form" (
+  endings: Endings,
+  drawn: [Bool; 9],
+  inner: u8,
+) {
+  for replacement in nouns {
+    var typed_capitals = drawn
+    typed_capitals[1 + inner % (replacement.word.char_count() - 1)] = true
+    typed = with_capitals(replacement.word, typed_capitals)
+    for (word, was_name) in [("isim", false), ("ışık", true), ("buzdolabı", false)] {
+      sought = look_up(word)
+      query = Search(Term(with_initial(word, was_name)), Term(typed), standard)
+      usage = Usage {
+        endings,
+        mark_at: if was_name { filled_pieces(endings).first() } else { none },
+      }
+
+      for capitals in [Capitals.small, :initial, :all, :stressed(0), :stressed(2), :stressed(3)] {
+        trial = Trial { sought, replacement, was_name, is_name: true, mark: "’", capitals }
+        shown = if capitals is :all | :stressed(0) { in_capitals(typed) } else { typed }
+        expected = with_name_as_typed(trial.new_word(usage, true), replacement, shown)
+        offered = query.run(trial.old_word(usage))[0].choices.value.map(choice => choice.text)
+        expect offered.has(expected)
+        expect offered.all(text => text == with_name_as_typed(text, replacement, shown))
+      }
     }
   }
 }
