@@ -9,8 +9,6 @@
   the n. Should they match?
 - After a mark, 'su' takes regular endings, which suits the name (Su'nun) but not the quoted noun
   (“su”nun, and “su”yun isn't matched). Should a quote keep the y?
-- Only a typed noun's first capital counts, so 'YouTube' is written 'Youtube' and 'NATO' 'nato' or
-  'Nato'. Should a replacement keep the capitals that it's typed in?
 - If `--endings` names a missing file, the standard table is used without a word, so a mistyped
   name goes unnoticed. Should it warn, or refuse?
 - In a review or a dialog, Ctrl-Z suspends the editor, as it does other terminal programs, and `fg`
@@ -26,6 +24,8 @@
 5. **Only what I approve changes.** The rest of the worksheet stays as it was, byte for byte.
 6. **My work isn't lost.** A save is whole or doesn't happen, and nothing unsaved is thrown away
    unless I say so.
+7. **A name comes out with the capitals that I typed,** as ODTÜ and TikTok do, unless the old word's
+   stem is all capitals.
 
 ## Other rules
 - A word is letters and digits. A hyphen or an underscore ends it, so `ev___` matches and `ev2`
@@ -36,9 +36,11 @@
 - Each noun that's typed is one word with a vowel, in Turkish letters or q, w and x.
 - A search ignores capitals, even for a name: 'Deniz' finds 'denize' too.
 - A sought noun that's typed all in capitals isn't a name, so 'ŞEHİR' to 'Ankara' gives Ankara'da.
-  A replacement that's typed so is a name only if the sought noun is.
 - The stem and each ending keep their own capitals, so 'evlerDE' becomes 'okullarDA'. A new stem
-  takes only a first capital or all capitals, so 'iPhone' becomes 'telefon'.
+  takes only a first capital or all capitals from the old one, so 'iPhone' becomes 'telefon'.
+- A name with a capital after its first letter is as it was typed even at the start of a sentence
+  (iPhone'da), and a compound is as far as it's still spelled: KOCAELİ'nde, but KOCAELlerinde.
+- When a name replaces a name, no apostrophe is added, so 'Deniz' to 'ODTÜ' makes 'denize' 'ODTÜye'.
 - A name that replaces a common noun takes no apostrophe in the plural: 'Ahmetlere'.
 - No apostrophe or quote splits a compound. It's Kocaeli'nde but Kocaelimizde, and a closing quote
   moves past the possessive, so “ev”imde becomes “buzdolabım”da.

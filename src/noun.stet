@@ -7,6 +7,8 @@ import ./pattern { Pattern, Sound }
 pub type Word = Letters where it.size > 0 and it.any(letter => is_vowel(letter))
 
 pub type Noun {
+  // The noun as a dictionary lists it. That's its stem, unless it's a compound.
+  pub readonly word: Word,
   stem: Word,
   // The stem as it's written before a vowel, such as kitab for kitap.
   bound_stem: Word,
@@ -58,6 +60,7 @@ pub fn Noun.new(word: Word, grammar: Grammar) -> Noun {
   stem = exception.compound?.base else word
   last = stem.filter_map(letter => vowel(letter)).last() else panic("a Word has a vowel")
   Noun {
+    word,
     stem,
     bound_stem: exception.bound_stem else softened(stem),
     harmony: Vowel { ..last, is_front: exception.is_front else last.is_front },

@@ -10,7 +10,7 @@ import ./prose { Span, sets_off_endings }
 pub data Match { span: Span, line_number: Int, choices: Frozen<List<Choice>> }
 
 // A noun as the teacher typed it.
-pub data Term { word: Word, casing: Casing }
+pub data Term { word: Word, typed: Letters }
 
 pub fn Term.new(typed: Str) -> Term {
   // The noun has just the letters that were typed, so each i is of the same kind.
@@ -19,7 +19,7 @@ pub fn Term.new(typed: Str) -> Term {
   }
 
   trimmed = unicode.trim(typed)
-  Term { word: noun.parse_word(trimmed), casing: casing_of(letters.of(trimmed)) }
+  Term { word: noun.parse_word(trimmed), typed: letters.of(trimmed) }
 }
 
 // A name has a capital wherever it stands, and an apostrophe before its endings.
@@ -31,10 +31,22 @@ table renaming(sought: Casing, replacement: Casing) -> Renaming {
   _                   | _            => :same_kind
 }
 
+// Whether the replacement is a name like ODTÜ or TikTok, whose capitals are part of its spelling.
+fn has_own_capitals(sought: Term, replacement: Term) -> Bool {
+  is_caps_lock_on = (sought.typed + replacement.typed).all(letter => is_capital(letter))
+  replacement.typed[1..].any(letter => is_capital(letter)) and not is_caps_lock_on
+}
+
 // What the text around a word means for its replacement.
 data Place { loses_capital: Bool, closes_single_quote: Bool }
 
-pub type Search { finder: Finder, replacement: Noun, renaming: Renaming }
+pub type Search {
+  finder: Finder,
+  replacement: Noun,
+  renaming: Renaming,
+  // The replacement as it was typed, if it has capitals of its own.
+  typed_name: Letters?,
+}
 
 pub fn Search.new(sought: Term, replacement: Term, grammar: Grammar) -> Search {
   claim result.finder.noun == Noun(sought.word, grammar)
@@ -46,10 +58,13 @@ pub fn Search.new(sought: Term, replacement: Term, grammar: Grammar) -> Search {
     }
   }
 
+  keeps_capitals = has_own_capitals(sought, replacement)
+  new_casing: Casing = if keeps_capitals { :capitalized } else { casing_of(replacement.typed) }
   Search {
     finder: Finder(Noun(sought.word, grammar), grammar),
     replacement: Noun(replacement.word, grammar),
-    renaming: renaming(sought.casing, replacement.casing),
+    renaming: renaming(casing_of(sought.typed), new_casing),
+    typed_name: if keeps_capitals { replacement.typed } else { none },
   }
 }
 
@@ -174,6 +189,11 @@ fn Search.rebuild(self, written: [Char], reading: Reading, place: Place) -> Lett
   var capitals = carry_capitals(written, reading.form, form)
   if @renaming is :to_name { capitals[0] = true }
   if place.loses_capital and not has_stem_in_capitals(written) { capitals[0] = false }
+  if @typed_name is some(name) {
+    is_all_capitals = @has_whole_stem_in_capitals(written, reading.form)
+    for at, was_typed in typed_capitals(name, form) { capitals[at] = was_typed or is_all_capitals }
+  }
+
   letters.with_capitals(form.spelling, capitals).map(c => if c == apostrophe { mark } else { c })
 }
 
@@ -220,6 +240,25 @@ fn carry_capitals(written: [Char], before: Form, after: Form) -> List<Bool> {
 
 // The first two letters decide, since a stem's last may be written with its ending, as in HAKkı.
 fn has_stem_in_capitals(written: [Char]) -> Bool { casing_of(written.first_items(2)) is :capitals }
+
+// A name gives up its own capitals only if the old stem has no small letter, as TRTspor has. The
+// letter that doubles in HAKkı doesn't count.
+fn Search.has_whole_stem_in_capitals(self, written: [Char], form: Form) -> Bool {
+  stem = written[..min(form.parts[0].size, @finder.noun.word.size)]
+  has_stem_in_capitals(written) and stem.all(letter => is_capital(letter))
+}
+
+// Returns which of the form's first letters were typed as capitals. They cover its stem, and a
+// compound's own possessive wherever the form still spells that.
+fn typed_capitals(name: [Char], form: Form) -> List<Bool> {
+  is_whole = form.spelling.first_items(name.size) == letters.lowercase(name)
+  size = if is_whole { max(form.parts[0].size, name.size) } else { form.parts[0].size }
+  List.filled_by(size, at => {
+    // A letter was typed later if a vowel has dropped, and as another if it has softened.
+    rest = name[min(at, name.size - 1)..]
+    is_capital(rest.first_where(letter => letters.lower(letter) == form.spelling[at]) else rest[0])
+  })
+}
 
 // What a search has to return.
 

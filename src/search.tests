@@ -215,3 +215,25 @@ test "two nouns that are typed with Caps Lock on aren't names" {
   expect offered("EV", "OKUL", "Evde, evde, EVDE") == "Okulda, okulda, OKULDA"
   expect offered("O", "OKUL", "Oda, oda, ODA") == "Okulda, okulda, OKULDA"
 }
+
+test "a name's own capitals are kept at the start of a sentence, and with the right dots" {
+  expect offered(each("ev", "EV"), "iPhone", "Evde, evde, evDE, EVde")
+    == "iPhone'de, iPhone'de, iPhone'DE, İPHONE'de"
+  expect offered("Ali", "iPad", "Dün Ali'ye") == "Dün iPad'a"
+  expect offered("ev", each("İSKI", " I\u{307}SKI "), "evim EVİM") == "İSKI'm İSKI'M"
+}
+
+test "a name's own capitals give way only to a stem that's all capitals" {
+  expect offered("TRTspor", "TikTok", "TRTspor'da TRTSPOR'da") == "TikTok'ta TİKTOK'ta"
+  expect offered("hak", "TikTok", "HAKkım") == "TİKTOK'um"
+  expect offered("o", "TikTok", "O") == "TikTok"
+  expect offered("Tiktok", "TikTok", "Tiktok'ta") == "TikTok'ta"
+}
+
+test "a name's own capitals are kept where its stem changes" {
+  (typed, expected) =
+    each(("TikTok", "TikToğa"), ("HAK", "HAKKa"), ("ŞehiR", "ŞehRe"), ("Şehİr", "Şehre"))
+  expect offered("Deniz", typed, "denize") == expected
+  expect offered("şehir", "KOCAELİ", "şehirde şehrimiz şehirlerde")
+    == "KOCAELİ'nde KOCAELİmiz KOCAELlerinde"
+}
