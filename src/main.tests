@@ -270,3 +270,32 @@ test "typing on after Ctrl-C doesn't throw the work away" with scenarios {
     expect program.wait_for_exit(1s) is none and screen(program).contains("Save your changes")
   })
 }
+
+// Whether it has ever given the screen back to the shell.
+fn has_left_screen(program: HostProcess) -> Bool {
+  program.terminal_output().contains("\x1b[?1049l")
+}
+
+fn expect_ctrl_z_does_nothing(program: HostProcess) {
+  before = screen(program)
+  program.type_text(ctrl('z'))
+  scenarios.wait(1s)
+  expect not has_left_screen(program) and screen(program) == before
+}
+
+test "Ctrl-Z does nothing in the find dialog, a review or the question on quitting" with scenarios {
+  scenarios.run(main, autostart: false, settings: [home], () => {
+    program = open_worksheet("evde evi")
+    press(program, "{ctrl('f')}ev", "Find          ev")
+    expect_ctrl_z_does_nothing(program)
+    press(program, "{enter}oda{enter}y", "1 of 2 approved")
+    expect_ctrl_z_does_nothing(program)
+    press(program, "2{ctrl('s')}", "Saved sheet.txt.")
+    expect read_file("sheet.txt") == "odada odası"
+    press(program, "bu {ctrl('q')}", "Save your changes")
+    expect_ctrl_z_does_nothing(program)
+    program.type_text("s")
+    expect program.wait_for_exit(1s) == 0 and has_left_screen(program)
+    expect read_file("sheet.txt") == "bu odada odası"
+  })
+}
