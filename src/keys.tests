@@ -11,3 +11,25 @@ pub const enter = "\r"
 pub const backspace = "\x7f"
 
 pub fn ctrl(letter: u8) -> Text { "{Char(letter & 0x1f)}" }
+
+// Generated tests pick from these.
+pub const some_keys = [
+  ctrl('f'),
+  ctrl('n'),
+  ctrl('t'),
+  ctrl('z'),
+  ctrl('c'),
+  enter,
+  escape,
+  up,
+  down,
+  left,
+  right,
+  "ev{enter}oda{enter}",
+  "{ctrl('f')}ev{enter}oda{enter}",
+  "y",
+  "n",
+  "a",
+  "1",
+  "2",
+]

@@ -3,7 +3,7 @@ import extra/tui
 import server/scenarios {
   HostProcess, becomes_true, read_file, run_command, set_disk_fault, start_command, write_file,
 }
-import ./keys { ctrl, ctrl_end, enter, escape }
+import ./keys { ctrl, ctrl_end, enter, escape, some_keys }
 
 const home = "HOME=home"
 
@@ -297,5 +297,64 @@ test "Ctrl-Z does nothing in the find dialog, a review or the question on quitti
     program.type_text("s")
     expect program.wait_for_exit(1s) == 0 and has_left_screen(program)
     expect read_file("sheet.txt") == "bu odada odası"
+  })
+}
+
+test "after any keys, on a screen of any size, Ctrl-Z doesn't suspend the editor" (
+  picks: List<u8>,
+  columns: u8,
+  rows: u8,
+) with scenarios {
+  scenarios.run(main, autostart: false, settings: [home], () => {
+    program = open_worksheet("Evi eve.")
+
+    // This isn't undone before the end, so a Ctrl-C asks and doesn't quit.
+    press(program, "bu ", "bu Evi")
+    program.resize(1 + columns % 90, 1 + rows % 30)
+    for pick in picks.first_items(30) {
+      key = some_keys[pick % some_keys.size]
+      if key != ctrl('z') { program.type_text(key) }
+      scenarios.wait(100ms)
+    }
+
+    // The second comes so soon after an Escape that it's read with Alt.
+    program.type_text(ctrl('z') + escape + ctrl('z'))
+    scenarios.wait(1s)
+    expect not has_left_screen(program)
+  })
+}
+
+test "outside the worksheet and the table, Ctrl-Z leaves even a message there" with scenarios {
+  scenarios.run(main, autostart: false, settings: [home], () => {
+    program = open_worksheet("evi eve")
+    write_file("sheet.txt", "okul")
+    review = "{ctrl('f')}ev{enter}oda{enter}"
+    (keys, shown) = each(
+      (ctrl('f'), "Find and replace"),
+      ("{ctrl('f')}ev{enter}oda", "Replace with  oda"),
+      ("{ctrl('f')}kır{enter}{enter}", "No word is"),
+      ("{review}y", "Choose one by its number."),
+      ("{review}2", "1 of 2 approved"),
+      (review + ctrl('c'), "Save your changes"),
+      (ctrl('q'), "Save your changes"),
+      ("{ctrl('t')}#{ctrl('q')}", "Save your changes"),
+      (ctrl('s'), "has changed"),
+    )
+    press(program, "bu {keys}", shown)
+    expect_ctrl_z_does_nothing(program)
+
+    // Nothing was undone out of sight.
+    program.signal(:term)
+    expect program.wait_for_exit(5s) is not none and copies().any(kept => kept.starts_with("bu "))
+  })
+}
+
+test "in the worksheet and the table, Ctrl-Z is undo" with scenarios {
+  scenarios.run(main, autostart: false, settings: [home], () => {
+    program = open_worksheet("ev")
+    press(program, "{each(Text(), ctrl('t'))}#", "not saved")
+    program.type_text(ctrl('z'))
+    expect becomes_true(2s, () => not screen(program).contains("not saved"))
+    expect not has_left_screen(program)
   })
 }

@@ -1,6 +1,6 @@
 // A Session runs the view with no terminal.
 import system { FakeDisk }
-import ./keys { backspace, ctrl, ctrl_end, down, enter, escape, left, right, up }
+import ./keys { backspace, ctrl, ctrl_end, down, enter, escape, left, right, some_keys, up }
 
 with Fs, Disk, FileInfo, FileControl = FakeDisk.new()
 
@@ -132,27 +132,6 @@ test "with no replacement, a search goes from match to match" {
   expect teacher.app.worksheet.area.line_number() == 3
   expect teacher.press(ctrl('n')).contains("Match 1 of 2.")
 }
-
-const some_keys = [
-  ctrl('f'),
-  ctrl('n'),
-  ctrl('t'),
-  ctrl('z'),
-  ctrl('c'),
-  enter,
-  escape,
-  up,
-  down,
-  left,
-  right,
-  "ev{enter}oda{enter}",
-  "{ctrl('f')}ev{enter}oda{enter}",
-  "y",
-  "n",
-  "a",
-  "1",
-  "2",
-]
 
 test "no keys break the screen, or edit the text under a review" (
   picks: List<u8>,
