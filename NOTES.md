@@ -11,8 +11,6 @@
   (“su”nun, and “su”yun isn't matched). Should a quote keep the y?
 - If `--endings` names a missing file, the standard table is used without a word, so a mistyped
   name goes unnoticed. Should it warn, or refuse?
-- In a review or a dialog, Ctrl-Z suspends the editor, as it does other terminal programs, and `fg`
-  brings it back. Should it do nothing there, or take back a decision?
 
 ## Rules that must always hold
 1. **Only my noun is found.** A word matches only if the stem and listed endings account for every
@@ -26,6 +24,8 @@
    unless I say so.
 7. **A name comes out with the capitals that I typed,** as ODTÜ and TikTok do, unless the old word's
    stem is all capitals.
+8. **Ctrl-Z never takes the editor off the screen.** Outside the worksheet and the table, it does
+   nothing.
 
 ## Other rules
 - A word is letters and digits. A hyphen or an underscore ends it, so `ev___` matches and `ev2`

@@ -358,3 +358,25 @@ test "in the worksheet and the table, Ctrl-Z is undo" with scenarios {
     expect not has_left_screen(program)
   })
 }
+
+test "Ctrl-Z doesn't suspend the editor when there's no room for the text" with scenarios {
+  scenarios.run(main, autostart: false, settings: [home], () => {
+    program = open_worksheet("ev")
+    program.resize(each(0, 1, 80), each(0..5))
+    scenarios.wait(1s)
+    program.type_text(ctrl('z'))
+    scenarios.wait(1s)
+    expect not has_left_screen(program)
+  })
+}
+
+test "Ctrl-Z doesn't suspend the editor when it comes together with other keys" with scenarios {
+  scenarios.run(main, autostart: false, settings: [home], () => {
+    write_file("sheet.txt", "eve")
+    program = start_command("sheet.txt", has_terminal: true)
+    keys: List<Text> = [ctrl('t'), ctrl('f'), "ev", enter, "oda", enter, "y", ctrl('s')]
+    program.type_text(ctrl('z') + keys.join(ctrl('z')) + ctrl('z'))
+    scenarios.wait(1s)
+    expect not has_left_screen(program) and read_file("sheet.txt") == "odaya"
+  })
+}

@@ -8,6 +8,9 @@ import ./review_view
 
 pub fn show(edit app: App) {
   ui.intercept_keys(event => {
+    // Ctrl-Z is undo on a page. Anywhere else nothing would take it, which suspends the editor.
+    is_editing = app.reviewing is none and app.dialog is none
+    if event is :key(:char('z'), :ctrl) and not is_editing { return true }
     app.notice = none
 
     // Ctrl-C would otherwise quit without asking, even from a dialog.
