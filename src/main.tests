@@ -380,3 +380,21 @@ test "Ctrl-Z doesn't suspend the editor when it comes together with other keys" 
     expect not has_left_screen(program) and read_file("sheet.txt") == "odaya"
   })
 }
+
+const no_table = "nope.txt wasn't found, so the standard table is in use."
+
+test "the first screen warns of a missing table, until it has been saved" with scenarios {
+  scenarios.run(main, autostart: false, settings: [home], () => {
+    write_file("sheet.txt", "evde")
+    program = start_command("sheet.txt --endings nope.txt", has_terminal: true)
+    press(program, "", no_table)
+    press(program, "{ctrl('f')}ev{enter}okul{enter}a{ctrl('s')}", "Saved sheet.txt.")
+    expect read_file("sheet.txt") == "okulda" and read_file("nope.txt") is none
+    press(program, ctrl('t') + ctrl('s'), "Saved nope.txt.")
+    expect read_file("nope.txt") == grammar.standard_text
+
+    next = start_command("sheet.txt --endings nope.txt", has_terminal: true)
+    press(next, "", "okulda")
+    expect not screen(next).contains("nope.txt")
+  })
+}
