@@ -398,3 +398,33 @@ test "the first screen warns of a missing table, until it has been saved" with s
     expect not screen(next).contains("nope.txt")
   })
 }
+
+test "the first screen has each warning that's due, whole, and no other" with scenarios {
+  scenarios.run(main, autostart: false, settings: [home], () => {
+    (has_sheet, has_copy) = (each(true, false), each(false, true))
+    (is_named, has_table) = (each(true, false), each(false, true))
+    named = each(Text("nope.txt"), "{"çalışma-kâğıtları/".repeat(8)}ekler.txt")
+    if has_sheet { write_file("sheet.txt", "ev\n".repeat(50)) }
+    if has_copy {
+      write_file("home/.local/state/mend/unsaved/earlier.txt", "ev")
+    }
+
+    if has_table {
+      write_file(if is_named { named } else { "home/.config/mend/endings.txt" }, "")
+    }
+
+    option = if is_named { " --endings {named}" } else { "" }
+    program = start_command("sheet.txt{option}", has_terminal: true)
+    press(program, "", "sheet.txt")
+
+    unwrapped = screen(program).words().list().join("")
+    for (message, is_due) in [
+      ("{named} wasn't found", is_named and not has_table),
+      ("the standard table is in use.", is_named and not has_table),
+      ("Unsaved work from earlier is in home/.local/state/mend/unsaved.", has_copy),
+      ("This is a new file.", not has_sheet and not has_copy),
+    ] {
+      expect (message, unwrapped.contains(message.replace(" ", ""))) == (message, is_due)
+    }
+  })
+}
