@@ -9,8 +9,6 @@
   the n. Should they match?
 - After a mark, 'su' takes regular endings, which suits the name (Su'nun) but not the quoted noun
   (“su”nun, and “su”yun isn't matched). Should a quote keep the y?
-- If `--endings` names a missing file, the standard table is used without a word, so a mistyped
-  name goes unnoticed. Should it warn, or refuse?
 
 ## Rules that must always hold
 1. **Only my noun is found.** A word matches only if the stem and listed endings account for every

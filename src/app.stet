@@ -47,6 +47,11 @@ pub fn App.tell(edit self, text: Str) { @notice = Notice { text, is_problem: fal
 
 pub fn App.warn(edit self, text: Str) { @notice = Notice { text, is_problem: true } }
 
+// Puts the warning below any message that's there already.
+pub fn App.also_warn(edit self, text: Str) {
+  @warn(if @notice is some(earlier) { "{earlier.text}\n{text}" } else { text })
+}
+
 pub fn App.document(self, page: Page) -> edit Document {
   match page {
     :worksheet => @worksheet
