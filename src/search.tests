@@ -237,3 +237,24 @@ test "a name's own capitals are kept where its stem changes" {
   expect offered("şehir", "KOCAELİ", "şehirde şehrimiz şehirlerde")
     == "KOCAELİ'nde KOCAELİmiz KOCAELlerinde"
 }
+
+test "after a mark, a whole compound is found with an ordinary noun's endings too" {
+  text = "Kocaeli'de, Kocaeli'ye, Kocaeli'den, Kocaeli'miz, Kocaeli'da, Kocaelide"
+  expect offered("Kocaeli", "İzmir", text)
+    == "İzmir'de, İzmir'e, İzmir'den, İzmir'imiz, Kocaeli'da, Kocaelide"
+  expect search_for("Kocaeli", "İzmir").near_misses(text) == ["Kocaeli'da", "Kocaelide"]
+  expect offered("Kocaeli", "İzmir", "Kocaeli'nde") == "İzmir'de/İzmiri'nde/İzmir'inde"
+  expect offered("buzdolabı", "ev", "“buzdolabı”da buzdolabıda") == "“ev”de buzdolabıda"
+}
+
+test "as a replacement, a compound keeps its own endings" {
+  expect offered("İzmir", "Kocaeli", "İzmir'de") == "Kocaeli'nde"
+  expect offered("Kocaeli", "Kocaeli", "Kocaeli'de") == "Kocaeli'nde"
+}
+
+test "endings that suit both a compound and an ordinary noun are named once" {
+  expect search_for("Kocaeli", "İzmir").run("Kocaeli'yle")[0].choices.value == [
+    Choice { text: "İzmir'le", reasons: ["instrumental"] },
+    Choice { text: "İzmiri'yle", reasons: ["his, her, its + instrumental"] },
+  ]
+}
