@@ -27,6 +27,11 @@ pub fn all_endings() -> List<Endings> {
 
 pub fn Entry.is_compound(self) -> Bool { @word != @base }
 
+// A compound that's taken as a whole is like any noun that ends in ı, i, u or ü.
+pub fn Entry.taken_whole(self) -> Entry {
+  Entry { word: @word, base: @word, his: "{@word}s{last_letter(@word)}" }
+}
+
 pub fn Entry.decline(self, endings: Endings) -> Text { @pieces(endings).join("") }
 
 // A stem that's set off by an apostrophe or a quote doesn't change.

@@ -53,3 +53,30 @@ test "a form with one letter changed, added or dropped matches only if it's a fo
   expect matches.map(found => Text(text[found.span.start..found.span.end]))
     == words.keys().filter(word => forms.has(word))
 }
+
+test "a compound takes an ordinary noun's endings just after a mark, and no wrong ones" {
+  sought = compounds[each(0..compounds.size)]
+  own = Set.of(all_endings().map(endings => sought.decline(endings)))
+  var after_mark = Set<Text>(), tails = Set<Text>()
+  for endings in all_endings() {
+    after_mark.add(sought.taken_whole().pieces(endings)[1..].join(""))
+    pieces = sought.pieces(endings)
+    if pieces[..3].join("") == sought.word { after_mark.add(pieces[3]) }
+    for other in regular {
+      tails.extend([1, 3].map(from => other.pieces(endings)[from..].join("")))
+    }
+  }
+
+  mark = each("", "'", "”")
+  words = tails.filter_map(tail => if tail.is_empty() { none } else { sought.word + mark + tail })
+  text = words.join(" ")
+  matches = Search(Term(sought.word), Term("ev"), standard).run(text)
+  expect matches.map(found => Text(text[found.span.start..found.span.end]))
+    == words.filter(word => {
+      if mark.is_empty() {
+        own.has(word)
+      } else {
+        after_mark.has(word.trim_prefix(sought.word + mark))
+      }
+    })
+}

@@ -12,8 +12,9 @@ const nouns =
 // `stressed` has capitals in just one piece, where the stem is 0 and the case is 3.
 type Capitals = small | initial | all | stressed(Int)
 
-// `mark_at` is the piece that the apostrophe or the quote comes before.
-data Usage { endings: Endings, mark_at: Int? }
+// `mark_at` is the piece that the apostrophe or the quote comes before. With `is_whole`, the old
+// word is a compound that has an ordinary noun's endings after that mark.
+data Usage { endings: Endings, mark_at: Int?, is_whole: Bool = false }
 
 data Trial {
   sought: Entry,
@@ -48,16 +49,24 @@ fn usages(entry: Entry) -> List<Usage> {
     for piece in filled_pieces(endings) {
       if piece == 3 or not entry.is_compound() { all.push(Usage { endings, mark_at: piece }) }
     }
+
+    if entry.is_compound() and filled_pieces(endings).first() is some(first) {
+      all.push(Usage { endings, mark_at: first, is_whole: true })
+    }
   }
 
   all
+}
+
+fn Trial.old_entry(self, usage: Usage) -> Entry {
+  if usage.is_whole { @sought.taken_whole() } else { @sought }
 }
 
 fn Trial.write(self, entry: Entry, usage: Usage, mark: Str) -> Text {
   is_set_off = usage.mark_at is not none
     and not entry.is_compound()
     and usage.mark_at == filled_pieces(usage.endings).first()
-  old_pieces = @sought.pieces(usage.endings)
+  old_pieces = @old_entry(usage).pieces(usage.endings)
   var word = "", is_stressed = false
   for at, piece in entry.pieces(usage.endings, is_set_off) {
     if usage.mark_at == at { word.add(mark) }
@@ -71,7 +80,7 @@ fn Trial.write(self, entry: Entry, usage: Usage, mark: Str) -> Text {
 }
 
 fn Trial.old_word(self, usage: Usage) -> Text {
-  with_initial(@write(@sought, usage, @mark), @capitals is :initial)
+  with_initial(@write(@old_entry(usage), usage, @mark), @capitals is :initial)
 }
 
 fn Trial.new_word(self, usage: Usage, starts_sentence: Bool) -> Text {
