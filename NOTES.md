@@ -4,9 +4,6 @@
 - The spec names plural, possessive and case endings. So 'evdeki' and 'evdir' aren't matches for
   'ev' until the teacher adds those endings to the table. Should they be there from the start?
 - The spec doesn't say what language the screens are in. They're in English, as the spec is.
-- A compound name takes another possessive with no apostrophe, as in 'Kocaelimiz'. The common
-  spelling Kocaeli'miz is listed as not matched, and so are Kocaeli'de and Kocaeli'ye, which lack
-  the n. Should they match?
 - After a mark, 'su' takes regular endings, which suits the name (Su'nun) but not the quoted noun
   (“su”nun, and “su”yun isn't matched). Should a quote keep the y?
 
@@ -40,8 +37,10 @@
   (iPhone'da), and a compound is as far as it's still spelled: KOCAELİ'nde, but KOCAELlerinde.
 - When a name replaces a name, no apostrophe is added, so 'Deniz' to 'ODTÜ' makes 'denize' 'ODTÜye'.
 - A name that replaces a common noun takes no apostrophe in the plural: 'Ahmetlere'.
-- No apostrophe or quote splits a compound. It's Kocaeli'nde but Kocaelimizde, and a closing quote
-  moves past the possessive, so “ev”imde becomes “buzdolabım”da.
+- After an apostrophe or a closing quote, a whole compound matches with an ordinary noun's endings
+  as well as its own: Kocaeli'de and Kocaeli'nde, but not 'Kocaelide'.
+- As a replacement, a compound has only its own endings, and no mark splits it. It's Kocaeli'nde but
+  Kocaelimizde, and a closing quote moves past the possessive, so “ev”imde becomes “buzdolabım”da.
 - The mark in ‘ev’de is a closing quote if a single quote opens just before the word, and nothing
   later closes it. Otherwise it's an apostrophe.
 - A common noun that replaces a name keeps the capital only at the start of a sentence, a line, a

@@ -24,7 +24,8 @@ pub fn merge(candidates: [Candidate]) -> List<Choice> {
   for candidate in candidates {
     if merged.any(choice => choice.text == candidate.text) { continue }
     agreeing = candidates.filter(other => other.text == candidate.text)
-    merged.push(Choice { text: candidate.text, reasons: agreeing.map(other => other.reason) })
+    reasons = Set.of(agreeing.map(other => other.reason)).keys()
+    merged.push(Choice { text: candidate.text, reasons })
   }
 
   merged

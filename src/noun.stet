@@ -195,6 +195,31 @@ pub fn Noun.keep_whole(self, analysis: Analysis, is_quote: Bool) -> Analysis {
   Analysis { ..analysis, apostrophe_before: if is_quote or follows_name { :case } else { none } }
 }
 
+// Returns a compound as an ordinary noun, whose stem is the whole word.
+pub fn Noun.taken_whole(self) -> Noun? {
+  claim (result is none) == (@own_possessive is none)
+  claim if result is some(whole) { whole.stem == @word and whole.own_possessive is none }
+
+  if @own_possessive is none { none } else { Noun(@word, Grammar {}) }
+}
+
+pub fn Analysis.has_mark_after_stem(self) -> Bool {
+  // The mark has an ending after it, and none before it.
+  claim result == match @apostrophe_before {
+    some(:plural) => @plural is not none
+    some(:possessive) => @plural is none and @possessive is not none
+    some(:case) => @plural is none and @possessive is none and @case is not none
+    none => false
+  }
+
+  @apostrophe_before is not none and @apostrophe_before == @filled_slots().first()
+}
+
+// A compound has an ordinary noun's endings only after a mark, as in Kocaeli'de.
+pub spec fn Noun.can_be_read_as(self, other: Noun, analysis: Analysis) -> Bool {
+  other == self or (@taken_whole() == other and analysis.has_mark_after_stem())
+}
+
 pub fn Noun.begins(self, word: [Char]) -> Bool {
   word.first_items(@stem.size) == @stem or word.first_items(@bound_stem.size) == @bound_stem
 }

@@ -51,12 +51,7 @@ pub type Search {
 pub fn Search.new(sought: Term, replacement: Term, grammar: Grammar) -> Search {
   claim result.finder.noun == Noun(sought.word, grammar)
   claim result.replacement == Noun(replacement.word, grammar)
-  claim every reading in result.finder.forms { reading.analysis.is_allowed_by(grammar) }
-  claim every analysis: Analysis {
-    if analysis.is_allowed_by(grammar) {
-      any reading in result.finder.forms { reading.analysis == analysis }
-    }
-  }
+  claim result.finder.has_just_the_forms_in(grammar)
 
   keeps_capitals = has_own_capitals(sought, replacement)
   new_casing: Casing = if keeps_capitals { :capitalized } else { casing_of(replacement.typed) }
@@ -136,12 +131,10 @@ fn Search.choices_for(self, word: Str, place: Place) -> List<Choice> {
 
   written = letters.of(word)
   readings = @finder.readings(spelling_of(written))
-  prove every reading in readings {
-    @finder.forms.has(reading) and @reads_as(word, reading.analysis)
-  }
+  prove every reading in readings { @finder.forms.has(reading) and reads_as(word, reading) }
 
   prove every reading in @finder.forms {
-    if @reads_as(word, reading.analysis) { readings.has(reading) }
+    if reads_as(word, reading) { readings.has(reading) }
   }
 
   candidates = readings.map(reading => @candidate(word, written, reading, place))
@@ -267,27 +260,27 @@ spec fn Search.is_right(self, found: Match, text: Str) -> Bool {
 }
 
 spec fn Search.is_form(self, word: Str) -> Bool {
-  any reading in @finder.forms { @reads_as(word, reading.analysis) }
+  any reading in @finder.forms { reads_as(word, reading) }
 }
 
-// The sought noun's stem and these endings account for every letter.
-spec fn Search.reads_as(self, word: Str, analysis: Analysis) -> Bool {
+// The reading's stem and endings account for every letter.
+spec fn reads_as(word: Str, reading: Reading) -> Bool {
   opaque
-  letters.in_word(word).map(c => plain(c)) == @finder.noun.spelling_with(analysis)
+  letters.in_word(word).map(c => plain(c)) == reading.noun.spelling_with(reading.analysis)
 }
 
 // Each way to read the word has a choice, each choice comes from one, and no two are the same.
 spec fn Search.offers(self, offered: [Choice], word: Str) -> Bool {
   opaque
   has_each = every reading in @finder.forms {
-    if @reads_as(word, reading.analysis) {
+    if reads_as(word, reading) {
       any choice in offered { @keeps_endings(choice.text, word, reading.analysis) }
     }
   }
 
   has_no_other = every choice in offered {
     any reading in @finder.forms {
-      @reads_as(word, reading.analysis) and @keeps_endings(choice.text, word, reading.analysis)
+      reads_as(word, reading) and @keeps_endings(choice.text, word, reading.analysis)
     }
   }
 
