@@ -1,11 +1,10 @@
 # Notes
 
 ## Open questions
-- The spec names plural, possessive and case endings. So 'evdeki' and 'evdir' aren't matches for
-  'ev' until the teacher adds those endings to the table. Should they be there from the start?
-- The spec doesn't say what language the screens are in. They're in English, as the spec is.
-- After a mark, 'su' takes regular endings, which suits the name (Su'nun) but not the quoted noun
-  (“su”nun, and “su”yun isn't matched). Should a quote keep the y?
+- When a name replaces a name, no apostrophe is added. So from 'Deniz', 'denize' becomes 'ODTÜye' or
+  'TikToğa'. Should such a name always get one?
+- A capital after the first letter makes only a replacement a name. So from 'iPhone' or 'ODTÜ' to
+  'okul', the apostrophe stays, as in okul'da. Should it go?
 
 ## Rules that must always hold
 1. **Only my noun is found.** A word matches only if the stem and listed endings account for every
@@ -35,12 +34,12 @@
   takes only a first capital or all capitals from the old one, so 'iPhone' becomes 'telefon'.
 - A name with a capital after its first letter is as it was typed even at the start of a sentence
   (iPhone'da), and a compound is as far as it's still spelled: KOCAELİ'nde, but KOCAELlerinde.
-- When a name replaces a name, no apostrophe is added, so 'Deniz' to 'ODTÜ' makes 'denize' 'ODTÜye'.
 - A name that replaces a common noun takes no apostrophe in the plural: 'Ahmetlere'.
 - After an apostrophe or a closing quote, a whole compound matches with an ordinary noun's endings
   as well as its own: Kocaeli'de and Kocaeli'nde, but not 'Kocaelide'.
 - As a replacement, a compound has only its own endings, and no mark splits it. It's Kocaeli'nde but
   Kocaelimizde, and a closing quote moves past the possessive, so “ev”imde becomes “buzdolabım”da.
+- After a mark, 'su' takes regular endings: Su'nun and “su”nun. So “su”yun isn't matched.
 - The mark in ‘ev’de is a closing quote if a single quote opens just before the word, and nothing
   later closes it. Otherwise it's an apostrophe.
 - A common noun that replaces a name keeps the capital only at the start of a sentence, a line, a
@@ -56,4 +55,5 @@
 - No key for editing answers a question in a way that loses work. Overwriting takes Ctrl-O, and
   discarding takes Ctrl-D.
 - The editor doesn't quit while approved changes are waiting to be applied or dropped.
+- The screens are in English.
 - It exits with 0 after a quit, 1 if it can't open a file or the terminal, and 2 for a wrong option.
