@@ -1,8 +1,9 @@
 # Notes
 
 ## Open questions
-- When a name replaces a name, no apostrophe is added. So from 'Deniz', 'denize' becomes 'ODTÜye' or
-  'TikToğa'. Should such a name always get one?
+- When a name replaces a name, a word that isn't written as one gains no apostrophe, and no first
+  capital from a name like Irmak. So from 'Deniz', 'denize' becomes 'ODTÜye', 'TikToğa' or 'ırmağa'.
+  Should it gain them?
 - A capital after the first letter makes only a replacement a name. So from 'iPhone' or 'ODTÜ' to
   'okul', the apostrophe stays, as in okul'da. Should it go?
 
@@ -16,8 +17,8 @@
 5. **Only what I approve changes.** The rest of the worksheet stays as it was, byte for byte.
 6. **My work isn't lost.** A save is whole or doesn't happen, and nothing unsaved is thrown away
    unless I say so.
-7. **A name comes out with the capitals that I typed,** as ODTÜ and TikTok do, unless the old word's
-   stem is all capitals.
+7. **A name comes out with the capitals that I typed,** if it has one after its first letter, as
+   ODTÜ and TikTok do. Where the old word's stem is all capitals, the new one is too.
 8. **Ctrl-Z never takes the editor off the screen.** Outside the worksheet and the table, it does
    nothing.
 
