@@ -1,11 +1,10 @@
 # Notes
 
 ## Open questions
-- When a name replaces a name, a word that isn't written as one gains no apostrophe, and no first
-  capital from a name like Irmak. So from 'Deniz', 'denize' becomes 'ODTÜye', 'TikToğa' or 'ırmağa'.
-  Should it gain them?
-- A capital after the first letter makes only a replacement a name. So from 'iPhone' or 'ODTÜ' to
-  'okul', the apostrophe stays, as in okul'da. Should it go?
+- A stem that would drop a vowel "stays whole" before (y)Im and (y)Iz, so it doesn't soften either:
+  'kayıpız' and 'kayıtım'. Should those be 'kayıbız' and 'kayıdım'?
+- lAr "comes only straight after a case", but mI takes "one of the table's endings". Here mI takes
+  them all, so 'evde miler' becomes 'okulda mılar'. Should 'miler' be left alone?
 
 ## Rules that must always hold
 1. **Only my noun is found.** A word matches only if the stem and listed endings account for every
@@ -21,6 +20,8 @@
    ODTÜ and TikTok do. Where the old word's stem is all capitals, the new one is too.
 8. **Ctrl-Z never takes the editor off the screen.** Outside the worksheet and the table, it does
    nothing.
+9. **A particle that suited the old word suits the new one,** and changes only if I approve that
+   word: 'ev de mi' becomes 'okul da mı'. A word that's itself a match is never a particle.
 
 ## Other rules
 - A word is letters and digits. A hyphen or an underscore ends it, so `ev___` matches and `ev2`
@@ -46,6 +47,16 @@
 - A common noun that replaces a name keeps the capital only at the start of a sentence, a line, a
   quotation or an item of a list. Any dot counts as a sentence's end, even the one in 'Dr. Ali',
   and anything like '(12)' or 'a-' counts as an item's label, even inside a sentence.
+- Choices that need -ki or an ending for "to be" come after those that don't.
+- The plural of -ki and the lAr of "to be" aren't a name's plural, so it keeps its apostrophe:
+  Ankara'dakiler and Ankara'dalar.
+- A stem that would drop a vowel stays whole before any ending for "to be", even one that I add.
+- A particle suits a noun's row of exceptions, so the de of 'saat de' is one, and the da of
+  'saat da' isn't.
+- The no-break spaces before a particle include the narrow one and the figure space. A character
+  that can't be seen is passed over there too, and kept.
+- A word with an apostrophe or a quote inside it, such as mi'dir, isn't a particle.
+- A match and its particles count as one word in "Changed 3 words".
 - A noun has at most one row of exceptions.
 - A table with a mistake can be saved, but there's no search until it's mended.
 - The editor won't start if the table in its config folder is a link to a file elsewhere. Name that
