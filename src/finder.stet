@@ -1,62 +1,98 @@
 // Recognizes a noun under its endings.
 //
-// It doesn't strip endings from a word. It writes out every form that the table allows, and
-// compares whole words with those, so finding and rebuilding can't disagree about the grammar.
-import ./grammar { Grammar }
-import ./noun { Analysis, Form, Noun }
+// It goes through a word from its stem, and follows each ending that's spelled as the word goes on.
+// The endings are spelled by the code that rebuilds them, so the two can't disagree.
+import ./grammar { Ending, Grammar }
+import ./noun { Analysis, Edge, Noun, Slot, Word, apostrophe }
 
 // One way to read a word. Its noun is the one that's sought, which may have been taken whole.
-pub data Reading { noun: Noun, analysis: Analysis, form: Form }
+pub data Reading { noun: Noun, analysis: Analysis }
 
-pub type Finder { pub readonly noun: Noun, pub readonly forms: List<Reading> }
-  claim every reading in @forms { reading.form == reading.noun.inflect(reading.analysis) }
-  claim every reading in @forms {
-    reading.form.spelling == reading.noun.spelling_with(reading.analysis)
-  }
+pub type Finder { pub readonly noun: Noun, whole: Noun?, pub readonly grammar: Grammar }
+  claim @whole == @noun.taken_whole()
 
 pub fn Finder.new(sought: Noun, grammar: Grammar) -> Finder {
-  claim result.noun == sought
-  claim result.has_just_the_forms_in(grammar)
+  claim result.noun == sought and identical(result.grammar, grammar)
 
-  analyses = noun.analyses(grammar)
-  var forms = forms_of(sought, analyses)
-  if sought.taken_whole() is some(whole) {
-    forms += forms_of(whole, analyses.filter(analysis => analysis.has_mark_after_stem()))
-  }
-
-  Finder { noun: sought, forms }
+  Finder { noun: sought, whole: sought.taken_whole(), grammar }
 }
 
-fn forms_of(inflected: Noun, analyses: [Analysis]) -> List<Reading> {
-  analyses.map(analysis => Reading { noun: inflected, analysis, form: inflected.inflect(analysis) })
-}
-
-// It has each form of its noun that the table allows, and no other.
-pub spec fn Finder.has_just_the_forms_in(self, grammar: Grammar) -> Bool {
-  has_no_other = every reading in @forms {
-    reading.analysis.is_allowed_by(grammar) and @noun.can_be_read_as(reading.noun, reading.analysis)
-  }
-
-  has_no_other and every other: Noun {
-    every analysis: Analysis {
-      if analysis.is_allowed_by(grammar) and @noun.can_be_read_as(other, analysis) {
-        any reading in @forms { reading.noun == other and reading.analysis == analysis }
-      }
-    }
-  }
+// This is a form of the noun that the table allows.
+pub spec fn Finder.allows(self, reading: Reading) -> Bool {
+  reading.analysis.is_allowed_by(@grammar) and @noun.can_be_read_as(reading.noun, reading.analysis)
 }
 
 // Returns every way to read a word, given in small letters, as the noun and its endings.
 pub fn Finder.readings(self, word: [Char]) -> List<Reading> {
-  // The stem and endings account for every letter.
-  claim every reading in result {
-    @forms.has(reading) and reading.noun.inflect(reading.analysis).spelling == word
+  // The stem and endings account for every letter, and no reading is missed.
+  claim every reading: Reading {
+    result.has(reading)
+      == (@allows(reading) and reading.noun.spelling_with(reading.analysis) == word)
   }
 
-  // No reading is missed.
-  claim every reading in @forms {
-    if reading.noun.inflect(reading.analysis).spelling == word { result.has(reading) }
+  var found = @readings_as(@noun, word)
+  if @whole is some(whole) {
+    found += @readings_as(whole, word).filter(reading => reading.analysis.has_mark_after_stem())
   }
 
-  @forms.filter(reading => reading.form.spelling == word)
+  found.sort_by(reading => @rank(reading))
+  found
+}
+
+// Choices are numbered in this order: a compound's own readings first, and then as the table goes.
+fn Finder.rank(self, reading: Reading) -> (Bool, List<Int>) {
+  rows = Slot.all.map(slot => {
+    slot.rows_in(@grammar).find_where(row => reading.analysis.ending(slot) == row) else -1
+  })
+
+  (reading.noun != @noun, rows)
+}
+
+fn Finder.readings_as(self, read_as: Noun, word: [Char]) -> List<Reading> {
+  var found = @after_stem(read_as, read_as.stem, word)
+  if read_as.bound_stem != read_as.stem { found += @after_stem(read_as, read_as.bound_stem, word) }
+  found.map(analysis => Reading { noun: read_as, analysis })
+}
+
+fn Finder.after_stem(self, read_as: Noun, stem: Word, word: [Char]) -> List<Analysis> {
+  if word.first_items(stem.size) != stem { return [] }
+  @read_on(read_as, Analysis {}, 0, Rest {
+    letters: word[stem.size..],
+    edge: read_as.edge_of(stem),
+  }).filter(analysis => analysis.is_well_formed() and read_as.stem_for(analysis) == stem)
+}
+
+// What's left of a word, and what it follows.
+data Rest { letters: [Char], edge: Edge }
+
+// Returns what's left after the ending, if that comes next.
+fn Rest.after(self, ending: Ending) -> Rest? {
+  var edge = @edge
+  spelled = edge.spell(ending)
+  if @letters.first_items(spelled.size) != spelled { return none }
+  Rest { letters: @letters[spelled.size..], edge }
+}
+
+// Returns each way to fill the slots from `at` on that spells the rest of the word.
+fn Finder.read_on(self, read_as: Noun, so_far: Analysis, at: Size, rest: Rest) -> List<Analysis> {
+  slot = Slot.all.get(at) else return if rest.letters.is_empty() { [copy so_far] } else { [] }
+
+  // With no possessive, a compound still has its own.
+  skipped: Rest? = if slot is :possessive and read_as.own_possessive is some(own) {
+    rest.after(own)
+  } else {
+    rest
+  }
+
+  var found = List<Analysis>()
+  if skipped is some(next) { found = @read_on(read_as, so_far, at + 1, next) }
+
+  is_marked = so_far.apostrophe_before is none and rest.letters.first() == apostrophe
+  unmarked = if is_marked { Rest { ..rest, letters: rest.letters[1..] } } else { rest }
+  for ending in slot.rows_in(@grammar) {
+    next = unmarked.after(ending) else continue
+    found += @read_on(read_as, so_far.with_ending(slot, ending, is_marked), at + 1, next)
+  }
+
+  found
 }

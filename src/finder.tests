@@ -17,6 +17,10 @@ test "every reading is found" {
   expect readings_of("ev", "evleri") == ["their", "plural + accusative", "plural + his, her, its"]
 }
 
+test "readings are in the table's order, whichever stem they have" {
+  expect readings_of("hat", "hatta") == ["dative", "locative"]
+}
+
 test "a word with a letter left over, or a misspelled ending, isn't the noun" {
   expect readings_of("ev", each("evet", "evlat", "evren", "dev", "evdeki", "evlar", "evte")) == []
   expect readings_of("kitap", each("kitab", "kitapı", "kitabda", "kitapçı")) == []

@@ -9,13 +9,13 @@ pub type Word = Letters where it.size > 0 and it.any(letter => is_vowel(letter))
 pub type Noun {
   // The noun as a dictionary lists it. That's its stem, unless it's a compound.
   pub readonly word: Word,
-  stem: Word,
+  pub readonly stem: Word,
   // The stem as it's written before a vowel, such as kitab for kitap.
-  bound_stem: Word,
+  pub readonly bound_stem: Word,
   // The vowel that the first ending has to match.
   harmony: Vowel,
   // A compound has this unless it has another possessive: buzdolab-ı, but buzdolab-ım.
-  own_possessive: Ending?,
+  pub readonly own_possessive: Ending?,
 }
 
 pub table NotANoun | message: Str {
@@ -47,6 +47,9 @@ pub data Form {
 }
 
 pub data Part { start: Size = 0, size: Size = 0 }
+
+// The end of what's written so far, which the next ending has to suit.
+pub data Edge { sound: Sound, takes_n: Bool }
 
 pub fn parse_word(typed: Str) -> Word {
   word = letters.lowercase(letters.of(typed))
@@ -84,89 +87,54 @@ fn softened(stem: Word) -> Word {
   stem[..stem.size - 1] + [soft]
 }
 
-// Returns each choice of endings that the table allows, with each place for an apostrophe.
-pub fn analyses(grammar: Grammar) -> List<Analysis> {
-  claim every analysis in result { analysis.is_allowed_by(grammar) }
-  claim every analysis: Analysis {
-    if analysis.is_allowed_by(grammar) { result.has(analysis) }
-  }
-
-  none_or_one(grammar.plurals).flat_map(plural => Analysis { plural }.with_each_possessive(grammar))
-}
-
-fn Analysis.with_each_possessive(self, grammar: Grammar) -> List<Analysis> {
-  claim every each: Analysis {
-    result.has(each)
-      == (each.plural == @plural
-        and is_listed(each.possessive, grammar.possessives)
-        and is_listed(each.case, grammar.cases)
-        and each.is_well_formed())
-  }
-
-  none_or_one(grammar.possessives)
-    .filter(possessive => @plural is none or possessive?.follows_plural != false)
-    .flat_map(possessive => Analysis { ..self, possessive }.with_each_case(grammar.cases))
-}
-
-fn Analysis.with_each_case(self, cases: [Ending]) -> List<Analysis> {
-  claim every each: Analysis {
-    result.has(each)
-      == (each.plural == @plural
-        and each.possessive == @possessive
-        and is_listed(each.case, cases)
-        and each.has_no_stray_apostrophe())
-  }
-
-  none_or_one(cases).flat_map(case => Analysis { ..self, case }.with_each_apostrophe())
-}
-
-fn Analysis.with_each_apostrophe(self) -> List<Analysis> {
-  claim every each: Analysis {
-    result.has(each) == (each.has_endings_of(self) and each.has_no_stray_apostrophe())
-  }
-
-  [@without_apostrophe()]
-    + @filled_slots().map(slot => Analysis { ..self, apostrophe_before: slot })
-}
-
 pub spec fn Analysis.has_endings_of(self, other: Analysis) -> Bool {
   @plural == other.plural and @possessive == other.possessive and @case == other.case
 }
 
-spec fn Analysis.has_no_stray_apostrophe(self) -> Bool {
-  if @apostrophe_before is some(slot) { @ending(slot) is not none } else { true }
-}
-
-// Each ending is listed for its slot, and an apostrophe has an ending after it.
+// Each ending is listed for its slot, and may follow the one before it.
 pub spec fn Analysis.is_allowed_by(self, grammar: Grammar) -> Bool {
-  is_listed(@plural, grammar.plurals)
-    and is_listed(@possessive, grammar.possessives)
-    and is_listed(@case, grammar.cases)
-    and @is_well_formed()
+  @is_listed_from(0, grammar) and @is_well_formed()
 }
 
-spec fn Analysis.is_well_formed(self) -> Bool {
-  (@plural is none or @possessive?.follows_plural != false) and @has_no_stray_apostrophe()
+// From this slot on, each ending is in the table, and an apostrophe has an ending after it.
+pub spec fn Analysis.is_listed_from(self, at: Int, grammar: Grammar) -> Bool {
+  slot = Slot.all.get(at) else return true
+  @is_listed_from(at + 1, grammar) and match @ending(slot) {
+    some(ending) => slot.rows_in(grammar).has(ending)
+    none => @apostrophe_before != slot
+  }
 }
 
-spec fn is_listed(chosen: Ending?, endings: [Ending]) -> Bool {
-  if chosen is some(ending) { endings.has(ending) } else { true }
+pub fn Analysis.is_well_formed(self) -> Bool {
+  @plural is none or @possessive?.follows_plural != false
 }
 
-fn none_or_one(endings: [Ending]) -> List<Ending?> {
-  claim every chosen: Ending? { result.has(chosen) == is_listed(chosen, endings) }
-
-  var choices: List<Ending?> = [none]
-  for ending in endings { choices.push(ending) }
-  choices
+pub fn Slot.rows_in(self, grammar: Grammar) -> [Ending] {
+  match self {
+    :plural => grammar.plurals
+    :possessive => grammar.possessives
+    :case => grammar.cases
+  }
 }
 
-fn Analysis.ending(self, slot: Slot) -> read Ending? {
+pub fn Analysis.ending(self, slot: Slot) -> read Ending? {
   match slot {
     :plural => @plural
     :possessive => @possessive
     :case => @case
   }
+}
+
+pub fn Analysis.with_ending(self, slot: Slot, ending: Ending, is_marked: Bool) -> Analysis {
+  var longer = self
+  if is_marked { longer.apostrophe_before = slot }
+  match slot {
+    :plural => longer.plural = ending
+    :possessive => longer.possessive = ending
+    :case => longer.case = ending
+  }
+
+  longer
 }
 
 fn Analysis.filled_slots(self) -> List<Slot> { Slot.all.filter(slot => @ending(slot) is not none) }
@@ -227,13 +195,12 @@ pub fn Noun.begins(self, word: [Char]) -> Bool {
 pub fn Noun.inflect(self, analysis: Analysis) -> Form {
   claim result.spelling == @spelling_with(analysis)
 
-  endings = Analysis { ..analysis, possessive: analysis.possessive else @own_possessive }
-  stem = if endings.binds_stem() { @bound_stem } else { @stem }
-  var sound = Sound { last_letter: stem[stem.size - 1], last_vowel: @harmony }
-  var form = Form { spelling: stem, parts: [Part { size: stem.size }, Part {}, Part {}, Part {}] }
-  form.attach(endings, :plural, edit sound)
-  form.attach(endings, :possessive, edit sound)
-  form.attach(endings, :case, edit sound)
+  endings = @with_own_possessive(analysis)
+  stem = @stem_for(analysis)
+  var edge = @edge_of(stem)
+  var form = Form { spelling: stem, parts: [Part {}; 4] }
+  form.parts[0].size = stem.size
+  for slot in Slot.all { form.attach(endings, slot, edit edge) }
   if stem.size > @stem.size and is_vowel(@stem[@stem.size - 1]) {
     give_link_to_ending(edit form.parts)
   }
@@ -249,56 +216,59 @@ fn give_link_to_ending(edit parts: [Part; 4]) {
   first = Part { start: first.start - 1, size: first.size + 1 }
 }
 
-// Before an apostrophe, a stem is written as it is: Zonguldak'a.
-fn Analysis.binds_stem(self) -> Bool {
-  for slot in Slot.all {
-    if @ending(slot) is some(first) {
-      return first.pattern.brings_vowel() and @apostrophe_before != slot
-    }
-  }
-
-  false
+pub fn Noun.with_own_possessive(self, analysis: Analysis) -> Analysis {
+  Analysis { ..analysis, possessive: analysis.possessive else @own_possessive }
 }
 
-fn Form.attach(edit self, endings: Analysis, slot: Slot, edit sound: Sound) {
-  spec added = endings.letters_in(slot, old sound)
-  claim @spelling == old @spelling + endings.mark_before(slot) + added
-  claim sound == (old sound).after(added)
+// Before an apostrophe, a stem is written as it is: Zonguldak'a.
+pub fn Noun.stem_for(self, analysis: Analysis) -> Word {
+  endings = @with_own_possessive(analysis)
+  slot = Slot.all.first_where(each => endings.ending(each) is not none) else return @stem
+  brings_vowel = endings.ending(slot) is some(first) and first.pattern.brings_vowel()
+  if brings_vowel and endings.apostrophe_before != slot { @bound_stem } else { @stem }
+}
 
+pub fn Noun.edge_of(self, stem: Word) -> Edge {
+  Edge { sound: Sound { last_letter: stem[stem.size - 1], last_vowel: @harmony }, takes_n: false }
+}
+
+// Returns the ending's letters, and moves the edge past them.
+pub fn Edge.spell(edit self, ending: Ending) -> Letters {
+  claim result == (old self).letters_of(ending) and self == (old self).after(ending)
+
+  chosen = if @takes_n { ending.after_n else ending.pattern } else { ending.pattern }
+  @takes_n = ending.takes_n
+  chosen.spell(edit @sound)
+}
+
+fn Form.attach(edit self, endings: Analysis, slot: Slot, edit edge: Edge) {
   if endings.apostrophe_before == slot { @spelling.push(apostrophe) }
-  ending = endings.ending(slot) else return
-  follows_n = slot is :case and endings.possessive?.takes_n == true
-  chosen = if follows_n { ending.after_n else ending.pattern } else { ending.pattern }
-  spelled = chosen.spell(edit sound)
+  spelled = edge.spell(endings.ending(slot) else return)
   @parts[1 + Int(slot)] = Part { start: @spelling.size, size: spelled.size }
   @spelling.extend(spelled)
 }
 
-// The stem, the plural, the possessive and the case, each spelled to suit what's before it.
+// The stem and then the endings, in order, each spelled to suit what's before it.
 pub spec fn Noun.spelling_with(self, analysis: Analysis) -> [Char] {
   opaque
-  endings = Analysis { ..analysis, possessive: analysis.possessive else @own_possessive }
-  stem = if endings.binds_stem() { @bound_stem } else { @stem }
-  sound = Sound { last_letter: stem[stem.size - 1], last_vowel: @harmony }
-  plural = endings.letters_in(:plural, sound)
-  possessive = endings.letters_in(:possessive, sound.after(plural))
-  case = endings.letters_in(:case, sound.after(plural).after(possessive))
-  counted = stem + endings.mark_before(:plural) + plural
-  owned = counted + endings.mark_before(:possessive) + possessive
-  owned + endings.mark_before(:case) + case
+  stem = @stem_for(analysis)
+  stem + @with_own_possessive(analysis).spelling_from(0, @edge_of(stem))
 }
 
-spec fn Analysis.mark_before(self, slot: Slot) -> [Char] {
-  if @apostrophe_before == slot { [apostrophe] } else { [] }
+pub spec fn Analysis.spelling_from(self, at: Int, edge: Edge) -> [Char] {
+  slot = Slot.all.get(at) else return []
+  mark: [Char] = if @apostrophe_before == slot { [apostrophe] } else { [] }
+  ending = @ending(slot) else return mark + @spelling_from(at + 1, edge)
+  mark + edge.letters_of(ending) + @spelling_from(at + 1, edge.after(ending))
 }
 
-spec fn Analysis.letters_in(self, slot: Slot, sound: Sound) -> [Char] {
-  match slot {
-    :plural if @plural is some(plural) => plural.pattern.spelling_after(sound)
-    :possessive if @possessive is some(possessive) => possessive.pattern.spelling_after(sound)
-    :case if @possessive?.takes_n == true and @case?.after_n is some(with_n) =>
-      with_n.spelling_after(sound)
-    :case if @case is some(case) => case.pattern.spelling_after(sound)
-    else => []
+pub spec fn Edge.letters_of(self, ending: Ending) -> [Char] {
+  match ending.after_n {
+    some(with_n) if @takes_n => with_n.spelling_after(@sound)
+    else => ending.pattern.spelling_after(@sound)
   }
+}
+
+pub spec fn Edge.after(self, ending: Ending) -> Edge {
+  Edge { sound: @sound.after(@letters_of(ending)), takes_n: ending.takes_n }
 }

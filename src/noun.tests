@@ -1,6 +1,18 @@
 // The expected forms are as a Turkish grammar gives them.
 import ./fixtures { standard }
 
+// Returns each choice of a plural, a possessive and a case that the table allows.
+fn analyses(grammar: Grammar) -> List<Analysis> {
+  var all: List<Analysis> = [Analysis {}]
+  for slot in [Slot.plural, :possessive, :case] {
+    all += all.flat_map(
+      each => slot.rows_in(grammar).map(row => each.with_ending(slot, row, false))
+    )
+  }
+
+  all.filter(each => each.is_well_formed())
+}
+
 fn form(word: Str, endings: Str) -> Text {
   analysis = analyses(standard).first_where(each => each.describe() == endings)
     else panic("there's no {endings}")

@@ -51,7 +51,7 @@ pub type Search {
 pub fn Search.new(sought: Term, replacement: Term, grammar: Grammar) -> Search {
   claim result.finder.noun == Noun(sought.word, grammar)
   claim result.replacement == Noun(replacement.word, grammar)
-  claim result.finder.has_just_the_forms_in(grammar)
+  claim identical(result.finder.grammar, grammar)
 
   keeps_capitals = has_own_capitals(sought, replacement)
   new_casing: Casing = if keeps_capitals { :capitalized } else { casing_of(replacement.typed) }
@@ -131,10 +131,10 @@ fn Search.choices_for(self, word: Str, place: Place) -> List<Choice> {
 
   written = letters.of(word)
   readings = @finder.readings(spelling_of(written))
-  prove every reading in readings { @finder.forms.has(reading) and reads_as(word, reading) }
+  prove every reading in readings { @reads_as(word, reading) }
 
-  prove every reading in @finder.forms {
-    if reads_as(word, reading) { readings.has(reading) }
+  prove every reading: Reading {
+    if @reads_as(word, reading) { readings.has(reading) }
   }
 
   candidates = readings.map(reading => @candidate(word, written, reading, place))
@@ -177,13 +177,14 @@ fn Search.rebuild(self, written: [Char], reading: Reading, place: Place) -> Lett
   mark = written.first_where(c => sets_off_endings(c)) else apostrophe
   is_quote = reading.analysis.apostrophe_before is not none
     and (place.closes_single_quote or not prose.is_apostrophe(mark))
+  old_form = reading.noun.inflect(reading.analysis)
   form = @replacement.inflect(@place_mark(reading.analysis, is_quote))
 
-  var capitals = carry_capitals(written, reading.form, form)
+  var capitals = carry_capitals(written, old_form, form)
   if @renaming is :to_name { capitals[0] = true }
   if place.loses_capital and not has_stem_in_capitals(written) { capitals[0] = false }
   if @typed_name is some(name) {
-    is_all_capitals = @has_whole_stem_in_capitals(written, reading.form)
+    is_all_capitals = @has_whole_stem_in_capitals(written, old_form)
     for at, was_typed in typed_capitals(name, form) { capitals[at] = was_typed or is_all_capitals }
   }
 
@@ -260,27 +261,28 @@ spec fn Search.is_right(self, found: Match, text: Str) -> Bool {
 }
 
 spec fn Search.is_form(self, word: Str) -> Bool {
-  any reading in @finder.forms { reads_as(word, reading) }
+  any reading: Reading { @reads_as(word, reading) }
 }
 
-// The reading's stem and endings account for every letter.
-spec fn reads_as(word: Str, reading: Reading) -> Bool {
+// The table allows the reading, and its stem and endings account for every letter.
+spec fn Search.reads_as(self, word: Str, reading: Reading) -> Bool {
   opaque
-  letters.in_word(word).map(c => plain(c)) == reading.noun.spelling_with(reading.analysis)
+  @finder.allows(reading)
+    and letters.in_word(word).map(c => plain(c)) == reading.noun.spelling_with(reading.analysis)
 }
 
 // Each way to read the word has a choice, each choice comes from one, and no two are the same.
 spec fn Search.offers(self, offered: [Choice], word: Str) -> Bool {
   opaque
-  has_each = every reading in @finder.forms {
-    if reads_as(word, reading) {
+  has_each = every reading: Reading {
+    if @reads_as(word, reading) {
       any choice in offered { @keeps_endings(choice.text, word, reading.analysis) }
     }
   }
 
   has_no_other = every choice in offered {
-    any reading in @finder.forms {
-      reads_as(word, reading) and @keeps_endings(choice.text, word, reading.analysis)
+    any reading: Reading {
+      @reads_as(word, reading) and @keeps_endings(choice.text, word, reading.analysis)
     }
   }
 
