@@ -7,22 +7,40 @@ pub data Entry { word: Text, base: Text, his: Text }
 
 pub type Person = nobody | my | your | his | our | yours_plural | their
 pub type Case = nominative | accusative | dative | locative | ablative | genitive | instrumental
-pub data Endings { is_plural: Bool, person: Person, case: Case }
+pub data Ki { is_plural: Bool, case: Case }
 
-// The stem, the plural, the possessive and the case. An ending that's missing is empty.
-pub type Pieces = [Text; 4]
+pub data Endings { is_plural: Bool, person: Person, case: Case, ki: Ki? = none }
+
+// The stem, the plural, the possessive and the case, and then -ki with its plural and its case. An
+// ending that's missing is empty.
+pub type Pieces = [Text; 7]
 
 const vowels = "aıâeiîouûöü"
 
-pub fn all_endings() -> List<Endings> {
-  var all = List<Endings>()
+pub const all_endings = every_choice().filter(endings => endings == endings.made_possible())
+
+// Tests that try many pairs of nouns use these. They have every plural, possessive and case, and a
+// sample of what can follow. Endings that can be spelled alike are all in, or all out.
+pub const common_endings = all_endings.filter(endings => match endings.ki {
+  none => true
+  some(ki) => not endings.is_plural and endings.person is :my and ki.case is :nominative | :dative
+})
+
+fn every_choice() -> List<Endings> {
+  var all = List<Endings>(), kis: List<Ki?> = [none]
   for is_plural in [false, true] {
-    for person in Person.all {
-      for case in Case.all { all.push(Endings { is_plural, person, case }) }
+    for case in Case.all {
+      kis.push(Ki { is_plural, case })
+      for person in Person.all { all.push(Endings { is_plural, person, case }) }
     }
   }
 
-  all
+  kis.flat_map(ki => all.map(endings => Endings { ..endings, ki }))
+}
+
+// Leaves out an ending that can't follow the one before it.
+pub fn Endings.made_possible(self) -> Endings {
+  Endings { ..self, ki: if @case is :locative | :genitive { @ki } else { none } }
 }
 
 pub fn Entry.is_compound(self) -> Bool { @word != @base }
@@ -59,7 +77,14 @@ pub fn Entry.pieces(self, endings: Endings, is_set_off: Bool = false) -> Pieces 
     @base[..]
   }
 
-  [stem, plural, possessive, case]
+  (ki, ki_plural, ki_case) = ki_pieces(endings.ki)
+  [stem, plural, possessive, case, ki, ki_plural, ki_case]
+}
+
+fn ki_pieces(chosen: Ki?) -> (Text, Text, Text) {
+  ki = chosen else return ("", "", "")
+  plural = if ki.is_plural { "ler" } else { "" }
+  ("ki", plural, case_after("ki{plural}", ki.case, not ki.is_plural))
 }
 
 fn possessive_after(word: Str, person: Person) -> Text {

@@ -1,4 +1,4 @@
-# The endings that a noun can have: a plural, then a possessive, then a case.
+# The endings that a noun can have: a plural, a possessive, a case, then -ki.
 # Each row is  name | ending | notes.  A # begins a comment.
 #
 # In an ending, A is a or e, I is ı, i, u or ü, D is d or t, and C is c or ç.
@@ -17,13 +17,21 @@ your (plural)  | (I)nIz
 their          | lArI   | takes n, not after plural
 
 [case]
-# The note is the ending's form after a possessive that takes n.
+# The notes can be:
+#   nDA                    its form after -ki, or a possessive that takes n
+#   takes ki               a row of [ki] can follow it
 accusative     | (y)I   | nI
 dative         | (y)A   | nA
-locative       | DA     | nDA
+locative       | DA     | nDA, takes ki
 ablative       | DAn    | nDAn
-genitive       | (n)In
+genitive       | (n)In  | takes ki
 instrumental   | (y)lA
+
+[ki]
+# It comes once, after a case that takes ki: okuldaki, okulunki. A plural and
+# then a case can follow it: okuldakine, okuldakilere. Its i is a small letter,
+# so it never changes.
+relative -ki   | ki
 
 [exceptions]
 # Each row is  noun | notes, and the notes can be:

@@ -39,13 +39,14 @@ pub fn Finder.readings(self, word: [Char]) -> List<Reading> {
   found
 }
 
-// Choices are numbered in this order: a compound's own readings first, and then as the table goes.
-fn Finder.rank(self, reading: Reading) -> (Bool, List<Int>) {
+// Choices are numbered in this order. Readings with -ki are last. Apart from that, a compound's own
+// are first, and the rest goes by the table.
+fn Finder.rank(self, reading: Reading) -> (Bool, Bool, List<Int>) {
   rows = Slot.all.map(slot => {
     slot.rows_in(@grammar).find_where(row => reading.analysis.ending(slot) == row) else -1
   })
 
-  (reading.noun != @noun, rows)
+  (reading.analysis.ki is not none, reading.noun != @noun, rows)
 }
 
 fn Finder.readings_as(self, read_as: Noun, word: [Char]) -> List<Reading> {

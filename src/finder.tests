@@ -22,7 +22,7 @@ test "readings are in the table's order, whichever stem they have" {
 }
 
 test "a word with a letter left over, or a misspelled ending, isn't the noun" {
-  expect readings_of("ev", each("evet", "evlat", "evren", "dev", "evdeki", "evlar", "evte")) == []
+  expect readings_of("ev", each("evet", "evlat", "evren", "dev", "evlar", "evte")) == []
   expect readings_of("kitap", each("kitab", "kitapı", "kitabda", "kitapçı")) == []
 }
 
@@ -30,4 +30,12 @@ test "dotted and dotless i are different letters" {
   expect readings_of("kır", each("kir", "KİR", "kıri")) == []
   expect readings_of("kir", each("kır", "KIR", "KİRI")) == []
   expect readings_of("kır", "KIR") == ["no ending"] and readings_of("kir", "KİR") == ["no ending"]
+}
+
+test "-ki follows the locative or the genitive, once, and can take a plural and a case" {
+  expect readings_of("ev", "evdeki") == ["locative + relative -ki"]
+  expect readings_of("oda", "odasınınkilere")
+    == ["his, her, its + genitive + relative -ki + plural + dative"]
+  expect readings_of("ev", each("evki", "evdenki", "evdekim", "evdekiye", "evdekindeki")) == []
+  expect readings_of("okul", each("okuldakı", "okulunku", "okuldakilar", "okuldakilerne")) == []
 }

@@ -9,13 +9,15 @@ pub const standard_text: Str = embed "endings.txt"
 pub data Ending {
   name: Text,
   pattern: Pattern,
-  // For a possessive: a case that follows uses its `after_n`, as in ev-i-nde.
+  // For a possessive or -ki: a case that follows uses its `after_n`, as in ev-i-nde.
   takes_n: Bool = false,
   // For a possessive that has a plural in it already, so that there's no ev-ler-leri.
   follows_plural: Bool = true,
   // For the possessive that's part of a compound, such as the ı of buzdolabı.
   ends_compounds: Bool = false,
   after_n: Pattern? = none,
+  // For a case that -ki can follow, as in ev-de-ki.
+  takes_ki: Bool = false,
 }
 
 // How a noun differs from the usual rules. For a compound, the rest describes its base.
@@ -27,7 +29,12 @@ pub data Grammar {
   plurals: List<Ending> = [],
   possessives: List<Ending> = [],
   cases: List<Ending> = [],
+  ki: List<Ending> = [],
   exceptions: Map<Word, Exception> = Map(),
+}
+
+pub fn Grammar.ending_count(self) -> Int {
+  @plurals.size + @possessives.size + @cases.size + @ki.size
 }
 
 pub data Mistake { line_number: Int, reason: Text }
@@ -36,7 +43,7 @@ pub fn Mistake.describe(self) -> Text { "Line {@line_number}: {@reason}" }
 
 data BadRow { reason: Text }
 
-type Section = plural | possessive | case | exceptions
+type Section = plural | possessive | case | ki | exceptions
 
 pub fn parse(text: Str) -> Grammar {
   var grammar = Grammar {}, section: Section? = none
@@ -70,6 +77,7 @@ fn Grammar.add_row(edit self, section: Section, row: Str) {
     :plural => @plurals.push(parse_ending(section, cells))
     :possessive => @possessives.push(parse_ending(section, cells))
     :case => @cases.push(parse_ending(section, cells))
+    :ki => @ki.push(Ending { ..parse_ending(section, cells), takes_n: true })
     :exceptions => @add_exception(cells)
   }
 }
@@ -85,6 +93,7 @@ fn parse_ending(section: Section, cells: [Str]) -> Ending {
       (:possessive, "takes n") => ending.takes_n = true
       (:possessive, "not after plural") => ending.follows_plural = false
       (:possessive, "ends compounds") => ending.ends_compounds = true
+      (:case, "takes ki") => ending.takes_ki = true
       (:case, _) if ending.after_n is none => ending.after_n = parse_pattern(note)
       else => fail BadRow { reason: "'{note}' can't be a note here" }
     }

@@ -1,18 +1,28 @@
 // Compares the search with the plain declension, in small letters.
-import ./declension { Entry, all_endings }
+import ./declension { Endings, Entry, all_endings, common_endings }
 import ./dictionary { compounds, irregular, look_up, regular }
 import ./fixtures { standard }
 import ./search { Search, Term }
 
-fn expect_matching_forms(sought: Entry, replacement: Entry) {
-  pairs = all_endings().map(endings => (sought.decline(endings), replacement.decline(endings)))
-  matches = Search(Term(sought.word), Term(replacement.word), standard)
-    .run(pairs.map(pair => pair.0).join(" "))
-  expect (sought.word, matches.size) == (sought.word, pairs.size)
-  for at, (word, _) in pairs {
-    expected = Set.of(pairs.filter(pair => pair.0 == word).map(pair => pair.1))
-    expect matches[at].choices.value.map(choice => choice.text).sorted() == expected.keys().sorted()
+fn expect_matching_forms(sought: Entry, replacement: Entry, tried: [Endings] = common_endings) {
+  var expected = Map<Text, Set<Text>>()
+  for endings in tried {
+    expected.get_or_insert(sought.decline(endings), Set()).add(replacement.decline(endings))
   }
+
+  words = expected.keys()
+  matches = Search(Term(sought.word), Term(replacement.word), standard).run(words.join(" "))
+  expect (sought.word, matches.size) == (sought.word, words.size)
+  for at, word in words {
+    offered = matches[at].choices.value.map(choice => choice.text)
+    expect (word, offered.sorted()) == (word, expected[word].keys().sorted())
+  }
+}
+
+test "each kind of noun is found and rebuilt with every run of endings" {
+  nouns = ["ev", "oda", "ışık", "ütü", "top", "su", "nesil", "kayıp", "his", "kalp", "buzdolabı"]
+  at = each(0..nouns.size)
+  expect_matching_forms(look_up(nouns[at]), look_up(nouns[(at + 1) % nouns.size]), all_endings)
 }
 
 test "every form of a noun is offered exactly the matching forms of the other" {
@@ -37,10 +47,10 @@ test "every exception is found and rebuilt as the dictionary declines it" {
 test "a form with one letter changed, added or dropped matches only if it's a form too" {
   nouns = regular + ["su", "burun", "hak", "harf", "buzdolabı"].map(word => look_up(word))
   sought = nouns[each(0..nouns.size)]
-  forms = Set.of(all_endings().map(endings => sought.decline(endings)))
+  forms = Set.of(all_endings.map(endings => sought.decline(endings)))
   var words = Set<Text>()
-  for form in forms {
-    chars = form.char_list()
+  for endings in common_endings {
+    chars = sought.decline(endings).char_list()
     for at in 0..=chars.size {
       (before, after) =
         (Text.from_chars(chars[..at]), Text.from_chars(chars[min(at + 1, chars.size)..]))
@@ -56,12 +66,15 @@ test "a form with one letter changed, added or dropped matches only if it's a fo
 
 test "a compound takes an ordinary noun's endings just after a mark, and no wrong ones" {
   sought = compounds[each(0..compounds.size)]
-  own = Set.of(all_endings().map(endings => sought.decline(endings)))
+  own = Set.of(all_endings.map(endings => sought.decline(endings)))
   var after_mark = Set<Text>(), tails = Set<Text>()
-  for endings in all_endings() {
+  for endings in all_endings {
     after_mark.add(sought.taken_whole().pieces(endings)[1..].join(""))
     pieces = sought.pieces(endings)
-    if pieces[..3].join("") == sought.word { after_mark.add(pieces[3]) }
+    if pieces[..3].join("") == sought.word { after_mark.add(pieces[3..].join("")) }
+  }
+
+  for endings in common_endings {
     for other in regular {
       tails.extend([1, 3].map(from => other.pieces(endings)[from..].join("")))
     }

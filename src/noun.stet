@@ -29,13 +29,19 @@ pub data Analysis {
   plural: Ending? = none,
   possessive: Ending? = none,
   case: Ending? = none,
+  // -ki makes a new noun, with a plural and a case of its own: ev-de-ki-ler-e.
+  ki: Ending? = none,
+  ki_plural: Ending? = none,
+  ki_case: Ending? = none,
   // As in Ankara'da or Atatürk Okulu'nda. It stands for a closing quote too, which may end the
   // word.
   apostrophe_before: Slot? = none,
 }
 
 // The places for endings, in order.
-pub type Slot = plural | possessive | case
+pub type Slot = plural | possessive | case | ki | ki_plural | ki_case
+
+const part_count = 1 + Slot.all.size
 
 pub const apostrophe: Char = '\''
 
@@ -43,7 +49,7 @@ pub const apostrophe: Char = '\''
 pub data Form {
   spelling: Letters,
   // Where the stem is, and then the ending in each slot. An apostrophe is in none of them.
-  parts: [Part; 4],
+  parts: [Part; part_count],
 }
 
 pub data Part { start: Size = 0, size: Size = 0 }
@@ -88,7 +94,7 @@ fn softened(stem: Word) -> Word {
 }
 
 pub spec fn Analysis.has_endings_of(self, other: Analysis) -> Bool {
-  @plural == other.plural and @possessive == other.possessive and @case == other.case
+  self == Analysis { ..other, apostrophe_before: @apostrophe_before }
 }
 
 // Each ending is listed for its slot, and may follow the one before it.
@@ -106,14 +112,16 @@ pub spec fn Analysis.is_listed_from(self, at: Int, grammar: Grammar) -> Bool {
 }
 
 pub fn Analysis.is_well_formed(self) -> Bool {
-  @plural is none or @possessive?.follows_plural != false
+  if @plural is not none and @possessive?.follows_plural == false { return false }
+  if @ki is none { @ki_plural is none and @ki_case is none } else { @case?.takes_ki == true }
 }
 
 pub fn Slot.rows_in(self, grammar: Grammar) -> [Ending] {
   match self {
-    :plural => grammar.plurals
+    :plural | :ki_plural => grammar.plurals
     :possessive => grammar.possessives
-    :case => grammar.cases
+    :case | :ki_case => grammar.cases
+    :ki => grammar.ki
   }
 }
 
@@ -122,6 +130,9 @@ pub fn Analysis.ending(self, slot: Slot) -> read Ending? {
     :plural => @plural
     :possessive => @possessive
     :case => @case
+    :ki => @ki
+    :ki_plural => @ki_plural
+    :ki_case => @ki_case
   }
 }
 
@@ -132,6 +143,9 @@ pub fn Analysis.with_ending(self, slot: Slot, ending: Ending, is_marked: Bool) -
     :plural => longer.plural = ending
     :possessive => longer.possessive = ending
     :case => longer.case = ending
+    :ki => longer.ki = ending
+    :ki_plural => longer.ki_plural = ending
+    :ki_case => longer.ki_case = ending
   }
 
   longer
@@ -157,7 +171,10 @@ pub fn Analysis.without_apostrophe(self) -> Analysis {
 // A compound runs to the end of its possessive, and no mark may split it. A closing quote moves
 // there: “buzdolabım”da. An apostrophe only follows the name itself: Kocaeli'nde, but Kocaelimizde.
 pub fn Noun.keep_whole(self, analysis: Analysis, is_quote: Bool) -> Analysis {
-  if @own_possessive is none or analysis.apostrophe_before is none | some(:case) { return analysis }
+  if @own_possessive is none or analysis.apostrophe_before is not some(:plural | :possessive) {
+    return analysis
+  }
+
   follows_name =
     analysis.plural is none and analysis.possessive == @own_possessive and analysis.case is not none
   Analysis { ..analysis, apostrophe_before: if is_quote or follows_name { :case } else { none } }
@@ -173,12 +190,10 @@ pub fn Noun.taken_whole(self) -> Noun? {
 
 pub fn Analysis.has_mark_after_stem(self) -> Bool {
   // The mark has an ending after it, and none before it.
-  claim result == match @apostrophe_before {
-    some(:plural) => @plural is not none
-    some(:possessive) => @plural is none and @possessive is not none
-    some(:case) => @plural is none and @possessive is none and @case is not none
-    none => false
-  }
+  claim result
+    == (@apostrophe_before is some(marked)
+      and @ending(marked) is not none
+      and every slot in Slot.all { Int(slot) >= Int(marked) or @ending(slot) is none })
 
   @apostrophe_before is not none and @apostrophe_before == @filled_slots().first()
 }
@@ -198,7 +213,7 @@ pub fn Noun.inflect(self, analysis: Analysis) -> Form {
   endings = @with_own_possessive(analysis)
   stem = @stem_for(analysis)
   var edge = @edge_of(stem)
-  var form = Form { spelling: stem, parts: [Part {}; 4] }
+  var form = Form { spelling: stem, parts: [Part {}; part_count] }
   form.parts[0].size = stem.size
   for slot in Slot.all { form.attach(endings, slot, edit edge) }
   if stem.size > @stem.size and is_vowel(@stem[@stem.size - 1]) {
@@ -209,7 +224,7 @@ pub fn Noun.inflect(self, analysis: Analysis) -> Form {
 }
 
 // The table lists the y of suyu with the stem, but it links the ending, as the y of odayı does.
-fn give_link_to_ending(edit parts: [Part; 4]) {
+fn give_link_to_ending(edit parts: [Part; part_count]) {
   parts[0].size -= 1
   edit first =
     parts[1..].first_where(part => part.size > 0) else panic("a bound stem has an ending")

@@ -298,7 +298,7 @@ spec fn Search.keeps_endings(self, new_word: Str, word: Str, analysis: Analysis)
     or (new_word == word and @is_replacement_with(letters.in_word(word), analysis))
 }
 
-// These letters are the new noun with the same plural, possessive and case.
+// These letters are the new noun with the same endings.
 spec fn Search.is_replacement_with(self, written: [Char], analysis: Analysis) -> Bool {
   any marked: Analysis {
     marked.has_endings_of(analysis) and is_spelled_as(written, @replacement.spelling_with(marked))

@@ -73,7 +73,7 @@ test "endings after an apostrophe or a quote are rebuilt, and the stem stays as 
 }
 
 test "an apostrophe doesn't hide letters that no ending accounts for" {
-  text = "Ankara'daki Ankara'lı Ankara'de Ank'ara Ankara'm'da"
+  text = "Ankara'dakı Ankara'lı Ankara'de Ank'ara Ankara'm'da"
   expect offered("Ankara", "İzmir", text) == text
 }
 
@@ -257,4 +257,12 @@ test "endings that suit both a compound and an ordinary noun are named once" {
     Choice { text: "İzmir'le", reasons: ["instrumental"] },
     Choice { text: "İzmiri'yle", reasons: ["his, her, its + instrumental"] },
   ]
+}
+
+test "-ki is rebuilt on a name or a compound, and after a quote" {
+  expect offered("ev", "Ankara", "evdeki evdekiler EVİNKİ")
+    == "Ankara'daki Ankara'dakiler ANKARA'NINKİ"
+  expect offered("ev", "Kocaeli", "evdeki evimdeki “ev”imdeki “evde”Kİ")
+    == "Kocaeli'ndeki Kocaelimdeki “Kocaelim”deki “Kocaelinde”Kİ"
+  expect offered("Kocaeli", "Sinop", "Kocaeli'dekine") == "Sinop'takine"
 }

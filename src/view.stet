@@ -78,7 +78,7 @@ fn table_status(app: App) -> Notice {
     return Notice { text: mistake.describe(), is_problem: true }
   }
 
-  endings = listed.plurals.size + listed.possessives.size + listed.cases.size
+  endings = listed.ending_count()
   exceptions = listed.exceptions.size.with_noun("exception", "exceptions")
   Notice { text: "{endings.with_noun("ending", "endings")} and {exceptions}", is_problem: false }
 }

@@ -86,11 +86,11 @@ test "a search that can't be run says why" {
 }
 
 test "an ending that's added to the table is found and rebuilt" {
-  var teacher = Teacher("evdeki evindeki")
-  _ = teacher.press("{ctrl('t')}{ctrl_end}[case]{enter}in | DAki | nDAki{ctrl('t')}")
+  var teacher = Teacher("evce evince")
+  _ = teacher.press("{ctrl('t')}{ctrl_end}[case]{enter}as | CA | nCA{ctrl('t')}")
   _ = teacher.replace("ev", "sınıf")
   _ = teacher.press("a{enter}")
-  expect teacher.text() == "sınıftaki sınıfındaki"
+  expect teacher.text() == "sınıfça sınıfınca"
 }
 
 test "a search goes to a mistake in the table" {

@@ -1,6 +1,6 @@
 // Compares the search with the plain declension on words as they're really written: each kind of
 // noun, as a name or not, with apostrophes, quotes and capitals, all at once.
-import ./declension { Endings, Entry, Pieces, all_endings }
+import ./declension { Endings, Entry, Pieces, common_endings }
 import ./dictionary { look_up }
 import ./fixtures { standard }
 import ./search { Search, Term }
@@ -38,16 +38,23 @@ fn with_initial(word: Str, has_initial: Bool) -> Text {
 }
 
 fn filled_pieces(endings: Endings) -> List<Int> {
-  is_filled = [endings.is_plural, endings.person is not :nobody, endings.case is not :nominative]
-  [1, 2, 3].filter(piece => is_filled[piece - 1])
+  is_filled = [
+    endings.is_plural,
+    endings.person is not :nobody,
+    endings.case is not :nominative,
+    endings.ki is not none,
+    endings.ki?.is_plural == true,
+    endings.ki is some(ki) and ki.case is not :nominative,
+  ]
+  [1, 2, 3, 4, 5, 6].filter(piece => is_filled[piece - 1])
 }
 
 fn usages(entry: Entry) -> List<Usage> {
   var all = List<Usage>()
-  for endings in all_endings() {
+  for endings in common_endings {
     all.push(Usage { endings, mark_at: none })
     for piece in filled_pieces(endings) {
-      if piece == 3 or not entry.is_compound() { all.push(Usage { endings, mark_at: piece }) }
+      if piece >= 3 or not entry.is_compound() { all.push(Usage { endings, mark_at: piece }) }
     }
 
     if entry.is_compound() and filled_pieces(endings).first() is some(first) {
@@ -94,8 +101,8 @@ fn Trial.new_word(self, usage: Usage, starts_sentence: Bool) -> Text {
 
 fn Trial.new_mark_at(self, usage: Usage) -> Int? {
   endings = usage.endings
-  if usage.mark_at is not none and @mark is "”" | "\"" | "»" {
-    return if @replacement.is_compound() { 3 } else { usage.mark_at }
+  if usage.mark_at is some(quoted) and @mark is "”" | "\"" | "»" {
+    return if @replacement.is_compound() { max(quoted, 3) } else { quoted }
   }
 
   piece = try match (@was_name, @is_name) {
@@ -105,7 +112,7 @@ fn Trial.new_mark_at(self, usage: Usage) -> Int? {
     else => usage.mark_at
   }
 
-  if piece == 3 or not @replacement.is_compound() { return piece }
+  if piece >= 3 or not @replacement.is_compound() { return piece }
 
   // It's Kocaeli'nde, but Kocaelimizde.
   if endings.person is :his and filled_pieces(endings) == [2, 3] { 3 } else { none }
@@ -166,7 +173,7 @@ test "the stem or an ending that's in capitals stays so" {
     was_name: each(false, true),
     is_name: each(false, true),
     mark: each("'", "”"),
-    capitals: :stressed(each(0..4)),
+    capitals: :stressed(each(0..7)),
   }.check()
 }
 
@@ -225,7 +232,7 @@ fn capitals_in(word: Str) -> List<Bool> { word.chars.map(c => in_capitals("{c}")
 // were. Two spellings of an ending differ at the start, so they're compared from the end.
 fn has_no_stray_capital(was: Str, old_pieces: Pieces, word: Str, pieces: Pieces) -> Bool {
   var before = capitals_in(was), after = capitals_in(word)
-  for at in reverse 1..4 {
+  for at in reverse 1..pieces.size {
     old_ending = before.split_off(before.size - old_pieces[at].char_count())
     ending = after.split_off(after.size - pieces[at].char_count())
     if ending.last_items(old_ending.size) != old_ending.last_items(ending.size) { return false }
@@ -235,9 +242,10 @@ fn has_no_stray_capital(was: Str, old_pieces: Pieces, word: Str, pieces: Pieces)
 }
 
 test "whichever letters are capitals, none strays to another letter" (
-  endings: Endings,
-  capitals: [Bool; 24],
+  any_endings: Endings,
+  capitals: [Bool; 40],
 ) {
+  endings = any_endings.made_possible()
   for sought in nouns {
     old_pieces = sought.pieces(endings)
     was = with_capitals(sought.decline(endings), capitals)
@@ -266,10 +274,11 @@ fn with_name_as_typed(word: Str, name: Entry, typed: Str) -> Text {
 }
 
 test "whichever capitals a name is typed with, it has them in every form" (
-  endings: Endings,
+  any_endings: Endings,
   drawn: [Bool; 9],
   inner: u8,
 ) {
+  endings = any_endings.made_possible()
   for replacement in nouns {
     var typed_capitals = drawn
     typed_capitals[1 + inner % (replacement.word.char_count() - 1)] = true
