@@ -9,21 +9,54 @@ pub type Person = nobody | my | your | his | our | yours_plural | their
 pub type Case = nominative | accusative | dative | locative | ablative | genitive | instrumental
 pub data Ki { is_plural: Bool, case: Case }
 
-pub data Endings { is_plural: Bool, person: Person, case: Case, ki: Ki? = none }
+// Each has four spellings after a voiced consonant, and may have a y before them after a vowel.
+pub table ToBe    | spellings: Str                | link: Str {
+  i_am            | "ım im um üm"                 | "y"
+  you_are         | "sın sin sun sün"             | ""
+  we_are          | "ız iz uz üz"                 | "y"
+  you_all_are     | "sınız siniz sunuz sünüz"     | ""
+  they_are        | "lar ler lar ler"             | ""
+  it_is           | "dır dir dur dür"             | ""
+  they_surely_are | "dırlar dirler durlar dürler" | ""
+  it_was          | "dı di du dü"                 | "y"
+  i_was           | "dım dim dum düm"             | "y"
+  you_were        | "dın din dun dün"             | "y"
+  we_were         | "dık dik duk dük"             | "y"
+  you_all_were    | "dınız diniz dunuz dünüz"     | "y"
+  they_were       | "dılar diler dular düler"     | "y"
+  reportedly      | "mış miş muş müş"             | "y"
+  if_so           | "sa se sa se"                 | "y"
+  while_so        | "ken ken ken ken"             | "y"
+}
 
-// The stem, the plural, the possessive and the case, and then -ki with its plural and its case. An
-// ending that's missing is empty.
-pub type Pieces = [Text; 7]
+pub data Endings {
+  is_plural: Bool,
+  person: Person,
+  case: Case,
+  ki: Ki? = none,
+  to_be: ToBe? = none,
+}
+
+// The stem, the plural, the possessive and the case, then -ki with its plural and its case, and
+// then "to be". An ending that's missing is empty.
+pub type Pieces = [Text; 8]
 
 const vowels = "aıâeiîouûöü"
 
 pub const all_endings = every_choice().filter(endings => endings == endings.made_possible())
 
 // Tests that try many pairs of nouns use these. They have every plural, possessive and case, and a
-// sample of what can follow. Endings that can be spelled alike are all in, or all out.
-pub const common_endings = all_endings.filter(endings => match endings.ki {
-  none => true
-  some(ki) => not endings.is_plural and endings.person is :my and ki.case is :nominative | :dative
+// sample of what can follow. Endings that a regular noun spells alike are all in, or all out.
+pub const common_endings = all_endings.filter(endings => {
+  is_sampled = not endings.is_plural and endings.person is :my
+  match (endings.ki, endings.to_be) {
+    (none, none) => true
+    (none, some(:i_am | :it_was)) => endings.case is :nominative | :genitive
+    (none, some(:we_are)) => endings.case is :nominative
+    (some(ki), none) => is_sampled and ki.case is :nominative | :dative
+    (some(ki), some(:if_so)) => is_sampled and ki.case is :nominative
+    else => false
+  }
 })
 
 fn every_choice() -> List<Endings> {
@@ -35,12 +68,17 @@ fn every_choice() -> List<Endings> {
     }
   }
 
-  kis.flat_map(ki => all.map(endings => Endings { ..endings, ki }))
+  all = kis.flat_map(ki => all.map(endings => Endings { ..endings, ki }))
+  all + ToBe.all.flat_map(to_be => all.map(endings => Endings { ..endings, to_be }))
 }
 
 // Leaves out an ending that can't follow the one before it.
 pub fn Endings.made_possible(self) -> Endings {
-  Endings { ..self, ki: if @case is :locative | :genitive { @ki } else { none } }
+  ki = if @case is :locative | :genitive { @ki } else { none }
+  is_barred = (ki?.case else @case, @to_be) is (:accusative, _)
+    | (:genitive, some(:we_are))
+    | (:nominative, some(:they_are))
+  Endings { ..self, ki, to_be: if is_barred { none } else { @to_be } }
 }
 
 pub fn Entry.is_compound(self) -> Bool { @word != @base }
@@ -70,15 +108,22 @@ pub fn Entry.pieces(self, endings: Endings, is_set_off: Bool = false) -> Pieces 
   possessive =
     possessive_after(counted, if person is :their and endings.is_plural { :his } else { person })
   case = case_after(counted + possessive, endings.case, person is :his | :their)
-  is_before_vowel = vowels.char_list().any(c => "{plural}{possessive}{case}".starts_with("{c}"))
-  stem = if is_before_vowel and not is_set_off {
-    @his.trim_suffix(last_letter(@his))
-  } else {
-    @base[..]
-  }
-
   (ki, ki_plural, ki_case) = ki_pieces(endings.ki)
-  [stem, plural, possessive, case, ki, ki_plural, ki_case]
+  to_be = to_be_after("{counted}{possessive}{case}{ki}{ki_plural}{ki_case}", endings.to_be)
+
+  declined = "{plural}{possessive}{case}"
+  changed = @his.trim_suffix(last_letter(@his))
+  stays_whole = is_set_off or (declined.is_empty() and changed.char_count() < @base.char_count())
+  is_before_vowel = vowels.char_list().any(c => (declined + to_be).starts_with("{c}"))
+  stem = if is_before_vowel and not stays_whole { changed } else { @base[..] }
+  [stem, plural, possessive, case, ki, ki_plural, ki_case, to_be]
+}
+
+fn to_be_after(word: Str, chosen: ToBe?) -> Text {
+  to_be = chosen else return ""
+  spelled = pick(word, to_be.spellings)
+  if ends_in(word, vowels) { return to_be.link + spelled }
+  if ends_in(word, "fstkçşhp") and spelled.starts_with("d") { "t" + spelled[1..] } else { spelled }
 }
 
 fn ki_pieces(chosen: Ki?) -> (Text, Text, Text) {

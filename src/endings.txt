@@ -1,4 +1,4 @@
-# The endings that a noun can have: a plural, a possessive, a case, then -ki.
+# A noun's endings, in order: a plural, a possessive, a case, -ki and "to be".
 # Each row is  name | ending | notes.  A # begins a comment.
 #
 # In an ending, A is a or e, I is ı, i, u or ü, D is d or t, and C is c or ç.
@@ -19,12 +19,14 @@ their          | lArI   | takes n, not after plural
 [case]
 # The notes can be:
 #   nDA                    its form after -ki, or a possessive that takes n
-#   takes ki               a row of [ki] can follow it
-accusative     | (y)I   | nI
+#   takes ki               -ki can follow it
+#   ends the word          no ending for "to be" comes straight after it
+#   not before ...         that one ending doesn't come straight after it
+accusative     | (y)I   | nI, ends the word
 dative         | (y)A   | nA
 locative       | DA     | nDA, takes ki
 ablative       | DAn    | nDAn
-genitive       | (n)In  | takes ki
+genitive       | (n)In  | takes ki, not before (y)Iz
 instrumental   | (y)lA
 
 [ki]
@@ -32,6 +34,28 @@ instrumental   | (y)lA
 # then a case can follow it: okuldakine, okuldakilere. Its i is a small letter,
 # so it never changes.
 relative -ki   | ki
+
+[to be]
+# One of these can end a word, after its stem or any other ending: okuldur,
+# okuldayım. A stem changes before its vowel (çocuğuz), unless it would drop a
+# vowel of its own (nesiliz). The note can be:
+#   only after a case      it comes straight after a case, or not at all
+I am              | (y)Im
+you are           | sIn
+we are            | (y)Iz
+you all are       | sInIz
+they are          | lAr    | only after a case
+it is             | DIr
+they are (formal) | DIrlAr
+it was            | (y)DI
+I was             | (y)DIm
+you were          | (y)DIn
+we were           | (y)DIk
+you all were      | (y)DInIz
+they were         | (y)DIlAr
+it's said to be   | (y)mIş
+if it is          | (y)sA
+while it is       | (y)ken
 
 [exceptions]
 # Each row is  noun | notes, and the notes can be:

@@ -39,14 +39,15 @@ pub fn Finder.readings(self, word: [Char]) -> List<Reading> {
   found
 }
 
-// Choices are numbered in this order. Readings with -ki are last. Apart from that, a compound's own
-// are first, and the rest goes by the table.
+// Choices are numbered in this order. Readings with -ki or "to be" are last. Apart from that, a
+// compound's own are first, and the rest goes by the table.
 fn Finder.rank(self, reading: Reading) -> (Bool, Bool, List<Int>) {
   rows = Slot.all.map(slot => {
     slot.rows_in(@grammar).find_where(row => reading.analysis.ending(slot) == row) else -1
   })
 
-  (reading.analysis.ki is not none, reading.noun != @noun, rows)
+  goes_past_case = reading.analysis.ki is not none or reading.analysis.to_be is not none
+  (goes_past_case, reading.noun != @noun, rows)
 }
 
 fn Finder.readings_as(self, read_as: Noun, word: [Char]) -> List<Reading> {

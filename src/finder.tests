@@ -39,3 +39,13 @@ test "-ki follows the locative or the genitive, once, and can take a plural and 
   expect readings_of("ev", each("evki", "evdenki", "evdekim", "evdekiye", "evdekindeki")) == []
   expect readings_of("okul", each("okuldakı", "okulunku", "okuldakilar", "okuldakilerne")) == []
 }
+
+test "'to be' isn't read after an ending that it can't follow" {
+  expect readings_of("ev", "evidir") == ["his, her, its + it is"]
+  expect readings_of("ev", "evler") == ["plural"]
+  expect readings_of("ev", "evdeler") == ["locative + they are"]
+  expect readings_of("ev", "evdekiler") == ["locative + relative -ki + plural"]
+  expect readings_of("ev", "evinkiyiz") == ["genitive + relative -ki + we are"]
+  expect readings_of("oda", each("odayıdır", "odanınız", "odamlar", "odadırdı")) == []
+  expect readings_of("ev", each("evdekinidir", "evdekininiz", "evdır")) == []
+}

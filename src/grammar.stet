@@ -18,6 +18,11 @@ pub data Ending {
   after_n: Pattern? = none,
   // For a case that -ki can follow, as in ev-de-ki.
   takes_ki: Bool = false,
+  // For a case that no ending for "to be" comes straight after, or that some don't.
+  ends_word: Bool = false,
+  not_before: List<Pattern> = [],
+  // For an ending for "to be" that comes only straight after a case, as in ev-de-ler.
+  needs_case: Bool = false,
 }
 
 // How a noun differs from the usual rules. For a compound, the rest describes its base.
@@ -30,11 +35,12 @@ pub data Grammar {
   possessives: List<Ending> = [],
   cases: List<Ending> = [],
   ki: List<Ending> = [],
+  to_be: List<Ending> = [],
   exceptions: Map<Word, Exception> = Map(),
 }
 
 pub fn Grammar.ending_count(self) -> Int {
-  @plurals.size + @possessives.size + @cases.size + @ki.size
+  @plurals.size + @possessives.size + @cases.size + @ki.size + @to_be.size
 }
 
 pub data Mistake { line_number: Int, reason: Text }
@@ -43,7 +49,9 @@ pub fn Mistake.describe(self) -> Text { "Line {@line_number}: {@reason}" }
 
 data BadRow { reason: Text }
 
-type Section = plural | possessive | case | ki | exceptions
+type Section = plural | possessive | case | ki | to_be | exceptions
+
+fn Section.heading(self) -> Text { "[{@name.replace("_", " ")}]" }
 
 pub fn parse(text: Str) -> Grammar {
   var grammar = Grammar {}, section: Section? = none
@@ -66,8 +74,8 @@ pub fn parse(text: Str) -> Grammar {
 }
 
 fn parse_heading(row: Str) -> Section {
-  Section.all.first_where(section => row == "[{section.name}]") else fail BadRow {
-    reason: "the headings are {Section.all.map(section => "[{section.name}]").join(", ")}",
+  Section.all.first_where(section => row == section.heading()) else fail BadRow {
+    reason: "the headings are {Section.all.map(section => section.heading()).join(", ")}",
   }
 }
 
@@ -78,6 +86,7 @@ fn Grammar.add_row(edit self, section: Section, row: Str) {
     :possessive => @possessives.push(parse_ending(section, cells))
     :case => @cases.push(parse_ending(section, cells))
     :ki => @ki.push(Ending { ..parse_ending(section, cells), takes_n: true })
+    :to_be => @to_be.push(parse_ending(section, cells))
     :exceptions => @add_exception(cells)
   }
 }
@@ -94,7 +103,11 @@ fn parse_ending(section: Section, cells: [Str]) -> Ending {
       (:possessive, "not after plural") => ending.follows_plural = false
       (:possessive, "ends compounds") => ending.ends_compounds = true
       (:case, "takes ki") => ending.takes_ki = true
+      (:case, "ends the word") => ending.ends_word = true
+      (:case, _) if note.strip_prefix("not before ") is some(barred) =>
+        ending.not_before.push(parse_pattern(barred))
       (:case, _) if ending.after_n is none => ending.after_n = parse_pattern(note)
+      (:to_be, "only after a case") => ending.needs_case = true
       else => fail BadRow { reason: "'{note}' can't be a note here" }
     }
   }

@@ -25,6 +25,13 @@ test "a mistake is reported with its line" {
   expect mistake_in("[plural]\nmany | lAr | takes n") == "2: 'takes n' can't be a note here"
 }
 
+test "a mistake in a note about -ki or 'to be' is reported" {
+  expect mistake_in("[case]\nof | (n)In | not before we are")
+    == "2: 'we are' isn't an ending like lAr or (y)I"
+  expect mistake_in("[ki]\nthe one | ki | takes ki") == "2: 'takes ki' can't be a note here"
+  expect mistake_in("[to be]\nis | DIr | nDIr") == "2: 'nDIr' can't be a note here"
+}
+
 test "a mistake in an exception is reported" {
   expect mistake_in("[exceptions]\nsaat") == "2: write noun | notes"
   expect mistake_in("[exceptions]\nsaat | fronts") == "2: 'fronts' can't be a note here"
@@ -37,5 +44,5 @@ test "a mistake in an exception is reported" {
 }
 
 test "any row is either read or reported" (section: Section, cells: List<Text>) {
-  _ = mistake_in("[{section.name}]\n{cells.join("|")}")
+  _ = mistake_in("{section.heading()}\n{cells.join("|")}")
 }

@@ -119,9 +119,9 @@ test "whatever fails during a save, the file is the old one or the new one" with
 test "the table is checked as it's typed, and kept for the next run" with scenarios {
   scenarios.run(main, autostart: false, settings: [home], () => {
     program = open_worksheet("ev")
-    press(program, ctrl('t'), "14 endings and ")
+    press(program, ctrl('t'), "30 endings and ")
     press(program, "{ctrl_end}idrak | fro", "'fro' can't be a note here")
-    press(program, "nt", "14 endings and ")
+    press(program, "nt", "30 endings and ")
     press(program, ctrl('q'), "Save your changes")
     program.type_text("s")
     expect program.wait_for_exit(1s) == 0

@@ -4,30 +4,38 @@ import ./dictionary { compounds, irregular, look_up, regular }
 import ./fixtures { standard }
 import ./search { Search, Term }
 
-fn expect_matching_forms(sought: Entry, replacement: Entry, tried: [Endings] = common_endings) {
-  var expected = Map<Text, Set<Text>>()
-  for endings in tried {
-    expected.get_or_insert(sought.decline(endings), Set()).add(replacement.decline(endings))
+// Some forms of a noun, each with every way to read it.
+data Forms { sought: Entry, readings: Map<Text, List<Endings>> }
+
+fn Forms.new(sought: Entry, tried: [Endings]) -> Forms {
+  var readings = Map.of(tried, endings => (sought.decline(endings), List<Endings>()))
+  for endings in all_endings {
+    if edit readings.get(sought.decline(endings)) is some(ways) { ways.push(endings) }
   }
 
-  words = expected.keys()
-  matches = Search(Term(sought.word), Term(replacement.word), standard).run(words.join(" "))
-  expect (sought.word, matches.size) == (sought.word, words.size)
+  Forms { sought, readings }
+}
+
+fn Forms.expect_rebuilt_as(self, replacement: Entry) {
+  words = @readings.keys()
+  matches = Search(Term(@sought.word), Term(replacement.word), standard).run(words.join(" "))
+  expect (@sought.word, matches.size) == (@sought.word, words.size)
   for at, word in words {
     offered = matches[at].choices.value.map(choice => choice.text)
-    expect (word, offered.sorted()) == (word, expected[word].keys().sorted())
+    expected = Set.of(@readings[word].map(endings => replacement.decline(endings)))
+    expect (word, offered.sorted()) == (word, expected.keys().sorted())
   }
 }
 
 test "each kind of noun is found and rebuilt with every run of endings" {
   nouns = ["ev", "oda", "ışık", "ütü", "top", "su", "nesil", "kayıp", "his", "kalp", "buzdolabı"]
   at = each(0..nouns.size)
-  expect_matching_forms(look_up(nouns[at]), look_up(nouns[(at + 1) % nouns.size]), all_endings)
+  Forms(look_up(nouns[at]), all_endings).expect_rebuilt_as(look_up(nouns[(at + 1) % nouns.size]))
 }
 
 test "every form of a noun is offered exactly the matching forms of the other" {
-  sought = regular[each(0..regular.size)]
-  for replacement in regular { expect_matching_forms(sought, replacement) }
+  forms = Forms(regular[each(0..regular.size)], common_endings)
+  for replacement in regular { forms.expect_rebuilt_as(replacement) }
 }
 
 test "the table has a row for each exception in the dictionary, and no others" {
@@ -35,12 +43,14 @@ test "the table has a row for each exception in the dictionary, and no others" {
     == (irregular + compounds).map(entry => entry.word).sorted()
 }
 
+const others = ["oda", "kalp", "buzdolabı"].map(word => Forms(look_up(word), common_endings))
+
 test "every exception is found and rebuilt as the dictionary declines it" {
   exceptions = irregular + compounds
-  exception = exceptions[each(0..exceptions.size)]
-  for other in ["oda", "kalp", "buzdolabı"] {
-    expect_matching_forms(exception, look_up(other))
-    expect_matching_forms(look_up(other), exception)
+  exception = Forms(exceptions[each(0..exceptions.size)], common_endings)
+  for other in others {
+    exception.expect_rebuilt_as(other.sought)
+    other.expect_rebuilt_as(exception.sought)
   }
 }
 

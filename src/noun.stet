@@ -33,13 +33,14 @@ pub data Analysis {
   ki: Ending? = none,
   ki_plural: Ending? = none,
   ki_case: Ending? = none,
+  to_be: Ending? = none,
   // As in Ankara'da or Atatürk Okulu'nda. It stands for a closing quote too, which may end the
   // word.
   apostrophe_before: Slot? = none,
 }
 
 // The places for endings, in order.
-pub type Slot = plural | possessive | case | ki | ki_plural | ki_case
+pub type Slot = plural | possessive | case | ki | ki_plural | ki_case | to_be
 
 const part_count = 1 + Slot.all.size
 
@@ -112,8 +113,19 @@ pub spec fn Analysis.is_listed_from(self, at: Int, grammar: Grammar) -> Bool {
 }
 
 pub fn Analysis.is_well_formed(self) -> Bool {
-  if @plural is not none and @possessive?.follows_plural == false { return false }
+  (@plural is none or @possessive?.follows_plural != false)
+    and @has_ki_in_place()
+    and @has_to_be_in_place()
+}
+
+fn Analysis.has_ki_in_place(self) -> Bool {
   if @ki is none { @ki_plural is none and @ki_case is none } else { @case?.takes_ki == true }
+}
+
+fn Analysis.has_to_be_in_place(self) -> Bool {
+  to_be = @to_be else return true
+  case = @ending(if @ki is none { :case } else { :ki_case }) else return not to_be.needs_case
+  not case.ends_word and not case.not_before.has(to_be.pattern)
 }
 
 pub fn Slot.rows_in(self, grammar: Grammar) -> [Ending] {
@@ -122,6 +134,7 @@ pub fn Slot.rows_in(self, grammar: Grammar) -> [Ending] {
     :possessive => grammar.possessives
     :case | :ki_case => grammar.cases
     :ki => grammar.ki
+    :to_be => grammar.to_be
   }
 }
 
@@ -133,6 +146,7 @@ pub fn Analysis.ending(self, slot: Slot) -> read Ending? {
     :ki => @ki
     :ki_plural => @ki_plural
     :ki_case => @ki_case
+    :to_be => @to_be
   }
 }
 
@@ -146,6 +160,7 @@ pub fn Analysis.with_ending(self, slot: Slot, ending: Ending, is_marked: Bool) -
     :ki => longer.ki = ending
     :ki_plural => longer.ki_plural = ending
     :ki_case => longer.ki_case = ending
+    :to_be => longer.to_be = ending
   }
 
   longer
@@ -175,8 +190,9 @@ pub fn Noun.keep_whole(self, analysis: Analysis, is_quote: Bool) -> Analysis {
     return analysis
   }
 
-  follows_name =
-    analysis.plural is none and analysis.possessive == @own_possessive and analysis.case is not none
+  follows_name = analysis.plural is none
+    and analysis.possessive == @own_possessive
+    and analysis.filled_slots().size > 1
   Analysis { ..analysis, apostrophe_before: if is_quote or follows_name { :case } else { none } }
 }
 
@@ -239,8 +255,13 @@ pub fn Noun.with_own_possessive(self, analysis: Analysis) -> Analysis {
 pub fn Noun.stem_for(self, analysis: Analysis) -> Word {
   endings = @with_own_possessive(analysis)
   slot = Slot.all.first_where(each => endings.ending(each) is not none) else return @stem
+  if slot is :to_be and @drops_vowel() { return @stem }  // It's nesli, but nesiliz.
   brings_vowel = endings.ending(slot) is some(first) and first.pattern.brings_vowel()
   if brings_vowel and endings.apostrophe_before != slot { @bound_stem } else { @stem }
+}
+
+fn Noun.drops_vowel(self) -> Bool {
+  @bound_stem.count(letter => is_vowel(letter)) < @stem.count(letter => is_vowel(letter))
 }
 
 pub fn Noun.edge_of(self, stem: Word) -> Edge {

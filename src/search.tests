@@ -137,8 +137,8 @@ test "each kind of row that a teacher adds is used" {
   (word, expected) = each(
     ("şerit", "şeridim şeritlerde"),
     ("kristal", "kristalim kristallerde"),
-    ("huzurevi", "huzurevim huzurevlerinde"),
-    ("madensuyu", "madensuyum madensularında"),
+    ("huzurevi", "huzurevim huzureviyim huzurevlerinde"),
+    ("madensuyu", "madensuyum madensuyuyum madensularında"),
     ("Twitter", "Twitter'ım Twitterlarda"),
   )
   matches = Search(Term("ev"), Term(word), listed).run("evim evlerde")
@@ -220,7 +220,8 @@ test "a name's own capitals are kept at the start of a sentence, and with the ri
   expect offered(each("ev", "EV"), "iPhone", "Evde, evde, evDE, EVde")
     == "iPhone'de, iPhone'de, iPhone'DE, İPHONE'de"
   expect offered("Ali", "iPad", "Dün Ali'ye") == "Dün iPad'a"
-  expect offered("ev", each("İSKI", " I\u{307}SKI "), "evim EVİM") == "İSKI'm İSKI'M"
+  expect offered("ev", each("İSKI", " I\u{307}SKI "), "evim EVİM")
+    == "İSKI'm/İSKI'yım İSKI'M/İSKI'YIM"
 }
 
 test "a name's own capitals give way only to a stem that's all capitals" {
@@ -265,4 +266,41 @@ test "-ki is rebuilt on a name or a compound, and after a quote" {
   expect offered("ev", "Kocaeli", "evdeki evimdeki “ev”imdeki “evde”Kİ")
     == "Kocaeli'ndeki Kocaelimdeki “Kocaelim”deki “Kocaelinde”Kİ"
   expect offered("Kocaeli", "Sinop", "Kocaeli'dekine") == "Sinop'takine"
+}
+
+test "-ki and 'to be' are rebuilt to suit the new noun" {
+  expect offered("ev", "okul", "Bu bir evdir. Evdeki kedi, evimizdekiler, evdekine, evinki.")
+    == "Bu bir okuldur. Okuldaki kedi, okulumuzdakiler, okuldakine, okulunki."
+  expect offered("ev", "okul", "Evdeyim, evdeler, evdeydik, evdeyken, evse.")
+    == "Okuldayım, okuldalar, okuldaydık, okuldayken, okulsa."
+  expect offered("oda", "çocuk", "odadır, odaydı, odayken, odaymış, odayız, odadakilerden")
+    == "çocuktur, çocuktu, çocukken, çocukmuş, çocuğuz, çocuktakilerden"
+}
+
+test "before 'to be', a stem changes unless it would drop a vowel" {
+  (word, form) = each(
+    ("nesil", "nesiliz"),
+    ("kayıp", "kayıpız"),
+    ("genç", "genciz"),
+    ("sır", "sırrız"),
+    ("su", "suyuz"),
+  )
+  expect offered("oda", word, "odayız") == form and offered(word, "oda", form) == "odayız"
+  expect offered("nesil", "oda", "neslim nesilim nesliz") == "odam odayım nesliz"
+}
+
+test "a choice with 'to be' comes after those without" {
+  expect offered("ev", "oda", "evim, eviniz, evidir, evindeki, evki, evdenki, evdekim, evdır")
+    == "odam/odayım, odanız, odasıdır, odandaki/odasındaki, evki, evdenki, evdekim, evdır"
+  expect offered("öğretmen", "aşçı", "Ben öğretmenim") == "Ben aşçım/aşçıyım"
+}
+
+test "'to be' is rebuilt on a name or a compound, and after a quote" {
+  expect offered("şehir", "Ankara", "Bu şehirdir, ŞEHİRDEKİ, şehirdeyiz, şehirdeler, şehirlerdi")
+    == "Bu Ankara'dır, ANKARA'DAKİ, Ankara'dayız, Ankara'dalar, Ankaralardı"
+  expect offered("Ayşe", "Burak", "Ben Ayşe'yim.") == "Ben Burak'ım."
+  expect offered("Ayşe", "çocuk", "Ben Ayşe'yim.") == "Ben çocuğum."
+  expect offered("ev", "buzdolabı", "evdeki, evdir, “ev”imdir")
+    == "buzdolabındaki, buzdolabıdır, “buzdolabım”dır"
+  expect offered("şehir", "Kocaeli", "şehirdir şehridir") == "Kocaeli'dir Kocaeli'dir"
 }

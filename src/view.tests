@@ -228,3 +228,10 @@ test "a poem from a word processor doesn't push a choice off the screen" {
   var teacher = Teacher("{"çok\x0b".repeat(20)}evi")
   expect teacher.replace("ev", "oda").contains("2 odası")
 }
+
+test "the preview names -ki and 'to be', and a search with no replacement finds them" {
+  var teacher = Teacher("evdekilerdi evdir")
+  expect teacher.replace("ev", "oda").contains("locative + relative -ki + plural + it was")
+  _ = teacher.press(escape)
+  expect teacher.replace("ev", "").contains("Match 1 of 2.")
+}

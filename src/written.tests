@@ -45,8 +45,9 @@ fn filled_pieces(endings: Endings) -> List<Int> {
     endings.ki is not none,
     endings.ki?.is_plural == true,
     endings.ki is some(ki) and ki.case is not :nominative,
+    endings.to_be is not none,
   ]
-  [1, 2, 3, 4, 5, 6].filter(piece => is_filled[piece - 1])
+  [1, 2, 3, 4, 5, 6, 7].filter(piece => is_filled[piece - 1])
 }
 
 fn usages(entry: Entry) -> List<Usage> {
@@ -115,7 +116,7 @@ fn Trial.new_mark_at(self, usage: Usage) -> Int? {
   if piece >= 3 or not @replacement.is_compound() { return piece }
 
   // It's Kocaeli'nde, but Kocaelimizde.
-  if endings.person is :his and filled_pieces(endings) == [2, 3] { 3 } else { none }
+  if endings.person is :his and filled_pieces(endings) is [2, _, ..] { 3 } else { none }
 }
 
 // Each word is tried at the start of a sentence, and then inside it.
@@ -173,7 +174,7 @@ test "the stem or an ending that's in capitals stays so" {
     was_name: each(false, true),
     is_name: each(false, true),
     mark: each("'", "”"),
-    capitals: :stressed(each(0..7)),
+    capitals: :stressed(each(0..8)),
   }.check()
 }
 
