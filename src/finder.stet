@@ -58,10 +58,8 @@ fn Finder.readings_as(self, read_as: Noun, word: [Char]) -> List<Reading> {
 
 fn Finder.after_stem(self, read_as: Noun, stem: Word, word: [Char]) -> List<Analysis> {
   if word.first_items(stem.size) != stem { return [] }
-  @read_on(read_as, Analysis {}, 0, Rest {
-    letters: word[stem.size..],
-    edge: read_as.edge_of(stem),
-  }).filter(analysis => analysis.is_well_formed() and read_as.stem_for(analysis) == stem)
+  @endings_in(Rest { letters: word[stem.size..], edge: read_as.edge_of(stem) }, read_as, 0)
+    .filter(analysis => analysis.is_well_formed() and read_as.stem_for(analysis) == stem)
 }
 
 // What's left of a word, and what it follows.
@@ -69,6 +67,7 @@ data Rest { letters: [Char], edge: Edge }
 
 // Returns what's left after the ending, if that comes next.
 fn Rest.after(self, ending: Ending) -> Rest? {
+  if not @edge.pattern_of(ending).may_begin(@letters, @edge.sound) { return none }
   var edge = @edge
   spelled = edge.spell(ending)
   if @letters.first_items(spelled.size) != spelled { return none }
@@ -76,8 +75,8 @@ fn Rest.after(self, ending: Ending) -> Rest? {
 }
 
 // Returns each way to fill the slots from `at` on that spells the rest of the word.
-fn Finder.read_on(self, read_as: Noun, so_far: Analysis, at: Size, rest: Rest) -> List<Analysis> {
-  slot = Slot.all.get(at) else return if rest.letters.is_empty() { [copy so_far] } else { [] }
+fn Finder.endings_in(self, rest: Rest, read_as: Noun, at: Size) -> List<Analysis> {
+  slot = Slot.all.get(at) else return if rest.letters.is_empty() { [Analysis {}] } else { [] }
 
   // With no possessive, a compound still has its own.
   skipped: Rest? = if slot is :possessive and read_as.own_possessive is some(own) {
@@ -87,13 +86,16 @@ fn Finder.read_on(self, read_as: Noun, so_far: Analysis, at: Size, rest: Rest) -
   }
 
   var found = List<Analysis>()
-  if skipped is some(next) { found = @read_on(read_as, so_far, at + 1, next) }
+  if skipped is some(next) { found = @endings_in(next, read_as, at + 1) }
 
-  is_marked = so_far.apostrophe_before is none and rest.letters.first() == apostrophe
+  is_marked = rest.letters.first() == apostrophe
   unmarked = if is_marked { Rest { ..rest, letters: rest.letters[1..] } } else { rest }
   for ending in slot.rows_in(@grammar) {
     next = unmarked.after(ending) else continue
-    found += @read_on(read_as, so_far.with_ending(slot, ending, is_marked), at + 1, next)
+    for later in take @endings_in(next, read_as, at + 1) {
+      if is_marked and later.apostrophe_before is not none { continue }
+      found.push(later.with_ending(slot, ending, is_marked))
+    }
   }
 
   found

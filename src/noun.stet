@@ -150,7 +150,7 @@ pub fn Analysis.ending(self, slot: Slot) -> read Ending? {
   }
 }
 
-pub fn Analysis.with_ending(self, slot: Slot, ending: Ending, is_marked: Bool) -> Analysis {
+pub fn Analysis.with_ending(take self, slot: Slot, ending: Ending, is_marked: Bool) -> Analysis {
   var longer = self
   if is_marked { longer.apostrophe_before = slot }
   match slot {
@@ -272,9 +272,13 @@ pub fn Noun.edge_of(self, stem: Word) -> Edge {
 pub fn Edge.spell(edit self, ending: Ending) -> Letters {
   claim result == (old self).letters_of(ending) and self == (old self).after(ending)
 
-  chosen = if @takes_n { ending.after_n else ending.pattern } else { ending.pattern }
+  chosen = @pattern_of(ending)
   @takes_n = ending.takes_n
   chosen.spell(edit @sound)
+}
+
+pub fn Edge.pattern_of(self, ending: Ending) -> read Pattern {
+  if @takes_n { ending.after_n else ending.pattern } else { ending.pattern }
 }
 
 fn Form.attach(edit self, endings: Analysis, slot: Slot, edit edge: Edge) {

@@ -33,12 +33,28 @@ pub fn Pattern.spell(self, edit sound: Sound) -> Letters {
   claim result == @spelling_after(old sound) and sound == (old sound).after(result)
 
   var spelled = Letters()
-  if @link is some(link) and stands_for_vowel(link) != is_vowel(sound.last_letter) {
-    spelled.push(sound.next_letter(link))
-  }
-
+  if @link_for(sound) is some(link) { spelled.push(sound.next_letter(link)) }
   for symbol in @body { spelled.push(sound.next_letter(symbol)) }
   spelled
+}
+
+// A quick test, which rules out most of the endings that the letters don't begin with.
+pub fn Pattern.may_begin(self, written: [Char], sound: Sound) -> Bool {
+  spec spelled = @spelling_after(sound)
+  claim result or written.first_items(spelled.size) != spelled
+
+  var next = sound, at = 0
+  if @link_for(sound) is some(link) {
+    if written.first() != next.next_letter(link) { return false }
+    at = 1
+  }
+
+  written.get(at) == next.next_letter(@body[0])
+}
+
+fn Pattern.link_for(self, sound: Sound) -> Char? {
+  link = try @link
+  if stands_for_vowel(link) != is_vowel(sound.last_letter) { link } else { none }
 }
 
 fn Sound.next_letter(edit self, symbol: Char) -> Char {
