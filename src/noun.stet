@@ -51,6 +51,8 @@ pub data Form {
   spelling: Letters,
   // Where the stem is, and then the ending in each slot. An apostrophe is in none of them.
   parts: [Part; part_count],
+  // What a particle after it has to suit.
+  sound: Sound,
 }
 
 pub data Part { start: Size = 0, size: Size = 0 }
@@ -229,9 +231,10 @@ pub fn Noun.inflect(self, analysis: Analysis) -> Form {
   endings = @with_own_possessive(analysis)
   stem = @stem_for(analysis)
   var edge = @edge_of(stem)
-  var form = Form { spelling: stem, parts: [Part {}; part_count] }
+  var form = Form { spelling: stem, parts: [Part {}; part_count], sound: edge.sound }
   form.parts[0].size = stem.size
   for slot in Slot.all { form.attach(endings, slot, edit edge) }
+  form.sound = edge.sound
   if stem.size > @stem.size and is_vowel(@stem[@stem.size - 1]) {
     give_link_to_ending(edit form.parts)
   }

@@ -10,8 +10,8 @@ fn review_of(text: Str) -> Review {
 fn Context.shown(self) -> Text { "{@before}_{@after}" }
 
 test "a match is shown in its own sentence" {
-  review = review_of("Başlık\nGeldik. “Bu ev mi?” dedi. Evde kal!.. Eve\r\ngit")
-  expect as_written(review, 0, reach).shown() == "“Bu _ mi?”"
+  review = review_of("Başlık\nGeldik. “Bu ev kimin?” dedi. Evde kal!.. Eve\r\ngit")
+  expect as_written(review, 0, reach).shown() == "“Bu _ kimin?”"
   expect as_written(review, 1, reach).shown() == "_ kal!.."
   expect as_written(review, 2, reach).shown() == "_"
 }

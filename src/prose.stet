@@ -36,6 +36,13 @@ pub fn words(text: Str) -> List<Span> {
   spans
 }
 
+// Whether all that shows here is ordinary or no-break spaces.
+pub fn is_only_spaces(gap: Str) -> Bool {
+  gap.chars.all(
+    c => c is ' ' | '\u{a0}' | '\u{2007}' | '\u{202f}' or unicode.is_default_ignorable(c)
+  )
+}
+
 // Whether an apostrophe in this word is really a closing quote, as in ‘ev’de. It is if a single
 // quote opens just before the word, and nothing after the word closes it.
 pub fn closes_single_quote(text: Str, word: Span) -> Bool {

@@ -5,8 +5,11 @@ import ./finder { Finder, Reading }
 import ./grammar { Grammar }
 import ./letters { Casing, Letters, casing_of, is_capital }
 import ./noun { Analysis, Form, Noun, Word, apostrophe }
+import ./particles { Particles }
+import ./pattern { Sound }
 import ./prose { Span, sets_off_endings }
 
+// A word together with its particles. The span and each choice cover them all.
 pub data Match { span: Span, line_number: Int, choices: Frozen<List<Choice>> }
 
 // A noun as the teacher typed it.
@@ -43,6 +46,7 @@ data Place { loses_capital: Bool, closes_single_quote: Bool }
 pub type Search {
   finder: Finder,
   replacement: Noun,
+  particles: Particles,
   renaming: Renaming,
   // The replacement as it was typed, if it has capitals of its own.
   typed_name: Letters?,
@@ -58,6 +62,7 @@ pub fn Search.new(sought: Term, replacement: Term, grammar: Grammar) -> Search {
   Search {
     finder: Finder(Noun(sought.word, grammar), grammar),
     replacement: Noun(replacement.word, grammar),
+    particles: Particles(grammar),
     renaming: renaming(casing_of(sought.typed), new_casing),
     typed_name: if keeps_capitals { replacement.typed } else { none },
   }
@@ -65,46 +70,87 @@ pub fn Search.new(sought: Term, replacement: Term, grammar: Grammar) -> Search {
 
 // Returns the matches in order.
 pub fn Search.run(self, text: Str) -> List<Match> {
-  // Each match is a word that's a form of the noun, and is offered just its own replacements.
-  claim every found in result { prose.words(text).has(found.span) and @is_right(found, text) }
+  // Each match begins with a word that's a form of the noun, and is offered just its replacements.
+  claim every found in result {
+    any span in prose.words(text) { @is_right(found, span, text) }
+  }
 
-  // Every such word is a match.
+  // Every such word begins a match, so none is taken for a particle.
   claim every span in prose.words(text) {
     if span.text_in(text) is some(word) and @is_form(word) {
-      any found in result { found.span == span }
+      any found in result { @is_right(found, span, text) }
     }
   }
 
-  var matches = List<Match>(), known = Map<(Text, Place), Frozen<List<Choice>>>()
-  var line_number = 1, counted = 0
+  var matches = List<Match>(), known = Map<(Text, Text, Place), Frozen<List<Choice>>>()
+  var line_number = 1, counted = 0, seen = particles.Seen()
   spans = prose.words(text)
+  sounds = @last_sounds(text, spans)
   for at, span in spans {
-    invariant every key, offered in known {
-      @offers(offered.value, key.0) and offered.value.is_empty() != @is_form(key.0)
+    invariant every key, offered in known { @offers(offered.value, key.0, key.1) }
+    invariant every each in matches {
+      any done in spans { @is_right(each, done, text) }
     }
 
-    invariant every each in matches { spans.has(each.span) and @is_right(each, text) }
     invariant every done in spans[..at] {
-      if done.text_in(text) is some(seen) and @is_form(seen) {
-        any each in matches { each.span == done }
+      if done.text_in(text) is some(earlier) and @is_form(earlier) {
+        any each in matches { @is_right(each, done, text) }
       }
     }
 
-    word = text[span.start..span.end]
+    sound = sounds[at] else continue
+
+    // A word that's itself a match is never a particle.
+    later = sounds[at + 1..]
+    unmatched = later.find_where(each => each is not none) else later.size
+    end = @particles.end_of_run(text, spans[at..][..1 + unmatched], sound, edit seen)
+
+    (word, run) = (text[span.start..span.end], text[span.end..end])
     place = Place {
       loses_capital: @renaming is :from_name and not prose.calls_for_capital(text, span.start),
       closes_single_quote: prose.closes_single_quote(text, span),
     }
 
-    found = known.get_or_insert_by((word, place), () => Frozen.of(@choices_for(word, place)))
-    if found.value.is_empty() { continue }
+    found = known.get_or_insert_by((word, run, place), () => {
+      Frozen.of(@choices_for(word, run, sound, place))
+    })
 
     line_number += text[counted..span.start].count("\n")
     counted = span.start
-    matches.push(Match { span, line_number, choices: found })
+    matches.push(Match { span: Span { start: span.start, end }, line_number, choices: found })
   }
 
   matches
+}
+
+// Returns the sound that each word ends in, or none if it isn't a form of the noun.
+fn Search.last_sounds(self, text: Str, spans: [Span]) -> List<Sound?> {
+  claim result.size == spans.size
+  claim every at, span in spans {
+    span.text_in(text) is some(word) and (result[at] is not none) == @is_form(word)
+  }
+
+  var sounds = List<Sound?>(), known = Map<Text, Sound?>()
+  for span in spans {
+    invariant every key, sound in known { (sound is not none) == @is_form(key) }
+
+    word = text[span.start..span.end]
+    sounds.push(known.get_or_insert_by(word, () => @last_sound(word)))
+  }
+
+  sounds
+}
+
+fn Search.last_sound(self, word: Str) -> Sound? {
+  claim (result is not none) == @is_form(word)
+
+  @readings(word).first().map(reading => reading.noun.inflect(reading.analysis).sound)
+}
+
+fn Search.readings(self, word: Str) -> List<Reading> {
+  claim every reading: Reading { result.has(reading) == @reads_as(word, reading) }
+
+  @finder.readings(spelling_of(letters.of(word)))
 }
 
 // Returns the words that begin like the noun but don't match, once each. One of them may have an
@@ -125,53 +171,38 @@ fn spelling_of(written: [Char]) -> Letters {
   letters.lowercase(written).map(c => if sets_off_endings(c) { apostrophe } else { c })
 }
 
-fn Search.choices_for(self, word: Str, place: Place) -> List<Choice> {
-  claim @offers(result, word)
-  claim result.is_empty() != @is_form(word)
+// `run` has the word's particles, which suit `sound`.
+fn Search.choices_for(self, word: Str, run: Str, sound: Sound, place: Place) -> List<Choice> {
+  claim @offers(result, word, run)
+
+  readings = @readings(word)
+  candidates = readings.flat_map(reading => @candidates(word, run, sound, reading, place))
+  choices.merge(candidates)
+}
+
+fn Search.candidates(
+  self,
+  word: Str,
+  run: Str,
+  sound: Sound,
+  reading: Reading,
+  place: Place,
+) -> List<Candidate> {
+  claim not result.is_empty()
+  claim every each in result { @keeps_endings(each.text, word, run, reading.analysis) }
 
   written = letters.of(word)
-  readings = @finder.readings(spelling_of(written))
-  prove every reading in readings { @reads_as(word, reading) }
-
-  prove every reading: Reading {
-    if @reads_as(word, reading) { readings.has(reading) }
-  }
-
-  candidates = readings.map(reading => @candidate(word, written, reading, place))
-  prove every at, reading in readings {
-    @keeps_endings(candidates[at].text, word, reading.analysis)
-  }
-
-  merged = choices.merge(candidates)
-  prove every at, reading in readings {
-    any choice in merged {
-      choice.text == candidates[at].text and @keeps_endings(choice.text, word, reading.analysis)
-    }
-  }
-
-  prove every choice in merged {
-    any reading in readings { @keeps_endings(choice.text, word, reading.analysis) }
-  }
-
-  merged
-}
-
-fn Search.candidate(self, word: Str, written: [Char], reading: Reading, place: Place) -> Candidate {
-  proved require written == letters.in_word(word)
-
-  claim @keeps_endings(result.text, word, reading.analysis)
-
-  rebuilt = @rebuild(written, reading, place)
+  (rebuilt, new_sound) = @rebuild(written, reading, place)
 
   // A word whose letters don't change keeps its bytes too.
-  Candidate {
-    text: if rebuilt == written { word } else { letters.to_text(rebuilt) },
-    reason: reading.analysis.describe(),
-  }
+  new_word: Text = if rebuilt == written { word } else { letters.to_text(rebuilt) }
+  @particles.respell_run(run, sound, new_sound)
+    .map(new_run => Candidate { text: new_word + new_run, reason: reading.analysis.describe() })
 }
 
-fn Search.rebuild(self, written: [Char], reading: Reading, place: Place) -> Letters {
-  claim @is_replacement_with(result, reading.analysis)
+// Returns the new word, and the sound that it ends in.
+fn Search.rebuild(self, written: [Char], reading: Reading, place: Place) -> (Letters, Sound) {
+  claim @is_replacement_with(result.0, reading.analysis)
 
   // This is the word's own kind of apostrophe or quote, if it has one.
   mark = written.first_where(c => sets_off_endings(c)) else apostrophe
@@ -188,7 +219,8 @@ fn Search.rebuild(self, written: [Char], reading: Reading, place: Place) -> Lett
     for at, was_typed in typed_capitals(name, form) { capitals[at] = was_typed or is_all_capitals }
   }
 
-  letters.with_capitals(form.spelling, capitals).map(c => if c == apostrophe { mark } else { c })
+  cased = letters.with_capitals(form.spelling, capitals)
+  (cased.map(c => if c == apostrophe { mark } else { c }), form.sound)
 }
 
 // A closing quote always stays, but an apostrophe comes and goes with a name.
@@ -256,8 +288,13 @@ fn typed_capitals(name: [Char], form: Form) -> List<Bool> {
 
 // What a search has to return.
 
-spec fn Search.is_right(self, found: Match, text: Str) -> Bool {
-  found.span.text_in(text) is some(word) and @is_form(word) and @offers(found.choices.value, word)
+// The match is of the word at `first`, and the rest of it is that word's run of particles.
+spec fn Search.is_right(self, found: Match, first: Span, text: Str) -> Bool {
+  found.span.start == first.start
+    and first.text_in(text) is some(word)
+    and text.slice(first.end, found.span.end) is some(run)
+    and @is_form(word)
+    and @offers(found.choices.value, word, run)
 }
 
 spec fn Search.is_form(self, word: Str) -> Bool {
@@ -272,17 +309,17 @@ spec fn Search.reads_as(self, word: Str, reading: Reading) -> Bool {
 }
 
 // Each way to read the word has a choice, each choice comes from one, and no two are the same.
-spec fn Search.offers(self, offered: [Choice], word: Str) -> Bool {
+spec fn Search.offers(self, offered: [Choice], word: Str, run: Str) -> Bool {
   opaque
   has_each = every reading: Reading {
     if @reads_as(word, reading) {
-      any choice in offered { @keeps_endings(choice.text, word, reading.analysis) }
+      any choice in offered { @keeps_endings(choice.text, word, run, reading.analysis) }
     }
   }
 
   has_no_other = every choice in offered {
     any reading: Reading {
-      @reads_as(word, reading) and @keeps_endings(choice.text, word, reading.analysis)
+      @reads_as(word, reading) and @keeps_endings(choice.text, word, run, reading.analysis)
     }
   }
 
@@ -291,8 +328,18 @@ spec fn Search.offers(self, offered: [Choice], word: Str) -> Bool {
   }
 }
 
+// It's the new word, and then anything more only if the old word had particles.
+spec fn Search.keeps_endings(self, offered: Str, word: Str, run: Str, analysis: Analysis) -> Bool {
+  opaque
+  any new_word: Text {
+    @is_new_word(new_word, word, analysis)
+      and offered.starts_with(new_word)
+      and (offered == new_word or not run.is_empty())
+  }
+}
+
 // The second case is a word that's already right, and is left as it's stored.
-spec fn Search.keeps_endings(self, new_word: Str, word: Str, analysis: Analysis) -> Bool {
+spec fn Search.is_new_word(self, new_word: Str, word: Str, analysis: Analysis) -> Bool {
   opaque
   @is_replacement_with(new_word.chars.remaining(), analysis)
     or (new_word == word and @is_replacement_with(letters.in_word(word), analysis))

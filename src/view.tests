@@ -235,3 +235,24 @@ test "the preview names -ki and 'to be', and a search with no replacement finds 
   _ = teacher.press(escape)
   expect teacher.replace("ev", "").contains("Match 1 of 2.")
 }
+
+test "a match and its particles are one row, and are approved and undone together" {
+  text = "Ev de güzel. Evde misin? EV Mİ? Ev  de mi? Evdeki de. Ev miydi?"
+  var teacher = Teacher(text)
+  screen = teacher.replace("ev", "çocuk")
+  expect screen.contains("1 Ev de Çocuk da\n1 Evde misin Çocukta mısın\n")
+  expect screen.contains("Now Ev de güzel. │\n│ New Çocuk da güzel.")
+  expect teacher.press("a").contains("6 of 6 approved")
+  _ = teacher.press(ctrl('s'))
+  expect Fs.files.get("sheet.txt")
+    == "Çocuk da güzel. Çocukta mısın? ÇOCUK MU? Çocuk  da mı? Çocuktaki de. Çocuk muydu?".bytes
+  _ = teacher.press(ctrl('z'))
+  expect teacher.text() == text
+}
+
+test "a skipped word keeps its particles as they were" {
+  var teacher = Teacher("ev mi, ev da, ev, de, ev dede, ev de")
+  _ = teacher.replace("ev", "okul")
+  _ = teacher.press("na{enter}")
+  expect teacher.text() == "ev mi, okul da, okul, de, okul dede, okul da"
+}
