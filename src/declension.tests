@@ -119,6 +119,26 @@ pub fn Entry.pieces(self, endings: Endings, is_set_off: Bool = false) -> Pieces 
   [stem, plural, possessive, case, ki, ki_plural, ki_case, to_be]
 }
 
+pub type Particle = de | mi(ToBe?)
+
+// Returns the particles as they're written after this form of the noun.
+pub fn Entry.echoes(self, endings: Endings, particles: [Particle]) -> List<Text> {
+  var before = @his + @pieces(endings)[1..].join(""), written = List<Text>()
+  for particle in particles {
+    before = match particle {
+      :de => pick(before, "da de da de")
+      :mi(to_be) => {
+        mi = pick(before, "mı mi mu mü")
+        mi + to_be_after(mi, to_be)
+      }
+    }
+
+    written.push(before)
+  }
+
+  written
+}
+
 fn to_be_after(word: Str, chosen: ToBe?) -> Text {
   to_be = chosen else return ""
   spelled = pick(word, to_be.spellings)
