@@ -26,14 +26,18 @@ fn context(review: Review, at: Size, reach: Size, word: fn(Size) -> Text) -> Con
   }
 }
 
-// Returns a part of the text, with `word` for each match that's wholly inside it.
+// Returns a part of the text, with `word` for each match that's wholly inside it. A match that's
+// cut by either end is left out, or an approved one would show as it was.
 fn rewritten(review: Review, part: Span, word: fn(Size) -> Text) -> Text {
   matches = review.matches.value
   var result = "", copied = part.start
-  for at in matches.partition_point(found => found.span.start < part.start)..matches.size {
+  for at in matches.partition_point(found => found.span.end <= part.start)..matches.size {
     span = matches[at].span
-    if span.end > part.end { break }
-    result.add(review.text.value[copied..span.start] + word(at))
+    if span.end > part.end {
+      return result + review.text.value[copied..min(span.start, part.end)]
+    }
+
+    if span.start >= part.start { result.add(review.text.value[copied..span.start] + word(at)) }
     copied = span.end
   }
 

@@ -45,3 +45,10 @@ test "the context is always the text around the word" (before: Text, after: Text
     )
   }
 }
+
+test "a cut never parts another match from its particles" {
+  var review = review_of("ev de mi, ".repeat(21))
+  review.approve_all()
+  context = as_approved(review, 10, each(0..40))
+  expect context.shown().replace("okul da mı", "").chars.all(c => c is '_' | ',' | ' ' | '…')
+}

@@ -3,6 +3,7 @@ import unicode
 import extra/term_ui as ui
 import extra/tui { Run, Style }
 import ./app { App, Reviewing }
+import ./choices { Choice }
 import ./preview { Context }
 import ./review { Review }
 import ./view { title_bar }
@@ -86,7 +87,7 @@ fn match_cell(review: Review, row: Size, column: Size) {
 // Shows the sentence as it is, and as it would be with each choice.
 fn preview_panel(review: Review, at: Size, columns: Size, rows: Int) {
   choices = review.matches.value[at].choices.value
-  reach = sentence_reach(choices.size, columns, rows)
+  reach = sentence_reach(choices, columns, rows)
   title = if choices.size > 1 { "Which do you mean? Press its number" } else { "Preview" }
   ui.panel(title, padding: (1, 0), () => {
     sentence("Now", preview.as_written(review, at, reach), review.original(at), :red)
@@ -95,20 +96,24 @@ fn preview_panel(review: Review, at: Size, columns: Size, rows: Int) {
       name = if choices.size > 1 { "{index + 1}" } else { "New" }
       mark = if review.decisions[at] == :approved(index) { " ✓" } else { "" }
       sentence(name + mark, context, choice.text, :green)
-      labeled("", [Run { text: choice.reasons.join("  or  "), style: Style { dim: true } }])
+      labeled("", [Run { text: analyses_of(choice), style: Style { dim: true } }])
     }
   })
 }
 
 // Returns how much of the sentence fits on each side of the word, with every choice in view.
-fn sentence_reach(choice_count: Size, columns: Size, rows: Int) -> Size {
-  // The border takes two rows, and each choice's analyses take one or two.
-  rows_each = max((rows - 2 - 2 * choice_count) / (choice_count + 1), 1)
+fn sentence_reach(offered: [Choice], columns: Size, rows: Int) -> Size {
+  // The ragged ends of the rows need room too.
+  width = max(columns - label_width - 4 - 5, 1)
 
-  // The word, and the ragged ends of the rows, need room too.
-  width = columns - label_width - 4
-  max((rows_each * (width - 5) - 15) / 2, 0)
+  // The border takes two rows, and each choice's analyses are given at least two.
+  analysis_rows = offered.sum(choice => max(analyses_of(choice).char_count().ceil_div(width), 2))
+  rows_each = max((rows - 2 - analysis_rows) / (offered.size + 1), 1)
+  longest = offered.map(choice => choice.text.char_count()).max() else panic("a match has a choice")
+  max((rows_each * width - max(longest, 15)) / 2, 0)
 }
+
+fn analyses_of(choice: Choice) -> Text { choice.reasons.join("  or  ") }
 
 fn sentence(name: Str, context: Context, word: Str, color: tui.Color) {
   labeled(name, [

@@ -256,3 +256,17 @@ test "a skipped word keeps its particles as they were" {
   _ = teacher.press("na{enter}")
   expect teacher.text() == "ev mi, okul da, okul, de, okul dede, okul da"
 }
+
+test "every choice is in view, however many particles it has" {
+  run = " de miydiniz".repeat(each(0..6))
+  var teacher = Teacher("{"çok ".repeat(200)}evindekiler{run}{" güzel".repeat(200)}")
+  teacher.session.resize(each((80, 24), (50, 16), (50, 24), (120, 40)))
+  screen = teacher.replace("ev", "oda")
+  expect screen.contains("your + locative") and screen.contains("his, her, its + locative")
+}
+
+test "a long match with long analyses doesn't crowd out the list" {
+  found = "evlerindekilerden de miydiniz"
+  var teacher = Teacher("{"bir ".repeat(200)}{found}{" var".repeat(200)}{"\nev de".repeat(5)}")
+  expect teacher.replace("ev", "oda").contains("4 ev de oda da")
+}
