@@ -49,3 +49,16 @@ test "'to be' isn't read after an ending that it can't follow" {
   expect readings_of("oda", each("odayıdır", "odanınız", "odamlar", "odadırdı")) == []
   expect readings_of("ev", each("evdekinidir", "evdekininiz", "evdır")) == []
 }
+
+test "what can follow a case doesn't depend on its name, and -ki can be changed" {
+  text = grammar.standard_text
+    .replace("locative", "bulunma")
+    .replace("accusative", "belirtme")
+    .replace("genitive", "ilgi")
+    .replace("| ki\n", "| kI\n")
+  listed = grammar.parse(text)
+  edited = Finder(Noun(noun.parse_word("oda"), listed), listed)
+  words = ["odadakı", "odadakına", "odadaki", "odadalar", "odayıdır", "odanınız"]
+  expect words.filter(word => not edited.readings(noun.parse_word(word)).is_empty())
+    == ["odadakı", "odadakına", "odadalar"]
+}

@@ -3,6 +3,7 @@ import extra/tui
 import server/scenarios {
   HostProcess, becomes_true, read_file, run_command, set_disk_fault, start_command, write_file,
 }
+import ./fixtures { earlier_table }
 import ./keys { ctrl, ctrl_end, enter, escape, some_keys }
 
 const home = "HOME=home"
@@ -426,5 +427,16 @@ test "the first screen has each warning that's due, whole, and no other" with sc
     ] {
       expect (message, unwrapped.contains(message.replace(" ", ""))) == (message, is_due)
     }
+  })
+}
+
+test "a table that was saved earlier matches what it did, and particles are mended" with scenarios {
+  scenarios.run(main, autostart: false, settings: [home], () => {
+    write_file("mine.txt", "{earlier_table}\nthe one in | DAki | nDAki")
+    write_file("sheet.txt", "evdeki, evim, evdir, evdekiler, ev de, ev mi, ev misin")
+    program = start_command("sheet.txt --endings mine.txt", has_terminal: true)
+    press(program, "", "sheet.txt")
+    press(program, "{ctrl('f')}ev{enter}oda{enter}a{ctrl('s')}", "Saved sheet.txt.")
+    expect read_file("sheet.txt") == "odadaki, odam, evdir, evdekiler, oda da, oda mı, oda misin"
   })
 }

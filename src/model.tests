@@ -1,7 +1,8 @@
 // Compares the search with the plain declension, in small letters.
 import ./declension { Endings, Entry, all_endings, common_endings }
 import ./dictionary { compounds, irregular, look_up, regular }
-import ./fixtures { standard }
+import ./fixtures { earlier_table, standard }
+import ./grammar
 import ./search { Search, Term }
 
 // Some forms of a noun, each with every way to read it.
@@ -102,4 +103,15 @@ test "a compound takes an ordinary noun's endings just after a mark, and no wron
         after_mark.has(word.trim_prefix(sought.word + mark))
       }
     })
+}
+
+test "a table without -ki and 'to be' matches just the other forms" {
+  sought = look_up(each("ev", "oda", "nesil", "buzdolabı"))
+  listed =
+    grammar.parse("{earlier_table}\n[exceptions]\nnesil | nesl-\nbuzdolabı | compound of buzdolap")
+  earlier = all_endings.filter(endings => endings.ki is none and endings.to_be is none)
+  text = all_endings.map(endings => sought.decline(endings)).join(" ")
+  matches = Search(Term(sought.word), Term("ev"), listed).run(text)
+  expect Set.of(matches.map(found => Text(text[found.span.start..found.span.end])))
+    == Set.of(earlier.map(endings => sought.decline(endings)))
 }

@@ -270,3 +270,15 @@ test "a long match with long analyses doesn't crowd out the list" {
   var teacher = Teacher("{"bir ".repeat(200)}{found}{" var".repeat(200)}{"\nev de".repeat(5)}")
   expect teacher.replace("ev", "oda").contains("4 ev de oda da")
 }
+
+test "rows for 'to be' can be added and removed, and mI follows them" {
+  var teacher = Teacher("evdeymişim, evde miymişim, evim, evdeyim")
+  row = grammar.standard_text.lines().find_where(line => line.ends_with("(y)Im"))
+    else panic("it has no such row")
+  teacher.app.endings.area.move_to_line(row + 1)
+  _ = teacher.press("{ctrl('t')}I'm said to be | (y)mIşIm{enter}#{ctrl('t')}")
+  _ = teacher.replace("ev", "oda")
+  expect teacher.press("a").contains("3 of 3 approved")
+  _ = teacher.press(enter)
+  expect teacher.text() == "odadaymışım, odada mıymışım, odam, evdeyim"
+}

@@ -6,7 +6,7 @@ import settings
 import tasks
 import extra/tui
 
-// That's about 10 MB, far more than any worksheet.
+// That's about 12 MB, far more than any worksheet.
 const line_count = 200_000
 
 // Plays the program's output on `screen`, which is a terminal emulator, until that shows `text`.
@@ -32,7 +32,10 @@ fn main() {
     input_permit: exec.any_input(),
   }
 
-  io.save("sheet.txt", "Evlerde ışık var. Evet, evi büyük; eve gel.\r\n".repeat(line_count))
+  io.save(
+    "sheet.txt",
+    "Evlerde ışık var. Evet, evi de büyük; evdeki, eve mi?\r\n".repeat(line_count),
+  )
   :started(child) = exec.start("{program} sheet.txt", options) else panic("it didn't start")
   terminal = Exec.stream(child, :input) else panic("it has no terminal")
   var screen = tui.Pane.new(80, 24, 0)
@@ -40,7 +43,7 @@ fn main() {
   terminal.add("\x06ev\roda\r".bytes)
   wait_for(terminal, edit screen, "Odalarda ışık var.")
   terminal.add("a2\r".bytes)
-  wait_for(terminal, edit screen, "Changed 400,001 words, and left 199,999 undecided.")
+  wait_for(terminal, edit screen, "Changed 600,001 words, and left 199,999 undecided.")
   terminal.add("\x13".bytes)
   wait_for(terminal, edit screen, "Saved sheet.txt.")
   terminal.add("\x11".bytes)
@@ -49,7 +52,7 @@ fn main() {
   while tasks.limit_waits(60s, () => terminal.next()) is not none {}
   if not exec.wait_for_end(child) is :exited(0) { panic("it didn't end cleanly") }
 
-  expected = "Odalarda ışık var. Evet, odası büyük; odaya gel.\r\n"
-    + "Odalarda ışık var. Evet, evi büyük; odaya gel.\r\n".repeat(line_count - 1)
+  expected = "Odalarda ışık var. Evet, odası da büyük; odadaki, odaya mı?\r\n"
+    + "Odalarda ışık var. Evet, evi de büyük; odadaki, odaya mı?\r\n".repeat(line_count - 1)
   if io.read_text("sheet.txt") != expected { panic("it saved the wrong text") }
 }
