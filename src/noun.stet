@@ -100,21 +100,40 @@ pub spec fn Analysis.has_endings_of(self, other: Analysis) -> Bool {
   self == Analysis { ..other, apostrophe_before: @apostrophe_before }
 }
 
-// Each ending is listed for its slot, and may follow the one before it.
+// Each ending is listed for its slot and may follow the one before it, and an apostrophe has an
+// ending after it.
 pub spec fn Analysis.is_allowed_by(self, grammar: Grammar) -> Bool {
-  @is_listed_from(0, grammar) and @is_well_formed()
+  is_listed(@plural, grammar.plurals)
+    and is_listed(@possessive, grammar.possessives)
+    and is_listed(@case, grammar.cases)
+    and is_listed(@ki, grammar.ki)
+    and is_listed(@ki_plural, grammar.plurals)
+    and is_listed(@ki_case, grammar.cases)
+    and is_listed(@to_be, grammar.to_be)
+    and @is_well_formed()
+    and if @apostrophe_before is some(slot) { @ending(slot) is not none } else { true }
 }
 
-// From this slot on, each ending is in the table, and an apostrophe has an ending after it.
-pub spec fn Analysis.is_listed_from(self, at: Int, grammar: Grammar) -> Bool {
-  slot = Slot.all.get(at) else return true
-  @is_listed_from(at + 1, grammar) and match @ending(slot) {
-    some(ending) => slot.rows_in(grammar).has(ending)
-    none => @apostrophe_before != slot
+spec fn is_listed(chosen: Ending?, endings: [Ending]) -> Bool {
+  if chosen is some(ending) { endings.has(ending) } else { true }
+}
+
+spec fn Analysis.is_well_formed(self) -> Bool {
+  if @plural is not none and @possessive?.follows_plural == false { return false }
+  if @ki is not none and @case?.takes_ki != true { return false }
+  if @ki is none and (@ki_plural is not none or @ki_case is not none) { return false }
+  to_be = @to_be else return true
+  match (@case, @ki, @ki_case) {
+    (_, _, some(case)) | (some(case), none, _) =>
+      not (case.ends_word or case.not_before.has(to_be.pattern))
+    else => not to_be.needs_case
   }
 }
 
-pub fn Analysis.is_well_formed(self) -> Bool {
+// Whether each ending may follow the one before it.
+pub fn Analysis.has_endings_in_place(self) -> Bool {
+  claim result == @is_well_formed()
+
   (@plural is none or @possessive?.follows_plural != false)
     and @has_ki_in_place()
     and @has_to_be_in_place()
@@ -166,6 +185,20 @@ pub fn Analysis.with_ending(take self, slot: Slot, ending: Ending, is_marked: Bo
   }
 
   longer
+}
+
+// This undoes `with_ending`.
+pub spec fn Analysis.without(self, slot: Slot) -> Analysis {
+  unmarked = if @apostrophe_before == slot { @without_apostrophe() } else { self }
+  match slot {
+    :plural => Analysis { ..unmarked, plural: none }
+    :possessive => Analysis { ..unmarked, possessive: none }
+    :case => Analysis { ..unmarked, case: none }
+    :ki => Analysis { ..unmarked, ki: none }
+    :ki_plural => Analysis { ..unmarked, ki_plural: none }
+    :ki_case => Analysis { ..unmarked, ki_case: none }
+    :to_be => Analysis { ..unmarked, to_be: none }
+  }
 }
 
 fn Analysis.filled_slots(self) -> List<Slot> { Slot.all.filter(slot => @ending(slot) is not none) }
@@ -233,7 +266,12 @@ pub fn Noun.inflect(self, analysis: Analysis) -> Form {
   var edge = @edge_of(stem)
   var form = Form { spelling: stem, parts: [Part {}; part_count], sound: edge.sound }
   form.parts[0].size = stem.size
-  for slot in Slot.all { form.attach(endings, slot, edit edge) }
+  for at, slot in Slot.all {
+    invariant form.spelling + endings.spelling_from(at, edge) == @spelling_with(analysis)
+
+    form.attach(endings, slot, edit edge)
+  }
+
   form.sound = edge.sound
   if stem.size > @stem.size and is_vowel(@stem[@stem.size - 1]) {
     give_link_to_ending(edit form.parts)
@@ -285,6 +323,9 @@ pub fn Edge.pattern_of(self, ending: Ending) -> read Pattern {
 }
 
 fn Form.attach(edit self, endings: Analysis, slot: Slot, edit edge: Edge) {
+  claim @spelling + endings.spelling_from(Int(slot) + 1, edge)
+    == old @spelling + endings.spelling_from(Int(slot), old edge)
+
   if endings.apostrophe_before == slot { @spelling.push(apostrophe) }
   spelled = edge.spell(endings.ending(slot) else return)
   @parts[1 + Int(slot)] = Part { start: @spelling.size, size: spelled.size }
@@ -299,10 +340,16 @@ pub spec fn Noun.spelling_with(self, analysis: Analysis) -> [Char] {
 }
 
 pub spec fn Analysis.spelling_from(self, at: Int, edge: Edge) -> [Char] {
+  decreases max(Slot.all.size - at, 0)
+
   slot = Slot.all.get(at) else return []
-  mark: [Char] = if @apostrophe_before == slot { [apostrophe] } else { [] }
+  mark = mark_if(@apostrophe_before == slot)
   ending = @ending(slot) else return mark + @spelling_from(at + 1, edge)
   mark + edge.letters_of(ending) + @spelling_from(at + 1, edge.after(ending))
+}
+
+pub spec fn mark_if(is_marked: Bool) -> [Char] {
+  if is_marked { [apostrophe] } else { [] }
 }
 
 pub spec fn Edge.letters_of(self, ending: Ending) -> [Char] {

@@ -10,7 +10,7 @@ fn analyses(grammar: Grammar) -> List<Analysis> {
     )
   }
 
-  all.filter(each => each.is_well_formed())
+  all.filter(each => each.has_endings_in_place())
 }
 
 fn form(word: Str, endings: Str) -> Text {

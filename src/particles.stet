@@ -67,6 +67,10 @@ pub fn Particles.end_of_run(self, text: Str, words: [Span], sound: Sound, edit s
 // `run` has the particles that followed the sound `was`, and the spaces before them. Returns them
 // as they're written after `now`. There are several ways only if a table's rows are spelled alike.
 pub fn Particles.respell_run(self, run: Str, was: Sound, now: Sound) -> List<Text> {
+  claim not result.is_empty()
+  claim if run.is_empty() { result == [""] }
+
+  if run.is_empty() { return [""] }
   var ways: List<Phrase> = [Phrase { text: "", sound: now }], before = was, end = 0
   for span in prose.words(run) {
     (gap, word) = (run[end..span.start], run[span.start..span.end])
