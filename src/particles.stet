@@ -8,18 +8,31 @@ import ./prose { Span }
 const de = pattern.parse("dA") else panic("it's a pattern")
 const mi = pattern.parse("mI") else panic("it's a pattern")
 
-data Particle { base: Pattern, to_be: Pattern? = none }
+// mi may have an ending for "to be".
+type Particle = de | mi(Pattern?)
+
+fn Particle.base(self) -> read Pattern {
+  if self is :de { de } else { mi }
+}
 
 // Returns the particle's letters, and updates `sound` for the next one.
 fn Particle.spell(self, edit sound: Sound) -> Letters {
-  var spelled = @base.spell(edit sound)
-  if @to_be is some(ending) { spelled.extend(ending.spell(edit sound)) }
+  claim result == @spelling_after(old sound) and sound == (old sound).after(result)
+
+  // It never clashes with the word before it, as in "okul de", and it's never te or ta.
+  claim result.size >= 2 and result[0] is 'd' | 'm'
+  claim letters.vowel(result[1])?.is_front == (old sound).last_vowel.is_front
+
+  var spelled = @base().spell(edit sound)
+  if self is :mi(some(to_be)) { spelled.extend(to_be.spell(edit sound)) }
   spelled
 }
 
 fn Particle.is_spelled(self, word: [Char], sound: Sound) -> Bool {
+  claim result == (@spelling_after(sound) == word)
+
   var next = sound
-  @base.may_begin(word, sound) and @spell(edit next) == word
+  @base().may_begin(word, sound) and @spell(edit next) == word
 }
 
 // Some words, and the sound that they end in.
@@ -34,12 +47,23 @@ fn Phrase.add(edit self, gap: Str, next: Phrase) {
 pub type Particles { all: List<Particle> }
 
 pub fn Particles.new(grammar: Grammar) -> Particles {
-  questions = grammar.to_be.map(ending => Particle { base: mi, to_be: ending.pattern })
-  Particles { all: [Particle { base: de }, Particle { base: mi }] + questions }
+  // It has de, and mi alone or with any of the table's endings for "to be".
+  claim every particle: Particle {
+    result.all.has(particle)
+      == if particle is :mi(some(to_be)) {
+        grammar.to_be.any(row => row.pattern == to_be)
+      } else {
+        true
+      }
+  }
+
+  Particles { all: [Particle.de, :mi(none)] + grammar.to_be.map(row => Particle.mi(row.pattern)) }
 }
 
 // If the word is a particle that suits `before`, returns the sound that it ends in.
 fn Particles.sound_after(self, word: Str, before: Sound) -> Sound? {
+  claim (result is not none) == any each in @all { each.is_written_as(word, before) }
+
   spelling = letters.lowercase(letters.of(word))
   particle = try @all.first_where(each => each.is_spelled(spelling, before))
   var sound = before
@@ -94,6 +118,18 @@ pub fn Particles.respell_run(self, run: Str, was: Sound, now: Sound) -> List<Tex
 
 // Returns what each particle that's written as this word after `was` becomes after `now`.
 fn Particles.respell(self, word: Str, was: Sound, now: Sound) -> List<Phrase> {
+  claim every way in result {
+    any each in @all {
+      each.is_written_as(word, was) and each.is_respelled_as(way.text, word, now)
+    }
+  }
+
+  claim every each in @all {
+    if each.is_written_as(word, was) {
+      any way in result { each.is_respelled_as(way.text, word, now) }
+    }
+  }
+
   written = letters.of(word)
   spelling = letters.lowercase(written)
   var ways = List<Phrase>()
@@ -108,4 +144,32 @@ fn Particles.respell(self, word: Str, was: Sound, now: Sound) -> List<Phrase> {
   }
 
   ways
+}
+
+spec fn Particle.spelling_after(self, sound: Sound) -> [Char] {
+  last = sound.last_vowel
+  :mi(to_be) = self else return ['d', if last.is_front { 'e' } else { 'a' }]
+  alone: [Char] = match (last.is_front, last.is_rounded) {
+    (false, false) => ['m', 'ı']
+    (true, false) => ['m', 'i']
+    (false, true) => ['m', 'u']
+    (true, true) => ['m', 'ü']
+  }
+
+  if to_be is some(ending) { alone + ending.spelling_after(sound.after(alone)) } else { alone }
+}
+
+spec fn Particle.is_written_as(self, word: Str, sound: Sound) -> Bool {
+  letters.in_word(word).map(c => letters.lower(c)) == @spelling_after(sound)
+}
+
+// The second case is a word that's already right, and is left as it's stored.
+spec fn Particle.is_respelled_as(self, new_word: Str, word: Str, sound: Sound) -> Bool {
+  has_letters(new_word.chars.remaining(), @spelling_after(sound))
+    or (new_word == word and has_letters(letters.in_word(word), @spelling_after(sound)))
+}
+
+spec fn has_letters(written: [Char], spelling: [Char]) -> Bool {
+  written.size == spelling.size
+    and every at in 0..written.size { letters.lower(written[at]) == letters.lower(spelling[at]) }
 }
