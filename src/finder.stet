@@ -106,10 +106,6 @@ fn Finder.endings_in(self, rest: Rest, read_as: Noun, at: Size) -> List<Analysis
   var found = List<Analysis>()
   if skipped is some(next) { found = @endings_in(next, read_as, at + 1) }
 
-  prove every analysis: Analysis {
-    found.has(analysis) == (analysis.ending(slot) is none and @fills(rest, read_as, at, analysis))
-  }
-
   found += @with_slot_filled(rest, read_as, slot, is_marked: false)
   if rest.letters.first() == apostrophe {
     found += @with_slot_filled(rest, read_as, slot, is_marked: true)

@@ -1,6 +1,5 @@
 // Compares the particles that a search mends with those of the plain declension.
-import arrays
-import ./declension { Endings, ToBe }
+import ./declension { Endings, Entry, ToBe }
 import ./dictionary { compounds, irregular, look_up, regular }
 import ./fixtures { standard }
 import ./review { Review }
@@ -15,6 +14,10 @@ fn every_particle() -> List<declension.Particle> {
   all
 }
 
+fn phrase(entry: Entry, endings: Endings, run: [declension.Particle]) -> Text {
+  ([entry.decline(endings)] + entry.echoes(endings, run)).join(" ")
+}
+
 test "after any form of any noun, any run of particles suits the new word" (
   picks: (u8, u8),
   any_endings: Endings,
@@ -22,10 +25,7 @@ test "after any form of any noun, any run of particles suits the new word" (
 ) {
   (sought, replacement) = (nouns[picks.0 % nouns.size], nouns[picks.1 % nouns.size])
   endings = any_endings.made_possible()
-  [text, expected] = arrays.map([sought, replacement], entry => {
-    ([entry.decline(endings)] + entry.echoes(endings, run)).join(" ")
-  })
-
+  (text, expected) = (phrase(sought, endings, run), phrase(replacement, endings, run))
   matches = Search(Term(sought.word), Term(replacement.word), standard).run(text)
   expect matches.map(found => found.span) == [Span { start: 0, end: text.size }]
   expect matches[0].choices.value.any(choice => choice.text == expected)

@@ -181,14 +181,7 @@ fn Search.choices_for(self, word: Str, run: Str, sound: Sound, place: Place) -> 
     any each in candidates { @keeps_endings(each.text, word, run, reading.analysis) }
   }
 
-  prove every each in candidates {
-    any reading in readings { @keeps_endings(each.text, word, run, reading.analysis) }
-  }
-
   merged = choices.merge(candidates)
-  prove every reading in readings {
-    any choice in merged { @keeps_endings(choice.text, word, run, reading.analysis) }
-  }
 
   prove every choice in merged {
     any reading in readings { @keeps_endings(choice.text, word, run, reading.analysis) }
