@@ -1,10 +1,10 @@
 # Notes
 
 ## Open questions
-- A stem that would drop a vowel "stays whole" before (y)Im and (y)Iz, so it doesn't soften either:
-  'kayıpız' and 'kayıtım'. Should those be 'kayıbız' and 'kayıdım'?
-- lAr "comes only straight after a case", but mI takes "one of the table's endings". Here mI takes
-  them all, so 'evde miler' becomes 'okulda mılar'. Should 'miler' be left alone?
+- The ticket doesn't say what "save as" does if a file has that name already. It may be another
+  worksheet, so the editor asks, and Ctrl-O replaces it. Should Enter be enough?
+- "Leaves the file that I opened as it was" is taken to last until I quit. So once ev.txt has been
+  saved as okul.txt, saving as ev.txt is refused. Should it ask instead?
 
 ## Rules that must always hold
 1. **Only my noun is found.** A word matches only if the stem and listed endings account for every
@@ -22,6 +22,8 @@
    nothing.
 9. **A particle that suited the old word suits the new one,** and changes only if I approve that
    word: 'ev de mi' becomes 'okul da mı'. A word that's itself a match is never a particle.
+10. **Saving under another name leaves the file that I opened as it was,** byte for byte.
+11. **The title always names the file that Ctrl-S would write.**
 
 ## Other rules
 - A word is letters and digits. A hyphen or an underscore ends it, so `ev___` matches and `ev2`
@@ -50,7 +52,9 @@
 - Choices that need -ki or an ending for "to be" come after those that don't.
 - The plural of -ki and the lAr of "to be" aren't a name's plural, so it keeps its apostrophe:
   Ankara'dakiler and Ankara'dalar.
-- A stem that would drop a vowel stays whole before any ending for "to be", even one that I add.
+- A stem that would drop a vowel keeps it before any ending for "to be", even one that I add. Before
+  a vowel, its last letter still softens if its row softens it: kayıbız, but vakitiz and ufukuz.
+- mI takes every ending for "to be", even lAr: 'evde miler' becomes 'okulda mılar'.
 - A particle suits a noun's row of exceptions, so the de of 'saat de' is one, and the da of
   'saat da' isn't.
 - The no-break spaces before a particle include the narrow one and the figure space. A character
@@ -64,6 +68,13 @@
 - A file has to be UTF-8. Its byte-order mark and line breaks are kept, and a missing file is
   created by the first save.
 - If another program has changed a file since it was opened or saved, a save asks first.
+- "Save as" with the very name that's in the title is an ordinary save. Any other name that leads to
+  the file that I opened, such as `./ev.txt` or a link, is refused.
+- "Save as" refuses the table's file, even before that exists, and anything that isn't a plain file.
+- A name for "save as" may be absolute or have `..` in it. A `~` is an ordinary letter, and any kind
+  of space is dropped from its ends.
+- Ctrl-S saves from a review too, so a review's title names the worksheet. A name that's too long
+  for a title loses its start.
 - No key for editing answers a question in a way that loses work. Overwriting takes Ctrl-O, and
   discarding takes Ctrl-D.
 - The editor doesn't quit while approved changes are waiting to be applied or dropped.
