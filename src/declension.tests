@@ -112,10 +112,18 @@ pub fn Entry.pieces(self, endings: Endings, is_set_off: Bool = false) -> Pieces 
   to_be = to_be_after("{counted}{possessive}{case}{ki}{ki_plural}{ki_case}", endings.to_be)
 
   declined = "{plural}{possessive}{case}"
-  changed = @his.trim_suffix(last_letter(@his))
-  stays_whole = is_set_off or (declined.is_empty() and changed.char_count() < @base.char_count())
+  bound = @his.trim_suffix(last_letter(@his))
+
+  // Straight before "to be", a stem keeps its vowel, but ends as it does before "his".
+  keeps_vowel = declined.is_empty() and bound.char_count() < @base.char_count()
+  changed: Text = if keeps_vowel {
+    @base.trim_suffix(last_letter(@base)) + last_letter(bound)
+  } else {
+    bound
+  }
+
   is_before_vowel = vowels.char_list().any(c => (declined + to_be).starts_with("{c}"))
-  stem = if is_before_vowel and not stays_whole { changed } else { @base[..] }
+  stem = if is_before_vowel and not is_set_off { changed } else { @base }
   [stem, plural, possessive, case, ki, ki_plural, ki_case, to_be]
 }
 

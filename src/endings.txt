@@ -37,8 +37,8 @@ relative -ki   | ki
 
 [to be]
 # One of these can end a word, after its stem or any other ending: okuldur,
-# okuldayım. A stem changes before its vowel (çocuğuz), unless it would drop a
-# vowel of its own (nesiliz). The note can be:
+# okuldayım. A stem changes before its vowel (çocuğuz), but never drops a
+# vowel of its own (nesiliz, kayıbız). The note can be:
 #   only after a case      it comes straight after a case, or not at all
 I am              | (y)Im
 you are           | sIn

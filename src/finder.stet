@@ -58,6 +58,10 @@ fn Finder.readings_as(self, read_as: Noun, word: [Char]) -> List<Reading> {
 
   var found = @after_stem(read_as, read_as.stem, word)
   if read_as.bound_stem != read_as.stem { found += @after_stem(read_as, read_as.bound_stem, word) }
+  if read_as.to_be_stem != read_as.stem and read_as.to_be_stem != read_as.bound_stem {
+    found += @after_stem(read_as, read_as.to_be_stem, word)
+  }
+
   found.map(analysis => Reading { noun: read_as, analysis })
 }
 

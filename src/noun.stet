@@ -12,6 +12,8 @@ pub type Noun {
   pub readonly stem: Word,
   // The stem as it's written before a vowel, such as kitab for kitap.
   pub readonly bound_stem: Word,
+  // The same before an ending for "to be", where no vowel drops: it's kaybı, but kayıbız.
+  pub readonly to_be_stem: Word,
   // The vowel that the first ending has to match.
   harmony: Vowel,
   // A compound has this unless it has another possessive: buzdolab-ı, but buzdolab-ım.
@@ -71,10 +73,12 @@ pub fn Noun.new(word: Word, grammar: Grammar) -> Noun {
   exception = grammar.exceptions.get(word) else Exception {}
   stem = exception.compound?.base else word
   last = stem.filter_map(letter => vowel(letter)).last() else panic("a Word has a vowel")
+  bound_stem = exception.bound_stem else softened(stem)
   Noun {
     word,
     stem,
-    bound_stem: exception.bound_stem else softened(stem),
+    bound_stem,
+    to_be_stem: with_vowel_kept(stem, bound_stem),
     harmony: Vowel { ..last, is_front: exception.is_front else last.is_front },
     own_possessive: exception.compound?.possessive,
   }
@@ -83,7 +87,7 @@ pub fn Noun.new(word: Word, grammar: Grammar) -> Noun {
 // A final p, ç or k usually softens in a word of several syllables, and stays in a word of one. A
 // final t usually stays in both.
 fn softened(stem: Word) -> Word {
-  is_long = stem.count(letter => is_vowel(letter)) > 1
+  is_long = vowel_count(stem) > 1
   soft = match stem {
     [.., 'n', 'k'] => 'g'
     [.., before, 'k'] if is_long and is_vowel(before) => 'ğ'
@@ -95,6 +99,16 @@ fn softened(stem: Word) -> Word {
 
   stem[..stem.size - 1] + [soft]
 }
+
+// If the bound stem drops a vowel, returns the whole stem, softened just if the bound one is.
+fn with_vowel_kept(stem: Word, bound_stem: Word) -> Word {
+  if vowel_count(bound_stem) >= vowel_count(stem) { return bound_stem }
+  (hard, soft) = (stem[stem.size - 1], bound_stem[bound_stem.size - 1])
+  softens = (hard, soft) is ('p', 'b') | ('ç', 'c') | ('t', 'd') | ('k' | 'g', 'g' | 'ğ')
+  if softens { stem[..stem.size - 1] + [soft] } else { stem }
+}
+
+fn vowel_count(word: Word) -> Int { word.count(letter => is_vowel(letter)) }
 
 pub spec fn Analysis.has_endings_of(self, other: Analysis) -> Bool {
   self == Analysis { ..other, apostrophe_before: @apostrophe_before }
@@ -255,7 +269,9 @@ pub spec fn Noun.can_be_read_as(self, other: Noun, analysis: Analysis) -> Bool {
 }
 
 pub fn Noun.begins(self, word: [Char]) -> Bool {
-  word.first_items(@stem.size) == @stem or word.first_items(@bound_stem.size) == @bound_stem
+  word.first_items(@stem.size) == @stem
+    or word.first_items(@bound_stem.size) == @bound_stem
+    or word.first_items(@to_be_stem.size) == @to_be_stem
 }
 
 pub fn Noun.inflect(self, analysis: Analysis) -> Form {
@@ -296,13 +312,9 @@ pub fn Noun.with_own_possessive(self, analysis: Analysis) -> Analysis {
 pub fn Noun.stem_for(self, analysis: Analysis) -> Word {
   endings = @with_own_possessive(analysis)
   slot = Slot.all.first_where(each => endings.ending(each) is not none) else return @stem
-  if slot is :to_be and @drops_vowel() { return @stem }  // It's nesli, but nesiliz.
   brings_vowel = endings.ending(slot) is some(first) and first.pattern.brings_vowel()
-  if brings_vowel and endings.apostrophe_before != slot { @bound_stem } else { @stem }
-}
-
-fn Noun.drops_vowel(self) -> Bool {
-  @bound_stem.count(letter => is_vowel(letter)) < @stem.count(letter => is_vowel(letter))
+  if not brings_vowel or endings.apostrophe_before == slot { return @stem }
+  if slot is :to_be { @to_be_stem } else { @bound_stem }
 }
 
 pub fn Noun.edge_of(self, stem: Word) -> Edge {

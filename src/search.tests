@@ -277,10 +277,12 @@ test "-ki and 'to be' are rebuilt to suit the new noun" {
     == "çocuktur, çocuktu, çocukken, çocukmuş, çocuğuz, çocuktakilerden"
 }
 
-test "before 'to be', a stem changes unless it would drop a vowel" {
+test "before 'to be', a stem changes but doesn't drop a vowel" {
   (word, form) = each(
     ("nesil", "nesiliz"),
-    ("kayıp", "kayıpız"),
+    ("kayıp", "kayıbız"),
+    ("kutup", "kutubuz"),
+    ("ufuk", "ufukuz"),
     ("genç", "genciz"),
     ("sır", "sırrız"),
     ("su", "suyuz"),
@@ -288,6 +290,32 @@ test "before 'to be', a stem changes unless it would drop a vowel" {
   expect offered("oda", word, "odayız") == form and offered(word, "oda", form) == "odayız"
   expect offered("nesil", "oda", "neslim nesilim nesliz") == "odam odayım nesliz"
 }
+
+test "a stem that keeps its vowel softens as its row does" {
+  expect offered("oda", "kayıp", "odayız, odayım, odaya") == "kayıbız, kayıbım, kayba"
+  expect offered("oda", "kayıt", "odayız, odayım, odaya") == "kayıdız, kayıdım, kayda"
+  expect offered("oda", "vakit", "odayız, odayım, odaya") == "vakitiz, vakitim, vakte"
+  expect offered("kayıp", "oda", "kayıbız, kayıpız") == "odayız, kayıpız"
+  expect search_for("kayıp", "oda").run("kayıbız, kayıpız").size == 1
+}
+
+test "it softens only straight before the vowel of 'to be'" {
+  expect offered("oda", "kayıp", "odadır, odaydı, “oda”yız, ODAYIZ")
+    == "kayıptır, kayıptı, “kayıp”ız, KAYIBIZ"
+  expect search_for("kayıp", "oda").near_misses("kayıbız kayıpız kayıba kayıbdır kayıb'ız")
+    == ["kayıpız", "kayıba", "kayıbdır", "kayıb'ız"]
+}
+
+test "a row that's added decides whether its stem softens before 'to be'" {
+  (word, stem, form) =
+    each(("nakit", "nakd", "nakidiz"), ("zabıt", "zapt", "zabıtız"), ("içeri", "içer", "içeriyiz"))
+  listed = grammar.parse("{grammar.standard_text}{word} | {stem}-")
+  found = Search(Term("oda"), Term(word), listed).run("odayız")[0]
+  expect found.choices.value.map(choice => choice.text) == [form]
+  expect Search(Term(word), Term("oda"), listed).run(form).size == 1
+}
+
+test "mI takes lAr" { expect offered("ev", "okul", "evde miler") == "okulda mılar" }
 
 test "a choice with 'to be' comes after those without" {
   expect offered("ev", "oda", "evim, eviniz, evidir, evindeki, evki, evdenki, evdekim, evdır")
