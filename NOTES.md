@@ -63,8 +63,6 @@
 - A match and its particles count as one word in "Changed 3 words".
 - A noun has at most one row of exceptions.
 - A table with a mistake can be saved, but there's no search until it's mended.
-- The editor won't start if the table in its config folder is a link to a file elsewhere. Name that
-  file with `--endings`.
 - A file has to be UTF-8. Its byte-order mark and line breaks are kept, and a missing file is
   created by the first save.
 - If another program has changed a file since it was opened or saved, a save asks first.

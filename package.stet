@@ -2,5 +2,6 @@ stet 55 sha384:26ddffcae810c9e652173bd82c143449b901fbec22662ef3d37be99e9c436ea6b
 
 // All that this program may access. If its code needs more, stet check says what to add.
 limits src/main.stet
-  may edit $1, $--endings, $XDG_CONFIG_HOME/mend, $HOME/.config/mend
-  may edit $XDG_STATE_HOME/mend/unsaved, $HOME/.local/state/mend/unsaved
+  // "Save as" writes wherever the teacher says.
+  may edit anything
+  only src/app may use system.any_path

@@ -1,6 +1,8 @@
 // The state of the editor, and what the teacher can do to it.
 import io
-import ./document { ChangedOnDisk, Document }
+import system
+import unicode
+import ./document { ChangedOnDisk, Document, NameIsTaken }
 import ./grammar { Grammar }
 import ./review { Decision, Review }
 import ./search { Search, Term }
@@ -8,12 +10,12 @@ import ./search { Search, Term }
 pub type Page = worksheet | endings
 
 // `search` has the table as it was when the dialog opened.
-pub type Dialog = search(Frozen<Grammar>) | confirm_quit | confirm_overwrite(Page)
+pub type Dialog = search(Frozen<Grammar>) | save_as | confirm_quit | confirm_overwrite(Page)
 
 // A message that stays until the next key.
 pub data Notice { text: Text, is_problem: Bool }
 
-// What's typed in one field of the search dialog, and what was typed there before.
+// What's typed in one field of a dialog, and what was typed there before.
 pub data Field { text: Text = "", history: List<Text> = [] }
 
 fn Field.start_again(edit self) {
@@ -29,6 +31,7 @@ pub data App {
   page: Page = :worksheet,
   sought: Field = Field {},
   replacement: Field = Field {},
+  new_name: Field = Field {},
   // A review covers the page, so the worksheet can't be edited while there is one.
   reviewing: Reviewing? = none,
   dialog: Dialog? = none,
@@ -97,6 +100,30 @@ pub fn App.save_all(edit self) -> Bool {
   }
 
   true
+}
+
+pub fn App.open_save_as(edit self) {
+  @new_name = Field {}
+  @dialog = :save_as
+}
+
+// Saves the worksheet under the name that's typed. If it can't, the screen says why.
+pub fn App.save_as(edit self) {
+  name = unicode.trim(@new_name.text)
+  if name.is_empty() { return @warn("Type a name.") }
+
+  // The teacher typed it herself, so it may lead anywhere.
+  @worksheet.save_as(system.any_path(name)) catch e {
+    match e {
+      NameIsTaken(_) => @warn("Not saved: {name} exists already.")
+      io.Error(problem) => @warn("Not saved: {problem.unquoted()}")
+    }
+
+    return
+  }
+
+  @dialog = none
+  @tell("Saved {@worksheet.name()}.")
 }
 
 // The table counts as it stands on the screen, whether or not it has been saved.

@@ -22,6 +22,9 @@ const byte_order_mark = "\u{feff}"
 // Another program has written the file since it was read or saved here.
 pub data ChangedOnDisk {}
 
+// Another file has the name that the document was to be saved under.
+pub data NameIsTaken {}
+
 // If the file is missing, the document holds `initial`, and the first save creates it.
 pub fn Document.open(path: Path, initial: Str, folder: Path? = none) -> Document {
   // Until it's edited, a save would write back the bytes that were read.
@@ -79,6 +82,16 @@ pub fn Document.save(edit self, overwrites_changes: Bool) {
 
   @saved = Frozen.of(@area.text())
   @has_file = true
+}
+
+// Saves the text in another file, which is the document's own from then on.
+pub fn Document.save_as(edit self, path: Path) {
+  if io.exists(path) { fail NameIsTaken {} }
+
+  // Nothing was read from there, so `save` may find no file, or one that has this very text.
+  var renamed = Document { ..self, path, folder: none, saved: Frozen.of(@area.text()) }
+  renamed.save(false) catch ChangedOnDisk(_) { fail NameIsTaken {} }
+  self = renamed
 }
 
 // Returns what's to take the place of what the file has now.

@@ -5,6 +5,7 @@ pub const right = "\x1b[C"
 pub const left = "\x1b[D"
 pub const page_up = "\x1b[5~"
 pub const page_down = "\x1b[6~"
+pub const end = "\x1b[F"
 pub const ctrl_end = "\x1b[1;5F"
 pub const escape = "\x1b"
 pub const enter = "\r"
@@ -16,6 +17,7 @@ pub fn ctrl(letter: u8) -> Text { "{Char(letter & 0x1f)}" }
 pub const some_keys = [
   ctrl('f'),
   ctrl('n'),
+  ctrl('r'),
   ctrl('t'),
   ctrl('z'),
   ctrl('c'),

@@ -4,7 +4,7 @@ import server/scenarios {
   HostProcess, becomes_true, read_file, run_command, set_disk_fault, start_command, write_file,
 }
 import ./fixtures { earlier_table }
-import ./keys { ctrl, ctrl_end, enter, escape, some_keys }
+import ./keys { backspace, ctrl, ctrl_end, end, enter, escape, some_keys }
 
 const home = "HOME=home"
 
@@ -20,10 +20,10 @@ fn press(program: HostProcess, typed: Str, expected: Str) {
   expect becomes_true(2s, () => screen(program).contains(expected))
 }
 
-fn open_worksheet(contents: Str) -> HostProcess {
-  write_file("sheet.txt", contents)
-  program = start_command("sheet.txt", has_terminal: true)
-  press(program, "", "sheet.txt")
+fn open_worksheet(contents: Str, name: Str = "sheet.txt") -> HostProcess {
+  write_file(name, contents)
+  program = start_command(name, has_terminal: true)
+  press(program, "", name)
   program
 }
 
@@ -438,5 +438,96 @@ test "a table that was saved earlier matches what it did, and particles are mend
     press(program, "", "sheet.txt")
     press(program, "{ctrl('f')}ev{enter}oda{enter}a{ctrl('s')}", "Saved sheet.txt.")
     expect read_file("sheet.txt") == "odadaki, odam, evdir, evdekiler, oda da, oda mı, oda misin"
+  })
+}
+
+const house = "Evde misin?"
+
+fn save_as(name: Str) -> Text { "{ctrl('r')}{name}{enter}" }
+
+fn replace_ev(word: Str) -> Text { "{ctrl('f')}ev{enter}{word}{enter}a{enter}" }
+
+fn title(program: HostProcess) -> Text { screen(program).lines()[0].words().list().join(" ") }
+
+fn file_names() -> List<Text> {
+  scenarios.main_host().edit_disk(disk => disk.files.keys()).sorted()
+}
+
+test "one worksheet is saved as two others, and stays as it was" with scenarios {
+  scenarios.run(main, autostart: false, settings: [home], () => {
+    program = open_worksheet(house, "ev.txt")
+    press(program, replace_ev("okul") + save_as("okul.txt"), "Saved okul.txt.")
+    expect title(program) == "okul.txt line 1"
+    if each(false, true) {
+      press(program, ctrl('z'), house)
+      expect title(program) == "okul.txt not saved line 1"
+      press(program, replace_ev("oda") + save_as("oda.txt"), "Saved oda.txt.")
+      press(program, "{end}!", "mısın?!")
+      press(program, ctrl('s'), "Saved oda.txt.")
+      expect read_file("oda.txt") == "Odada mısın?!"
+    }
+
+    program.type_text(ctrl('q'))
+    expect program.wait_for_exit(1s) == 0 and copies() == []
+    expect read_file("okul.txt") == "Okulda mısın?" and read_file("ev.txt") == house
+  })
+}
+
+test "with no edit, the new file has the same bytes, wherever it goes" with scenarios {
+  scenarios.run(main, autostart: false, settings: [home], () => {
+    original = "\u{feff}{house}\r\n"
+    write_file("5 A/other.txt", "")
+    program = open_worksheet(original, each("ev.txt", "sheets/ev.txt"))
+    name = each("Işık çalışması.txt", "5 A/okul.txt", "/tmp/okul.txt")
+    press(program, save_as(" {name} "), "Saved {name}.")
+    expect read_file(name) == original
+  })
+}
+
+test "a name that can't be saved under can be corrected" with scenarios {
+  scenarios.run(main, autostart: false, settings: [home], () => {
+    program = open_worksheet(house, "ev.txt")
+    press(program, "A" + save_as("yok/okul.txt"), "no such file or folder")
+    expect screen(program).contains("File name     yok/okul.txt")
+    expect title(program) == "ev.txt not saved line 1"
+    expect not scenarios.main_host().edit_disk(disk => disk.is_folder("yok"))
+    press(program, "{backspace.repeat(12)}okul.txt{enter}", "Saved okul.txt.")
+    program.type_text("B{ctrl('q')}s")
+    expect program.wait_for_exit(1s) == 0
+    expect read_file("okul.txt") == "AB{house}" and read_file("ev.txt") == house
+  })
+}
+
+test "a blank name waits, and Escape goes back without saving" with scenarios {
+  scenarios.run(main, autostart: false, settings: [home], () => {
+    program = open_worksheet(house, "ev.txt")
+    press(program, "A" + save_as(each("", " \u{a0} ")), "Type a name.")
+    press(program, "okul.txt", "okul.txt")
+    program.type_text(escape)
+    expect becomes_true(2s, () => not screen(program).contains("File name"))
+    expect file_names() == ["ev.txt"] and screen(program).contains("A{house}")
+    expect title(program) == "ev.txt not saved line 1"
+    press(program, ctrl('r'), "File name")
+    expect not screen(program).contains("okul.txt")
+  })
+}
+
+test "whatever fails during 'save as', the title changes only with a whole file" with scenarios {
+  scenarios.run(main, autostart: false, settings: [home], () => {
+    program = open_worksheet("ev")
+    press(program, "bu {ctrl('r')}okul.txt", "okul.txt")
+    simulate(() => {
+      program.type_text(enter)
+      scenarios.wait(1s)
+    })
+
+    // Some of the faults stop the editor, and then it has no title.
+    is_running = program.wait_for_exit(5s) is none
+    was_confirmed = screen(program).contains("Saved okul.txt.")
+    expected = if was_confirmed { "okul.txt line 1" } else { "sheet.txt not saved line 1" }
+    if is_running { expect title(program) == expected }
+    scenarios.power_loss()
+    expect read_file("sheet.txt") == "ev"
+    expect read_file("okul.txt") == "bu ev" or (not was_confirmed and read_file("okul.txt") is none)
   })
 }

@@ -11,6 +11,12 @@ pub fn show(edit app: App) {
     // Ctrl-Z is undo on a page. Anywhere else nothing would take it, which suspends the editor.
     is_editing = app.reviewing is none and app.dialog is none
     if event is :key(:char('z'), :ctrl) and not is_editing { return true }
+
+    // Ctrl-R is only for the worksheet. Anywhere else it doesn't even clear a message.
+    if event is :key(:char('r'), :ctrl) and not (is_editing and app.page is :worksheet) {
+      return true
+    }
+
     app.notice = none
 
     // Ctrl-C would otherwise quit without asking, even from a dialog.
@@ -25,6 +31,7 @@ pub fn show(edit app: App) {
 
   match app.dialog {
     some(:search(listed)) => search_dialog(edit app, copy listed)
+    some(:save_as) => save_as_dialog(edit app)
     some(:confirm_quit) => quit_dialog(edit app)
     some(:confirm_overwrite(page)) => overwrite_dialog(edit app, page)
     none => {}
@@ -36,6 +43,10 @@ fn show_page(edit app: App) {
   if ui.is_pressed(:char('f'), mods: :ctrl, help: "find/replace") { app.open_search() }
   if ui.is_pressed(:char('n'), mods: :ctrl) { app.find_next() }
   if ui.is_pressed(:char('s'), mods: :ctrl, help: "save") { _ = app.save(app.page) }
+  if app.page is :worksheet and ui.is_pressed(:char('r'), mods: :ctrl, help: "save as") {
+    app.open_save_as()
+  }
+
   other: Page = if app.page is :endings { :worksheet } else { :endings }
   if ui.is_pressed(:char('t'), mods: :ctrl, help: other.name) { app.page = other }
   if ui.is_pressed(:char('q'), mods: :ctrl, help: "quit") { ask_to_quit(edit app) }
@@ -69,7 +80,7 @@ fn edit_document(edit document: Document) {
 }
 
 fn status(app: App) -> Notice? {
-  if app.dialog is some(:search(_)) { return none }  // The dialog shows it.
+  if app.dialog is some(:search(_) | :save_as) { return none }  // The dialog shows it.
   app.notice else if app.page is :endings { table_status(app) } else { none }
 }
 
@@ -106,6 +117,15 @@ fn search_dialog(edit app: App, listed: Frozen<Grammar>) {
       notice_line(app.notice)
     }
 
+    if ui.is_pressed(:escape, help: "go back") { app.dialog = none }
+    ui.key_help()
+  })
+}
+
+fn save_as_dialog(edit app: App) {
+  ui.dialog("save as", "Save the worksheet as", width: :fixed(60), gap: 1, () => {
+    if field("name", "File name", edit app.new_name) { app.save_as() }
+    notice_line(app.notice)
     if ui.is_pressed(:escape, help: "go back") { app.dialog = none }
     ui.key_help()
   })

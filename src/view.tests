@@ -282,3 +282,44 @@ test "rows for 'to be' can be added and removed, and mI follows them" {
   _ = teacher.press(enter)
   expect teacher.text() == "odadaymışım, odada mıymışım, odam, evdeyim"
 }
+
+test "the line of keys has 'save as' just on the worksheet, and room for the rest" {
+  var teacher = Teacher("ev")
+  screen = teacher.press("")
+  expect screen.contains("save as") and screen.ends_with("quit")
+  expect not teacher.press(ctrl('t')).contains("save as")
+}
+
+test "Ctrl-R does nothing in the table, a review or a dialog" {
+  var teacher = Teacher("Evde misin?")
+  Fs.files["sheet.txt"] = copy "okul".bytes
+  (keys, shown) = each(
+    (ctrl('t'), "endings.txt"),
+    ("{ctrl('f')}ev", "Find ev"),
+    ("{ctrl('f')}kır{enter}{enter}", "No word is"),
+    ("{ctrl('f')}ev{enter}okul{enter}y", "1 of 1 approved"),
+    (ctrl('q'), "Save your changes"),
+    (ctrl('s'), "has changed"),
+    ("{ctrl('r')}okul", "File name okul"),
+    (ctrl('r') + enter, "Type a name."),
+  )
+  before = teacher.press("bu {keys}")
+  expect before.contains(shown) and teacher.press(ctrl('r')) == before
+  expect Fs.files.size == 1 and Fs.files.get("sheet.txt") == "okul".bytes
+}
+
+test "the cursor, undo and redo carry on as if there had been no 'save as'" (
+  before: List<u8>,
+  after: List<u8>,
+) {
+  keys: List<Text> = ["ı", " ", enter, backspace, up, down, left, right, ctrl('z'), ctrl('y')]
+  var teacher = Teacher("Evde misin?\nev\nEvet."), other = Teacher("Evde misin?\nev\nEvet.")
+  (first, second) = (
+    before.map(pick => keys[pick % keys.size]).join(""),
+    after.map(pick => keys[pick % keys.size]).join(""),
+  )
+  expect teacher.press("{first}{ctrl('r')}okul.txt{enter}").contains("Saved okul.txt.")
+  _ = teacher.press("{second}|")
+  _ = other.press("{first}{second}|")
+  expect teacher.text() == other.text()
+}
