@@ -2,7 +2,7 @@
 import io
 import system
 import unicode
-import ./document { ChangedOnDisk, Document, NameIsTaken }
+import ./document { ChangedOnDisk, Document, Refusal }
 import ./grammar { Grammar }
 import ./review { Decision, Review }
 import ./search { Search, Term }
@@ -10,7 +10,12 @@ import ./search { Search, Term }
 pub type Page = worksheet | endings
 
 // `search` has the table as it was when the dialog opened.
-pub type Dialog = search(Frozen<Grammar>) | save_as | confirm_quit | confirm_overwrite(Page)
+pub type Dialog =
+  | search(Frozen<Grammar>)
+  | save_as
+  | confirm_replace
+  | confirm_quit
+  | confirm_overwrite(Page)
 
 // A message that stays until the next key.
 pub data Notice { text: Text, is_problem: Bool }
@@ -108,14 +113,25 @@ pub fn App.open_save_as(edit self) {
 }
 
 // Saves the worksheet under the name that's typed. If it can't, the screen says why.
-pub fn App.save_as(edit self) {
+pub fn App.save_as(edit self, replaces_file: Bool = false) {
+  @dialog = :save_as
   name = unicode.trim(@new_name.text)
   if name.is_empty() { return @warn("Type a name.") }
+  if name == @worksheet.name() {
+    if not @save(:worksheet) and @dialog is none { @dialog = :save_as }
+    return
+  }
 
   // The teacher typed it herself, so it may lead anywhere.
-  @worksheet.save_as(system.any_path(name)) catch e {
+  path = system.any_path(name)
+
+  // A table that's out of reach mustn't stop the save. If the path is at fault, the save says so.
+  is_table = @endings.is_at(path) catch _ { false }
+  if is_table { return @warn("Not saved: {name} is the table of endings.") }
+  @worksheet.save_as(path, replaces_file) catch e {
     match e {
-      NameIsTaken(_) => @warn("Not saved: {name} exists already.")
+      Refusal(:taken) => @dialog = :confirm_replace
+      Refusal(refusal) => @warn("Not saved: {name} {refusal.message}.")
       io.Error(problem) => @warn("Not saved: {problem.unquoted()}")
     }
 

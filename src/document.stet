@@ -1,10 +1,13 @@
 // A text that's being edited, and the file that it's saved in.
+import file_details
 import io
 import ./line_breaks
 import ./text_area { TextArea }
 
 pub type Document {
   path: Path,
+  // The path that it began with. Saving under another name never writes there.
+  opened: Path,
   // A folder to create before saving.
   folder: Path?,
   pub area: TextArea,
@@ -22,8 +25,12 @@ const byte_order_mark = "\u{feff}"
 // Another program has written the file since it was read or saved here.
 pub data ChangedOnDisk {}
 
-// Another file has the name that the document was to be saved under.
-pub data NameIsTaken {}
+// Why a document isn't saved under another name.
+pub table Refusal | message: Str {
+  taken           | "exists already"
+  opened          | "is the file that you opened"
+  not_a_file      | "is a folder or a device"
+}
 
 // If the file is missing, the document holds `initial`, and the first save creates it.
 pub fn Document.open(path: Path, initial: Str, folder: Path? = none) -> Document {
@@ -36,6 +43,7 @@ pub fn Document.open(path: Path, initial: Str, folder: Path? = none) -> Document
   (text, layout) = decode(contents else initial)
   Document {
     path,
+    opened: path,
     folder,
     area: TextArea.new(text),
     layout,
@@ -85,13 +93,24 @@ pub fn Document.save(edit self, overwrites_changes: Bool) {
 }
 
 // Saves the text in another file, which is the document's own from then on.
-pub fn Document.save_as(edit self, path: Path) {
-  if io.exists(path) { fail NameIsTaken {} }
+pub fn Document.save_as(edit self, path: Path, replaces_file: Bool) {
+  if io.stat(path) is some(found) {
+    if found.kind is not :file { fail Refusal.not_a_file }
+    if io.is_same_file(path, @opened) { fail Refusal.opened }
+    if not replaces_file { fail Refusal.taken }
+  }
 
-  // Nothing was read from there, so `save` may find no file, or one that has this very text.
+  // Another program may have just made the file. Then `save` refuses, unless it has this very text.
   var renamed = Document { ..self, path, folder: none, saved: Frozen.of(@area.text()) }
-  renamed.save(false) catch ChangedOnDisk(_) { fail NameIsTaken {} }
+  renamed.save(replaces_file) catch ChangedOnDisk(_) { fail Refusal.taken }
   self = renamed
+}
+
+// Whether the path leads to this document's file, or to where its first save will put that.
+pub fn Document.is_at(self, path: Path) -> Bool {
+  if io.is_same_file(path, @path) { return true }
+  (other, own) = (file_details.resolve_link(path), file_details.resolve_link(@path))
+  io.is_within(other, own) and io.is_within(own, other)
 }
 
 // Returns what's to take the place of what the file has now.

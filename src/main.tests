@@ -329,6 +329,7 @@ test "outside the worksheet and the table, Ctrl-Z leaves even a message there" w
   scenarios.run(main, autostart: false, settings: [home], () => {
     program = open_worksheet("evi eve")
     write_file("sheet.txt", "okul")
+    write_file("oda.txt", "oda")
     review = "{ctrl('f')}ev{enter}oda{enter}"
     (keys, shown) = each(
       (ctrl('f'), "Find and replace"),
@@ -340,6 +341,8 @@ test "outside the worksheet and the table, Ctrl-Z leaves even a message there" w
       (ctrl('q'), "Save your changes"),
       ("{ctrl('t')}#{ctrl('q')}", "Save your changes"),
       (ctrl('s'), "has changed"),
+      (save_as(""), "Type a name."),
+      (save_as("oda.txt"), "exists already"),
     )
     press(program, "bu {keys}", shown)
     expect_ctrl_z_does_nothing(program)
@@ -529,5 +532,21 @@ test "whatever fails during 'save as', the title changes only with a whole file"
     scenarios.power_loss()
     expect read_file("sheet.txt") == "ev"
     expect read_file("okul.txt") == "bu ev" or (not was_confirmed and read_file("okul.txt") is none)
+  })
+}
+
+test "of two editors that save under one name at once, the second asks" with scenarios {
+  scenarios.run(main, autostart: false, settings: [home], () => {
+    editors = [open_worksheet("ev"), open_worksheet("ev")]
+
+    // On a slow disk, both find the name free.
+    if each(false, true) { set_disk_fault(:slow(100ms)) }
+    for number, editor in editors { editor.type_text("{number}{save_as("okul.txt")}") }
+    expect becomes_true(2s, () => editors.any(editor => screen(editor).contains("exists already")))
+    late = if screen(editors[0]).contains("exists already") { 0 } else { 1 }
+    press(editors[1 - late], "", "Saved okul.txt.")
+    expect read_file("okul.txt") == "{1 - late}ev"
+    press(editors[late], ctrl('o'), "Saved okul.txt.")
+    expect read_file("okul.txt") == "{late}ev" and read_file("sheet.txt") == "ev"
   })
 }

@@ -1,4 +1,5 @@
 // What the screen shows, and what each key does.
+import unicode
 import extra/term_ui as ui
 import extra/tui { Style }
 import ./app { App, Field, Notice, Page }
@@ -32,6 +33,7 @@ pub fn show(edit app: App) {
   match app.dialog {
     some(:search(listed)) => search_dialog(edit app, copy listed)
     some(:save_as) => save_as_dialog(edit app)
+    some(:confirm_replace) => replace_dialog(edit app)
     some(:confirm_quit) => quit_dialog(edit app)
     some(:confirm_overwrite(page)) => overwrite_dialog(edit app, page)
     none => {}
@@ -169,6 +171,18 @@ fn overwrite_dialog(edit app: App, page: Page) {
     }
 
     if ui.is_pressed(:escape, help: "go back") { app.dialog = none }
+    ui.key_help()
+  })
+}
+
+fn replace_dialog(edit app: App) {
+  ui.dialog("replace", "That file exists already", gap: 1, () => {
+    ui.text("Saving would replace what's in {unicode.trim(app.new_name.text)}.")
+    if ui.is_pressed(:char('o'), mods: :ctrl, help: "overwrite") {
+      app.save_as(replaces_file: true)
+    }
+
+    if ui.is_pressed(:escape, help: "go back") { app.dialog = :save_as }
     ui.key_help()
   })
 }

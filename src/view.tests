@@ -1,4 +1,6 @@
 // A Session runs the view with no terminal.
+import file_details
+import io
 import system { FakeDisk }
 import ./keys { backspace, ctrl, ctrl_end, down, enter, escape, left, right, some_keys, up }
 
@@ -209,19 +211,25 @@ fn editing_keys() -> List<Text> {
   var keys: List<Text> = [enter, "\t", backspace, up, down, left, right]
   for code in 32..127 { keys.push("{Char(u8(code))}") }
   for letter in "çğıöşüÇĞİÖŞÜ".chars { keys.push("{letter}") }
-  for letter in "acfnqstvxyz".bytes { keys.push(ctrl(letter)) }
+  for letter in "acfnqrstvxyz".bytes { keys.push(ctrl(letter)) }
   keys
 }
 
 test "no key for editing answers a question in a way that loses work" {
   var teacher = Teacher("ev")
   Fs.files["sheet.txt"] = copy "okul".bytes
-  (asking, question) =
-    each((ctrl('s'), "has changed"), (ctrl('q'), "Save your"), (ctrl('c'), "Save your"))
+  Fs.files["oda.txt"] = copy "oda".bytes
+  (asking, question) = each(
+    (ctrl('s'), "has changed"),
+    (ctrl('q'), "Save your"),
+    (ctrl('c'), "Save your"),
+    ("{ctrl('r')}oda.txt{enter}", "exists already"),
+  )
   expect teacher.press("bu {asking}").contains(question)
   keys = editing_keys()
   _ = teacher.press(keys[each(0..keys.size)] + enter)
   expect Fs.files.get("sheet.txt") == "okul".bytes and not teacher.app.discards_unsaved
+  expect Fs.files.get("oda.txt") == "oda".bytes
 }
 
 test "a poem from a word processor doesn't push a choice off the screen" {
@@ -322,4 +330,121 @@ test "the cursor, undo and redo carry on as if there had been no 'save as'" (
   _ = teacher.press("{second}|")
   _ = other.press("{first}{second}|")
   expect teacher.text() == other.text()
+}
+
+fn Teacher.save_as(edit self, name: Str) -> Text { @press("{ctrl('r')}{name}{enter}") }
+
+// She has opened sheet.txt, which holds "ev", and made it "bu ev".
+fn teacher_with_an_edit() -> Teacher {
+  Fs.write_file("sheet.txt", "ev")
+  var teacher = Teacher("")
+  _ = teacher.press("bu ")
+  teacher
+}
+
+test "a file that has the name already is replaced only at Ctrl-O" {
+  var teacher = teacher_with_an_edit()
+  had = each("okul", "", "ev", "bu ev")
+  Fs.write_file("okul.txt", had)
+  expect teacher.save_as("okul.txt").contains("Saving would replace what's in okul.txt.")
+  screen = teacher.press(escape)
+  expect screen.starts_with("sheet.txt not saved") and screen.contains("File name okul.txt")
+  expect Fs.files.get("okul.txt") == had.bytes
+  expect teacher.press(enter + ctrl('o')).contains("Saved okul.txt.")
+  expect Fs.files.get("okul.txt") == "bu ev".bytes and Fs.files.get("sheet.txt") == "ev".bytes
+}
+
+test "if replacing a file fails, the name can be corrected, and the next is asked about" {
+  var teacher = teacher_with_an_edit()
+  for name in ["okul", "okul2"] { Fs.write_file(name, "okul") }
+  Fs.free_bytes = 0
+  _ = teacher.save_as("okul")
+  screen = teacher.press(ctrl('o'))
+  expect screen.starts_with("sheet.txt not saved") and screen.contains("Not saved: okul: ")
+  expect teacher.press("2{enter}").contains("Saving would replace what's in okul2.")
+}
+
+test "no other name reaches the file that was opened, even after a 'save as'" {
+  var teacher = teacher_with_an_edit()
+  Fs.write_file("5A/other.txt", "")
+  Fs.ignores_case = true
+  file_details.make_symlink("sheet.txt", "link.txt")
+  file_details.make_hard_link("sheet.txt", "twin.txt")
+  name = each(
+    "sheet.txt",
+    "./sheet.txt",
+    "/here/sheet.txt",
+    "5A/../sheet.txt",
+    "Sheet.txt",
+    "link.txt",
+    "twin.txt",
+  )
+  if name == "sheet.txt" or each(false, true) {
+    expect teacher.save_as("okul.txt").contains("Saved okul.txt.")
+  }
+
+  expect teacher.save_as(name).contains("Not saved: {name} is the file that you opened.")
+  expect teacher.press(ctrl('o')).contains("File name {name}")
+  expect io.read("sheet.txt") == "ev".bytes
+}
+
+test "the name in the title is an ordinary save" {
+  var teacher = teacher_with_an_edit()
+  Fs.free_bytes = 0
+  screen = teacher.save_as("sheet.txt")
+  expect screen.contains("Not saved: ") and screen.contains("File name sheet.txt")
+  Fs.free_bytes = 1_000_000
+  expect teacher.press(enter).contains("Saved sheet.txt.")
+  expect Fs.files.get("sheet.txt") == "bu ev".bytes
+  Fs.write_file("sheet.txt", "okul")
+  expect teacher.save_as("sheet.txt").contains("has changed")
+  expect Fs.files.get("sheet.txt") == "okul".bytes
+}
+
+test "after a 'save as', it's another program's changes to the new file that count" {
+  var teacher = teacher_with_an_edit()
+  Fs.write_file("sheet.txt", "oda")
+  expect teacher.save_as("okul.txt").contains("Saved okul.txt.")
+  expect teacher.press("bir {ctrl('s')}").contains("Saved okul.txt.")
+  Fs.write_file("okul.txt", "okul")
+  expect teacher.press(ctrl('s')).contains("Another program has written okul.txt.")
+  expect Fs.files.get("okul.txt") == "okul".bytes and Fs.files.get("sheet.txt") == "oda".bytes
+}
+
+test "the worksheet isn't saved in the table's file, whether or not that exists yet" {
+  if each(true, false) { Fs.write_file("endings.txt", "[plural]") }
+  var teacher = teacher_with_an_edit()
+  file_details.make_symlink("endings.txt", "link.txt")
+  before = Fs.files
+  name = each("endings.txt", "./endings.txt", "/here/endings.txt", "link.txt")
+  expect teacher.save_as(name).contains("Not saved: {name} is the table of endings.")
+  _ = teacher.press(ctrl('o'))
+  expect Fs.files == before
+}
+
+test "a name that can't be a file's is refused" {
+  var teacher = teacher_with_an_edit()
+  Fs.write_file("5A/other.txt", "")
+  before = Fs.files
+  name = each(
+    "5A",
+    "5A/",
+    ".",
+    "/",
+    "yok/",
+    "yok/../sheet.txt",
+    "sheet.txt/",
+    "sheet.txt/.",
+    "sheet.txt/okul.txt",
+    "/dev/null",
+  )
+  screen = teacher.save_as(name)
+  expect screen.starts_with("sheet.txt not saved") and screen.contains("Not saved: ")
+  expect screen.contains("File name {name}") and Fs.files == before
+}
+
+test "work can be saved elsewhere when its own file or the table's is out of reach" {
+  var teacher = teacher_with_an_edit()
+  Fs.denied = [each("sheet.txt", "endings.txt")]
+  expect teacher.save_as("okul.txt").contains("Saved okul.txt.")
 }
