@@ -21,8 +21,9 @@ const label_width = 6
 pub fn show(edit app: App) {
   edit current = app.reviewing else return
   title_bar(
-    "{unicode.trim(app.sought.text)} → {unicode.trim(app.replacement.text)}",
+    app.worksheet,
     tally(current.review),
+    heading: "{unicode.trim(app.sought.text)} → {unicode.trim(app.replacement.text)}",
   )
   ui.with_size((columns, rows) => {
     current.selected = ui.table_list(

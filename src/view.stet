@@ -64,17 +64,23 @@ fn ask_to_quit(edit app: App) {
   if app.unsaved_pages().is_empty() { ui.quit() } else { app.dialog = :confirm_quit }
 }
 
-pub fn title_bar(left: Str, right: Str) {
+// `document` is the one that Ctrl-S saves. A long name loses its folders before its file.
+pub fn title_bar(document: Document, right: Str, heading: Str? = none) {
   style = Style { reverse: true }
   ui.row(gap: 2, padding: (1, 0), style: style, () => {
-    ui.label(left, style: style, width: :fill)
+    ui.with_size(height: :fixed(1), (columns, _) => {
+      after = if heading is some(text) { "  {text}" } else { "" }
+      room = max(columns - unicode.display_width(after), columns * 2 / 3)
+      ui.label(unicode.truncate_start(document.name(), room) + after, style: style)
+    })
+
     ui.label(right, style: style)
   })
 }
 
 fn edit_document(edit document: Document) {
   mark = if document.is_modified() { "not saved  " } else { "" }
-  title_bar(document.name(), "{mark}line {document.area.line_number()}")
+  title_bar(document, "{mark}line {document.area.line_number()}")
   ui.with_size((columns, rows) => {
     ui.on_event(event => document.area.handle(event, columns, rows))
     ui.canvas((edit frame) => document.area.draw(edit frame))

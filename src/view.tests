@@ -448,3 +448,43 @@ test "work can be saved elsewhere when its own file or the table's is out of rea
   Fs.denied = [each("sheet.txt", "endings.txt")]
   expect teacher.save_as("okul.txt").contains("Saved okul.txt.")
 }
+
+test "the title shows the file of a name that's too long for it" {
+  var teacher = teacher_with_an_edit()
+  folder = "çalışma kâğıtları/".repeat(6)
+  Fs.write_file("{folder}other.txt", "")
+  expect teacher.save_as("{folder}okul.txt").lines()[0].ends_with("/okul.txt line 1")
+  expect teacher.press("bir ").lines()[0].ends_with("/okul.txt not saved line 1")
+  expect teacher.replace("ev", "buzdolabı").lines()[0].contains("/okul.txt ev → buzdolabı 0 of 1")
+  teacher.session.resize((50, 16))
+  title = teacher.press("").lines()[0]
+  expect title.contains("/okul.txt ") and title.ends_with("0 of 1 approved, 1 to decide")
+}
+
+test "after any keys, Ctrl-S writes just the file in the title, and no other key the original" (
+  picks: List<u8>,
+) {
+  var teacher = teacher_with_an_edit()
+  Fs.write_file("oda.txt", "oda")
+  var keys = ["okul.txt", "oda.txt", "yok/okul.txt", "./sheet.txt", "endings.txt"].map(
+    name => "{ctrl('r')}{name}{enter}"
+  )
+  keys += [
+    "{ctrl('f')}ev{enter}oda{enter}a",
+    "bu ",
+    ctrl('t'),
+    ctrl('z'),
+    ctrl('o'),
+    ctrl('s'),
+    escape,
+  ]
+  for pick in picks.first_items(30) {
+    key = keys[pick % keys.size]
+    (before, title) = (Fs.files, Text(teacher.press("").lines()[0]))
+    _ = teacher.press(key)
+    for name, contents in Fs.files {
+      if before.get(name) == contents { continue }
+      expect if key == ctrl('s') { title.words().has(name) } else { name != "sheet.txt" }
+    }
+  }
+}
