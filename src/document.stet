@@ -39,6 +39,8 @@ pub fn Document.open(path: Path, initial: Str, folder: Path? = none) -> Document
     every io.read_text(_, _) returned read { result.screen_as_file() == read.bytes }
   }
 
+  claim if succeeds { result.path == path and result.opened == path }
+
   contents: Text? = io.read_text(path) catch io.Error { reason: :missing, .. } { none }
   (text, layout) = decode(contents else initial)
   Document {
@@ -71,6 +73,7 @@ pub fn Document.save(edit self, overwrites_changes: Bool) {
   claim if succeeds { io.update returned _ } else { @saved == old @saved }
   claim if succeeds { not @is_modified() }
   claim identical(@area, old @area) and @layout == old @layout
+  claim @path == old @path and @opened == old @opened
   claim before io.update(path, _, _, _) { path == old @path }
   claim never uses files except [io.make_folders, io.update]
 
@@ -94,6 +97,31 @@ pub fn Document.save(edit self, overwrites_changes: Bool) {
 
 // Saves the text in another file, which is the document's own from then on.
 pub fn Document.save_as(edit self, path: Path, replaces_file: Bool) {
+  // It saves the same screen at that path, and makes no folder.
+  claim before Document.save(saving, overwrites) {
+    saving.path == path
+      and saving.screen_as_file() == (old self).screen_as_file()
+      and overwrites == replaces_file
+  }
+
+  claim io.make_folders never called
+  claim never uses files except [files.read, Document.save]
+
+  // The name changes just when the file has been written.
+  claim if succeeds {
+    Document.save returned _ and @path == path and not @is_modified()
+  } else {
+    identical(self, old self)
+  }
+
+  claim identical(@area, old @area) and @layout == old @layout and @opened == old @opened
+
+  // A file that's found there is replaced only at the teacher's word, and never the one she opened.
+  claim before Document.save(_, _) {
+    io.stat(path) returned none
+      or (replaces_file and io.is_same_file(path, old @opened) returned false)
+  }
+
   if io.stat(path) is some(found) {
     if found.kind is not :file { fail Refusal.not_a_file }
     if io.is_same_file(path, @opened) { fail Refusal.opened }
