@@ -32,10 +32,8 @@ fn main() {
     input_permit: exec.any_input(),
   }
 
-  io.save(
-    "sheet.txt",
-    "Evlerde ışık var. Evet, evi de büyük; evdeki, eve mi?\r\n".repeat(line_count),
-  )
+  original = "Evlerde ışık var. Evet, evi de büyük; evdeki, eve mi?\r\n".repeat(line_count)
+  io.save("sheet.txt", original)
   :started(child) = exec.start("{program} sheet.txt", options) else panic("it didn't start")
   terminal = Exec.stream(child, :input) else panic("it has no terminal")
   var screen = tui.Pane.new(80, 24, 0)
@@ -46,6 +44,8 @@ fn main() {
   wait_for(terminal, edit screen, "Changed 600,001 words, and left 199,999 undecided.")
   terminal.add("\x13".bytes)
   wait_for(terminal, edit screen, "Saved sheet.txt.")
+  terminal.add("\x1a\x12Işık çalışması.txt\r".bytes)  // Undo, and save that under another name.
+  wait_for(terminal, edit screen, "Saved Işık çalışması.txt.")
   terminal.add("\x11".bytes)
 
   // Read to the end, since it can't end while the terminal's buffer is full.
@@ -55,4 +55,5 @@ fn main() {
   expected = "Odalarda ışık var. Evet, odası da büyük; odadaki, odaya mı?\r\n"
     + "Odalarda ışık var. Evet, evi de büyük; odadaki, odaya mı?\r\n".repeat(line_count - 1)
   if io.read_text("sheet.txt") != expected { panic("it saved the wrong text") }
+  if io.read_text("Işık çalışması.txt") != original { panic("'save as' wrote the wrong text") }
 }
