@@ -100,7 +100,12 @@ pub fn App.save_all(edit self) -> Bool {
   claim if result { not @worksheet.is_modified() and not @endings.is_modified() }
   claim before Document.save(_, overwrites_changes) { not overwrites_changes }
 
-  for page in @unsaved_pages() {
+  pages = @unsaved_pages()
+  for at, page in pages {
+    // Whatever is unsaved is still to come. The proof needs a long search without this.
+    invariant not @worksheet.is_modified() or pages[at..].has(:worksheet)
+    invariant not @endings.is_modified() or pages[at..].has(:endings)
+
     if not @save(page) { return false }
   }
 
