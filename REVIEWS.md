@@ -61,3 +61,53 @@ README.md or NOTES.md allows each of these. I saw each, and each could hurt.
 - **A name whose endings follow its sound is missed.** `YouTube` doesn't find `YouTube'da`, though
   a review lists it as not matched.
 - **‘Ali’nin Evi’nde has no right choice** from `Ali` to `çocuk`: only Çocuk’un and Çocuk’unun.
+
+## 2027-01-07, second review, at 34258cc
+I looked where the review above didn't, again in the built program. Its bugs aren't repeated. I
+tried:
+- **Worksheet layouts:** points, stage directions, lists in one line, syllables, hyphenated lines,
+  and quotes as people really type them.
+- **Keys and screens:** finding without replacing, pastes, CR and word processors' line breaks, one
+  review after another, and screens down to 30 by 10.
+- **Tables:** README.md's update of an old table, pasted twice; 10,000 exceptions; the worksheet as
+  its own table; and 250 reviews with odd added rows and random capitals. None panicked.
+- **Being stopped** with both the worksheet and the table unsaved: 225 times, by two signals close
+  together, or by closing the terminal, with or without a shell. Both copies were kept each time.
+  The worksheet's was also kept when I closed the terminal while searching 47 MB.
+
+I too ran as root, so a file that the user may not write is still untried.
+
+### Bugs
+**1. A sentence loses its first capital after a note in parentheses (minor).** Replace `Ali` with
+`çocuk` here, and press `a` and Ctrl-S:
+
+    1. (10 puan) Ali okula gitti.
+    Ayşe: (Gülerek) Ali geldi!
+
+- Right: `Çocuk okula gitti.` and `Çocuk geldi!` Each begins a sentence, where NOTES.md keeps the
+  capital. The program does keep it in `1. Ali okula gitti.` and `1. (10) Ali okula gitti.`
+- It saves `1. (10 puan) çocuk okula gitti.` and `Ayşe: (Gülerek) çocuk geldi!` That's the only
+  choice offered, so "yes to all" takes it.
+- The capital is also lost at the start of these items and quotations: `Soru 1 Ali nereye gitti?`,
+  `1 Ali okula gitti.`, `Örnek → Ali okula gitti.`, the second item of `① Ali geldi   ② Ali gitti`
+  and of `☐ Veli geldi   ☐ Ali geldi`, `Annem ”Ali geldi” dedi.` and `Annem „Ali geldi“ dedi.`
+
+### For the owner to decide
+README.md or NOTES.md allows each of these. I saw each, and each could hurt.
+- **A single quote of several words loses its closing mark.** From `Ali` to `çocuk`,
+  `‘Küçük Ali’yi okuyun.` becomes `‘Küçük çocuğu okuyun.` With double quotes, the mark stays.
+- **Part of another word is changed if a hyphen follows it.** From `ev` to `okul`,
+  `Ev de-ni-ze ya-kın.` becomes `Okul da-ni-ze ya-kın.` Where a word is broken across two lines,
+  `ev mi-` / `safirlere` becomes `okul mu-` / `safirlere`, and `ev-` / `lenecekler` becomes `okul-`
+  / `lenecekler`.
+- **An irregular noun with no row is left half replaced, with no warning.** From `senet` to `belge`,
+  `Senet nerede? Senedi getir.` becomes `Belge nerede? Senedi getir.` *Senedi* isn't even listed as
+  not matched. The same goes for `asır` and *asrın*.
+- **The list of words that weren't matched is one line, and doesn't scroll.** With 13 for `ev` on 80
+  columns, it showed *Evet*, *evli* and six more. The only real miss, *Evdeymişsin*, was cut off.
+- **Common slips in typing leave a wrong ending, or hide a match.** From `Ankara` to `İzmir`,
+  `Ankara' da` becomes `İzmir' da`. From `ev` to `okul`, `''Ev''de` becomes `''Okul''de`, and
+  `Annem"evde kal" dedi.` has neither a match nor a word listed as not matched.
+- **Quitting doesn't ask if the saved text has since gone from the disk.** Edit and save, and let
+  another program overwrite the file. Ctrl-S says so, but after Escape, Ctrl-Q quits with no
+  question and no copy, so the text on the screen is lost. It quits likewise if the file is deleted.
