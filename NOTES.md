@@ -1,10 +1,7 @@
 # Notes
 
 ## Open questions
-- The ticket doesn't say what "save as" does if a file has that name already. It may be another
-  worksheet, so the editor asks, and Ctrl-O replaces it. Should Enter be enough?
-- "Leaves the file that I opened as it was" is taken to last until I quit. So once ev.txt has been
-  saved as okul.txt, saving as ev.txt is refused. Should it ask instead?
+None.
 
 ## Rules that must always hold
 1. **Only my noun is found.** A word matches only if the stem and listed endings account for every
@@ -67,7 +64,8 @@
   created by the first save.
 - If another program has changed a file since it was opened or saved, a save asks first.
 - "Save as" with the very name that's in the title is an ordinary save. Any other name that leads to
-  the file that I opened, such as `./ev.txt` or a link, is refused.
+  the file that I opened, such as `./ev.txt` or a link, is refused. So is `ev.txt` itself, once I've
+  saved under another name.
 - "Save as" refuses the table's file, even before that exists, and anything that isn't a plain file.
 - A name for "save as" may be absolute or have `..` in it. A `~` is an ordinary letter, and any kind
   of space is dropped from its ends.
