@@ -1,7 +1,8 @@
 // These tests run the real main on a simulated machine.
 import extra/tui
 import server/scenarios {
-  HostProcess, becomes_true, read_file, run_command, set_disk_fault, start_command, write_file,
+  HostProcess, becomes_true, read_file, remove_file, run_command, set_disk_fault, start_command,
+  write_file,
 }
 import ./fixtures { earlier_table }
 import ./keys { backspace, ctrl, ctrl_end, end, enter, escape, some_keys }
@@ -548,5 +549,55 @@ test "of two editors that save under one name at once, the second asks" with sce
     expect read_file("okul.txt") == "{1 - late}ev"
     press(editors[late], ctrl('o'), "Saved okul.txt.")
     expect read_file("okul.txt") == "{late}ev" and read_file("sheet.txt") == "ev"
+  })
+}
+
+const quit_question = "Save your changes before quitting?"
+
+fn edit_and_save() -> HostProcess {
+  program = open_worksheet(house, "ev.txt")
+  press(program, "A{ctrl('s')}", "Saved ev.txt.")
+  program
+}
+
+test "saved work is copied at the end if another program has overwritten it" with scenarios {
+  scenarios.run(main, autostart: false, settings: [home], () => {
+    program = edit_and_save()
+    write_file("ev.txt", "other")
+    if each(true, false) {
+      press(program, ctrl('q'), quit_question)
+      program.type_text("k")
+    } else {
+      program.signal(:hup)
+    }
+
+    expect program.wait_for_exit(5s) is not none
+    expect copies() == ["A{house}"] and read_file("ev.txt") == "other"
+  })
+}
+
+test "saved work whose file was deleted can be saved again at a quit" with scenarios {
+  scenarios.run(main, autostart: false, settings: [home], () => {
+    program = edit_and_save()
+    remove_file("ev.txt")
+    press(program, ctrl('q'), quit_question)
+    program.type_text("s")
+    expect program.wait_for_exit(1s) == 0 and read_file("ev.txt") == "A{house}" and copies() == []
+  })
+}
+
+test "a quit doesn't ask if another program has cost none of the teacher's work" with scenarios {
+  scenarios.run(main, autostart: false, settings: [home], () => {
+    case = each("only opened", "same bytes", "earlier name")
+    program = if case == "only opened" { open_worksheet(house, "ev.txt") } else { edit_and_save() }
+    if case == "earlier name" {
+      press(program, save_as("okul.txt"), "Saved okul.txt.")
+      remove_file("ev.txt")
+    } else {
+      write_file("ev.txt", if case == "same bytes" { "A{house}" } else { "other" })
+    }
+
+    program.type_text(ctrl('q'))
+    expect program.wait_for_exit(1s) == 0 and copies() == []
   })
 }
