@@ -1,8 +1,8 @@
 // These tests run the real main on a simulated machine.
 import extra/tui
 import server/scenarios {
-  HostProcess, becomes_true, read_file, remove_file, run_command, set_disk_fault, start_command,
-  write_file,
+  HostProcess, becomes_true, read_file, read_file_bytes, remove_file, run_command, set_disk_fault,
+  start_command, write_file,
 }
 import ./fixtures { earlier_table }
 import ./keys { backspace, ctrl, ctrl_end, end, enter, escape, some_keys }
@@ -599,5 +599,103 @@ test "a quit doesn't ask if another program has cost none of the teacher's work"
 
     program.type_text(ctrl('q'))
     expect program.wait_for_exit(1s) == 0 and copies() == []
+  })
+}
+
+// What the teacher, or another program, does to the page that's showing.
+type Step = typed | erased | saved | saved_as | turned | overwritten(Overwrite) | deleted
+
+type Overwrite = same_text | first_text | same_size | longer | other_line_breaks | not_utf8
+
+// All that the teacher knows of a page.
+data Known { file: Text, text: Text, last_saved: Text, is_her_work: Bool = false }
+
+const first_texts = ["ev\n", "[ki]\n"]
+
+fn overwritten_with(kind: Overwrite, text: Str, first: Str) -> List<u8> {
+  match kind {
+    :same_text => concat([text])
+    :first_text => concat([first])
+    :same_size => concat(["?".repeat(text.size)])
+    :longer => concat([text, "?"])
+    :other_line_breaks => concat([text.replace("\n", "\r\n")])
+    :not_utf8 => [0xfd]
+  }
+}
+
+test "whatever was done to the files, the end keeps just the work that they lack" (
+  steps: List<Step>,
+  is_stopped: Bool,
+) with scenarios {
+  scenarios.run(main, autostart: false, settings: [home], () => {
+    var pages = List.filled_by(2, page => {
+      Known { file: "{page}.txt", text: first_texts[page], last_saved: first_texts[page] }
+    })
+
+    for page in pages { write_file(page.file, page.text) }
+    program = start_command("0.txt --endings 1.txt", has_terminal: true)
+    press(program, "", "0.txt")
+    var shown = 0
+    for number, step in steps.first_items(12) {
+      edit page = pages[shown]
+      match step {
+        :typed => {
+          program.type_text("#")
+          page = Known { ..page, text: "#{page.text}", is_her_work: true }
+        }
+        :erased => {
+          program.type_text(backspace)
+          page.text = Text(page.text.trim_prefix("#"))
+        }
+        :saved | :saved_as => {
+          is_renamed = step is :saved_as and shown == 0
+          if is_renamed { page.file = "new{number}.txt" }
+          program.type_text(if is_renamed { save_as(page.file) } else { ctrl('s') + ctrl('o') })
+          page = Known { ..page, last_saved: page.text, is_her_work: true }
+        }
+        :turned => {
+          program.type_text(ctrl('t'))
+          shown = 1 - shown
+        }
+        :overwritten(kind) =>
+          write_file(page.file, overwritten_with(kind, page.text, first_texts[shown]))
+        :deleted => if read_file_bytes(page.file) is not none { remove_file(page.file) }
+      }
+
+      scenarios.wait(100ms)
+    }
+
+    files = pages.map(page => read_file_bytes(page.file))
+    at_risk = pages.filter(page => {
+      page.text != page.last_saved
+        or (page.is_her_work and read_file_bytes(page.file) != page.text.bytes)
+    })
+
+    if is_stopped {
+      program.signal(:hup)
+    } else if at_risk.is_empty() {
+      program.type_text(ctrl('q'))
+    } else {
+      press(program, ctrl('q'), quit_question)
+      program.type_text("k")
+    }
+
+    expect program.wait_for_exit(5s) is not none
+    expect copies() == at_risk.map(page => page.text).sorted()
+    expect pages.map(page => read_file_bytes(page.file)) == files
+  })
+}
+
+test "no answer loses saved work whose file goes while the question is showing" with scenarios {
+  scenarios.run(main, autostart: false, settings: [home], () => {
+    program = edit_and_save()
+    press(program, "{ctrl('t')}#{ctrl('q')}", quit_question)
+    remove_file("ev.txt")
+    key = each("s", "k", ctrl('d'))
+    program.type_text(key)
+    expect program.wait_for_exit(1s) == 0
+    expect (read_file("ev.txt") == "A{house}") == (key == "s")
+    expect copies().has("A{house}") == (key != "s")
+    expect copies().has("#{grammar.standard_text}") == (key == "k")
   })
 }
