@@ -11,8 +11,8 @@ None.
 3. **Nothing is guessed.** When two analyses give different replacements, I choose.
 4. **Dotted and dotless i are never mixed up,** in a search or in a change of capitals.
 5. **Only what I approve changes.** The rest of the worksheet stays as it was, byte for byte.
-6. **My work isn't lost.** A save is whole or doesn't happen, and nothing unsaved is thrown away
-   unless I say so.
+6. **My work isn't lost.** A save is whole or doesn't happen. Text that I've edited or saved, and
+   that's now only on the screen, is never thrown away unless I say so.
 7. **A name comes out with the capitals that I typed,** if it has one after its first letter, as
    ODTÜ and TikTok do. Where the old word's stem is all capitals, the new one is too.
 8. **Ctrl-Z never takes the editor off the screen.** Outside the worksheet and the table, it does
@@ -63,6 +63,9 @@ None.
 - A file has to be UTF-8. Its byte-order mark and line breaks are kept, and a missing file is
   created by the first save.
 - If another program has changed a file since it was opened or saved, a save asks first.
+- At the end, a file that can't be read counts as gone. A file that I edited counts as my work even
+  if I undid the edits, so Ctrl-Q asks if another program has changed it.
+- Ctrl-D discards only the work that the question named.
 - "Save as" with the very name that's in the title is an ordinary save. Any other name that leads to
   the file that I opened, such as `./ev.txt` or a link, is refused. So is `ev.txt` itself, once I've
   saved under another name.

@@ -9,12 +9,12 @@ import ./search { Search, Term }
 
 pub type Page = worksheet | endings
 
-// `search` has the table as it was when the dialog opened.
+// `search` has the table, and `confirm_quit` the unsaved pages, as they were when the dialog opened.
 pub type Dialog =
   | search(Frozen<Grammar>)
   | save_as
   | confirm_replace
-  | confirm_quit
+  | confirm_quit(List<Page>)
   | confirm_overwrite(Page)
 
 // A message that stays until the next key.
@@ -41,8 +41,8 @@ pub data App {
   reviewing: Reviewing? = none,
   dialog: Dialog? = none,
   notice: Notice? = none,
-  // Only the teacher's own answer sets this. Otherwise unsaved work is copied at the end.
-  discards_unsaved: Bool = false,
+  // Only the teacher's own answer sets this. Any other unsaved work is copied at the end.
+  discarded: List<Page> = [],
 }
 
 pub fn App.new(take worksheet: Document, take endings: Document) -> App {
@@ -67,8 +67,12 @@ pub fn App.document(self, page: Page) -> edit Document {
   }
 }
 
+// This reads their files.
 pub fn App.unsaved_pages(self) -> List<Page> {
-  Page.all.filter(page => @document(page).is_modified())
+  claim if @worksheet.is_modified() { result.has(:worksheet) }
+  claim if @endings.is_modified() { result.has(:endings) }
+
+  Page.all.filter(page => @document(page).has_unsaved_work())
 }
 
 // Returns whether it was saved. If it wasn't, the screen says why.

@@ -15,6 +15,7 @@ pub type Document {
   // The text as it was last read or saved.
   saved: Frozen<Text>,
   pub readonly has_file: Bool,
+  was_saved: Bool = false,
 }
 
 // What Windows programs add to a text file. It's hidden while editing, and put back by a save.
@@ -57,10 +58,34 @@ pub fn Document.open(path: Path, initial: Str, folder: Path? = none) -> Document
 pub fn Document.name(self) -> Text { @path.display() }
 
 pub fn Document.is_modified(self) -> Bool {
-  // Nothing on the screen is missing from the file of a document that counts as saved.
+  // Otherwise the screen has just what was last read or saved.
   claim result or @screen_as_file() == @layout.file_of(@saved.value)
 
   @area.text() != @saved.value
+}
+
+// Whether ending the editor now would lose any of the teacher's work.
+pub fn Document.has_unsaved_work(self) -> Bool {
+  claim if @is_modified() { result }
+
+  // What she has saved or edited counts as safe only if it has just been read back from its file.
+  claim if not result and (@was_saved or (@has_file and @area.was_edited)) {
+    any io.read(path, _) returned found { path == @path and found == @screen_as_file() }
+  }
+
+  claim if result { @is_modified() or @was_saved or @area.was_edited }
+
+  is_her_work = @was_saved or (@has_file and @area.was_edited)
+  @is_modified() or (is_her_work and not @is_in_file())
+}
+
+// A file that can't be read may not hold the text, so it doesn't count.
+fn Document.is_in_file(self) -> Bool {
+  contents = @contents()
+  {
+    // Reading a pipe would wait forever.
+    io.stat(@path)?.kind == :file and io.read(@path, max_bytes: contents.size) == contents.bytes
+  } catch _ { false }
 }
 
 pub fn Document.contents(self) -> Text { @layout.encode(@area.text()) }
@@ -71,7 +96,7 @@ pub spec fn Document.screen_as_file(self) -> [u8] { @layout.file_of(@area.text()
 pub fn Document.save(edit self, overwrites_changes: Bool) {
   // Work counts as saved only once it has been written.
   claim if succeeds { io.update returned _ } else { @saved == old @saved }
-  claim if succeeds { not @is_modified() }
+  claim if succeeds { not @is_modified() and @was_saved }
   claim identical(@area, old @area) and @layout == old @layout
   claim @path == old @path and @opened == old @opened
   claim before io.update(path, _, _, _) { path == old @path }
@@ -93,6 +118,7 @@ pub fn Document.save(edit self, overwrites_changes: Bool) {
 
   @saved = Frozen.of(@area.text())
   @has_file = true
+  @was_saved = true
 }
 
 // Saves the text in another file, which is the document's own from then on.
@@ -109,7 +135,7 @@ pub fn Document.save_as(edit self, path: Path, replaces_file: Bool) {
 
   // The name changes just when the file has been written.
   claim if succeeds {
-    Document.save returned _ and @path == path and not @is_modified()
+    Document.save returned _ and @path == path and not @is_modified() and @was_saved
   } else {
     identical(self, old self)
   }

@@ -63,6 +63,7 @@ fn run_on_screen(edit app: App) -> ui.Ending {
 fn keep_unsaved_work(edit app: App) {
   _ = app.apply_review()
   for page in app.unsaved_pages() {
+    if app.discarded.has(page) { continue }
     unsaved = app.document(page)
     kept = rescue.keep(unsaved) catch e {
       Log.line("mend: can't keep a copy of {unsaved.name()}, so it's printed instead: {e}")
@@ -91,6 +92,6 @@ fn main() -> u8 {
     return io.report(1, "mend: can't use the terminal: {e}")
   }
 
-  if not app.discards_unsaved { keep_unsaved_work(edit app) }
+  keep_unsaved_work(edit app)
   if ending is :quit { 0 } else { 130 }
 }

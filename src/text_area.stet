@@ -9,6 +9,8 @@ pub type TextArea {
   top: Size = 0,
   // The column that Up and Down keep to, even past a row that's too short for it.
   goal_column: Size? = none,
+  // This stays true even if the edits are undone.
+  pub readonly was_edited: Bool = false,
 }
 
 // The bytes of the text that one row of the screen shows, with its line break if it has one.
@@ -41,6 +43,7 @@ pub fn TextArea.set_text(edit self, text: Str, cursor: Size) {
 
   @editor.set_text(text[..cursor], text[cursor..])
   @goal_column = none
+  @was_edited = true
 }
 
 // Returns false for an event that means nothing here.
@@ -59,9 +62,10 @@ pub fn TextArea.handle(edit self, event: tui.Event, columns: Size, height: Size)
     :key(:tab, :plain) => _ = @editor.handle_event(:paste("\t"))
     :key(:char('z'), :ctrl) => _ = @editor.undo()
     :key(:char('y'), :ctrl) => _ = @editor.redo()
-    else => return @editor.handle_event(event)
+    else => if not @editor.handle_event(event) { return false }
   }
 
+  @was_edited = @was_edited or @text() != text
   true
 }
 

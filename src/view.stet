@@ -34,7 +34,7 @@ pub fn show(edit app: App) {
     some(:search(listed)) => search_dialog(edit app, copy listed)
     some(:save_as) => save_as_dialog(edit app)
     some(:confirm_replace) => replace_dialog(edit app)
-    some(:confirm_quit) => quit_dialog(edit app)
+    some(:confirm_quit(pages)) => quit_dialog(edit app, copy pages)
     some(:confirm_overwrite(page)) => overwrite_dialog(edit app, page)
     none => {}
   }
@@ -61,7 +61,8 @@ fn ask_to_quit(edit app: App) {
     return app.warn("Finish this first. Enter applies the approved changes, and Escape drops them.")
   }
 
-  if app.unsaved_pages().is_empty() { ui.quit() } else { app.dialog = :confirm_quit }
+  unsaved = app.unsaved_pages()
+  if unsaved.is_empty() { ui.quit() } else { app.dialog = :confirm_quit(unsaved) }
 }
 
 // `document` is the one that Ctrl-S saves. A long name loses its folders before its file.
@@ -152,13 +153,13 @@ fn field(name: Str, title: Str, edit typed: Field) -> Bool {
 
 // She may type on without seeing a question. So here and below, the answer that loses work is a key
 // that she doesn't edit with.
-fn quit_dialog(edit app: App) {
+fn quit_dialog(edit app: App, unsaved: [Page]) {
   ui.dialog("quit", "Save your changes before quitting?", width: :fixed(60), gap: 1, () => {
-    ui.text(app.unsaved_pages().map(page => app.document(page).name()).join("\n"))
+    ui.text(unsaved.map(page => app.document(page).name()).join("\n"))
     if ui.is_pressed(:char('s'), help: "save") and app.save_all() { ui.quit() }
     if ui.is_pressed(:char('k'), help: "keep a copy") { ui.quit() }
     if ui.is_pressed(:char('d'), mods: :ctrl, help: "discard") {
-      app.discards_unsaved = true
+      app.discarded = unsaved
       ui.quit()
     }
 

@@ -228,7 +228,7 @@ test "no key for editing answers a question in a way that loses work" {
   expect teacher.press("bu {asking}").contains(question)
   keys = editing_keys()
   _ = teacher.press(keys[each(0..keys.size)] + enter)
-  expect Fs.files.get("sheet.txt") == "okul".bytes and not teacher.app.discards_unsaved
+  expect Fs.files.get("sheet.txt") == "okul".bytes and teacher.app.discarded == []
   expect Fs.files.get("oda.txt") == "oda".bytes
 }
 
@@ -487,4 +487,27 @@ test "after any keys, Ctrl-S writes just the file in the title, and no other key
       expect if key == ctrl('s') { title.words().has(name) } else { name != "sheet.txt" }
     }
   }
+}
+
+test "a quit asks if the file that was saved can't be read back" {
+  var teacher = teacher_with_an_edit()
+  expect teacher.press(ctrl('s')).contains("Saved sheet.txt.")
+  if each(true, false) {
+    Fs.denied = ["sheet.txt"]
+  } else {
+    io.remove("sheet.txt")
+    io.make_folders("sheet.txt")
+  }
+
+  expect teacher.press(ctrl('q')).contains("Save your changes") and not teacher.session.has_quit()
+}
+
+test "after an edit is undone, a quit asks only if the file has lost the text" {
+  (had_file, is_removed) = each((false, false), (true, false), (true, true))
+  if had_file { Fs.write_file("sheet.txt", "\u{feff}ev\r\n") }
+  var teacher = Teacher("")
+  _ = teacher.press("#{ctrl('z')}")
+  if is_removed { io.remove("sheet.txt") }
+  _ = teacher.press(ctrl('q'))
+  expect teacher.session.has_quit() != is_removed
 }
