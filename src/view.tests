@@ -511,3 +511,28 @@ test "after an edit is undone, a quit asks only if the file has lost the text" {
   _ = teacher.press(ctrl('q'))
   expect teacher.session.has_quit() != is_removed
 }
+
+test "'yes to all' doesn't take the start of a broken word for a particle" {
+  (text, expected) = each(
+    ("Ev de-ni-ze ya-kın.", "Okul de-ni-ze ya-kın."),
+    ("ev mi-\nsafirlere", "okul mi-\nsafirlere"),
+    ("Hepsi -ev de- boyandı.", "Hepsi -okul da- boyandı."),
+  )
+  var teacher = Teacher(text)
+  _ = teacher.replace("ev", "okul")
+  _ = teacher.press("a{ctrl('s')}")
+  expect io.read_text("sheet.txt") == expected
+}
+
+test "a match that's a broken word waits for its own 'yes'" {
+  line_break = each("\n", "\r\n")
+  var teacher = Teacher("Evde ev-ler-de yaz, ev-aile oku, ev-{line_break}lenecekler")
+  before = teacher.replace("ev", "okul")
+  screen = teacher.press("a")
+  expect screen.contains("1 of 4 approved, 3 to decide") and before.count("? check") == 3
+  expect screen.contains("1 Evde Okulda ✓ approved\n{"1 ev okul ? check\n".repeat(3)}")
+  expect teacher.press("{down}y").count("? check") == 2
+  _ = teacher.press(ctrl('s'))
+  expect io.read_text("sheet.txt")
+    == "Okulda ev-ler-de yaz, okul-aile oku, ev-{line_break}lenecekler"
+}
