@@ -34,3 +34,55 @@ test "replacing a noun by itself changes nothing" (pieces: List<(Text, u8)>) {
   review.approve_all()
   expect review.mended() == text and review.decisions.all(decision => decision is :approved(0))
 }
+
+// What may come straight after a word, with a - for any hyphen, and whether that breaks the word.
+const sequels = [
+  ("-ni", true),
+  ("-İz", true),
+  ("-ş-", true),
+  ("-\n", true),
+  ("-\r\n", true),
+  ("-\u{2028}", true),
+  ("-\x0b", true),
+  ("-  \n", true),
+  ("\u{200b}-\u{ad}ni", true),
+  (",", false),
+  ("- ni", false),
+  (" -ni", false),
+  ("\n-ni", false),
+  ("-2", false),
+  ("-,", false),
+  ("-___", false),
+  ("-ʼ", false),
+  ("--ni", false),
+  ("–ni", false),
+]
+
+const phrases = [
+  ("ev", "oda"),
+  ("EVLERDE", "ODALARDA"),
+  ("ev de", "oda da"),
+  ("Evde misin", "Odada mısın"),
+  ("ev de mi", "oda da mı"),
+]
+
+test "approving all changes every word but a broken one" (picks: List<(u8, u8)>) {
+  hyphen = each("-", "\u{2010}", "\u{2011}")
+  var text = "", expected = ""
+  for at, pick in picks {
+    (phrase, mended) = phrases[pick.0 % phrases.size]
+    ends_text = at == picks.size - 1
+    (sequel, breaks) = if ends_text { ("-", true) } else { sequels[pick.1 % sequels.size] }
+    var words = mended.words().list()
+    if breaks {
+      words[words.size - 1] = phrase.words().list()[words.size - 1]
+    }
+
+    text.add(" {phrase}{sequel.replace("-", hyphen)}")
+    expected.add(" {words.join(" ")}{sequel.replace("-", hyphen)}")
+  }
+
+  var review = review_of(text)
+  review.approve_all()
+  expect review.mended() == expected and review.size() == picks.size
+}
