@@ -18,14 +18,19 @@ None.
 8. **Ctrl-Z never takes the editor off the screen.** Outside the worksheet and the table, it does
    nothing.
 9. **A particle that suited the old word suits the new one,** and changes only if I approve that
-   word: 'ev de mi' becomes 'okul da mı'. A word that's itself a match is never a particle.
+   word: 'ev de mi' becomes 'okul da mı'. A word that's itself a match, or is broken, is never a
+   particle.
 10. **Saving under another name leaves the file that I opened as it was,** byte for byte.
 11. **The title always names the file that Ctrl-S would write.**
+12. **"Yes to all" never changes a broken word.** That's one with a hyphen directly after it, where
+    the hyphen has a letter next or ends the line.
 
 ## Other rules
 - A word is letters and digits. A hyphen or an underscore ends it, so `ev___` matches and `ev2`
   doesn't. An apostrophe or a closing quote between letters doesn't end it.
-- â, î and û are letters of their own, so 'kâğıt' doesn't find 'kağıt'.
+- A hyphen ends its line even if spaces follow it. Unicode's hyphen and no-break hyphen break a word
+  as `-` does, but a dash or a soft hyphen doesn't.
+ are letters of their own, so 'kâğıt' doesn't find 'kağıt'.
 - A letter that's stored as two code points counts as one, and a character that can't be seen, such
   as a soft hyphen, is passed over. A word whose letters change has neither inside it afterward.
 - Each noun that's typed is one word with a vowel, in Turkish letters or q, w and x.

@@ -249,9 +249,12 @@ pub fn Reviewing.decide(edit self, decision: Decision) {
   @select_next()
 }
 
-// Goes on to the first match that still needs a choice.
+// Goes on to the first match that's still undecided.
 pub fn Reviewing.approve_all(edit self) {
   claim @review.guesses_nothing_since(old @review)
+  claim every at, found in @review.matches.value {
+    if found.is_broken { @review.decisions[at] == (old @review).decisions[at] }
+  }
 
   @review.approve_all()
   @selected = @review.decisions.find(:open) else @selected

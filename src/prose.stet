@@ -36,12 +36,28 @@ pub fn words(text: Str) -> List<Span> {
   spans
 }
 
-// Whether all that shows here is ordinary or no-break spaces.
+// It's an ordinary or a no-break one.
+fn is_space(c: Char) -> Bool { c is ' ' | '\u{a0}' | '\u{2007}' | '\u{202f}' }
+
+// Whether all that shows here is spaces.
 pub fn is_only_spaces(gap: Str) -> Bool {
-  gap.chars.all(
-    c => c is ' ' | '\u{a0}' | '\u{2007}' | '\u{202f}' or unicode.is_default_ignorable(c)
-  )
+  gap.chars.all(c => is_space(c) or unicode.is_default_ignorable(c))
 }
+
+// Whether a hyphen joins the word to a letter or ends its line, so that it may be part of another.
+pub fn is_broken(text: Str, word: Span) -> Bool {
+  (between, later) =
+    unicode.split_prefix_where(text[word.end..], c => not is_in_word(c) and not is_line_break(c))
+  gap = shown(between)
+  if gap.first() is not some('-' | '\u{2010}' | '\u{2011}') { return false }
+  if later.chars.first() is some(next) and is_in_word(next) {
+    gap.size == 1 and unicode.is_letter(next)
+  } else {
+    gap[1..].all(c => is_space(c))
+  }
+}
+
+fn shown(text: Str) -> List<Char> { text.chars.filter(c => not unicode.is_default_ignorable(c)) }
 
 // Whether an apostrophe in this word is really a closing quote, as in ‘ev’de. It is if a single
 // quote opens just before the word, and nothing after the word closes it.
@@ -73,7 +89,7 @@ fn ends_sentence(c: Char) -> Bool { c is '.' | '!' | '?' | '…' or is_line_brea
 // start of a sentence, a line, a quotation or an item of a list.
 pub fn calls_for_capital(text: Str, at: Size) -> Bool {
   (earlier, between) = unicode.split_suffix_where(text[..at], c => not is_in_word(c))
-  gap = between.chars.filter(c => not unicode.is_default_ignorable(c))
+  gap = shown(between)
   earlier.is_empty()
     or (gap.last() is some('"' | '\''))
     or gap.any(c => ends_sentence(c) or c is ':' | '“' | '‘' | '«' | '•')

@@ -67,11 +67,11 @@ pub fn Review.approve(edit self, at: Size) -> Bool {
   true
 }
 
-// Approves each open match that has only one replacement.
+// Approves each open match that has only one replacement, and isn't broken.
 pub fn Review.approve_all(edit self) {
   claim @text == old @text and @matches == old @matches
-  claim every at in 0..@decisions.size {
-    if (old @decisions)[at] is :open and @matches.value[at].choices.value.size == 1 {
+  claim every at, found in @matches.value {
+    if (old @decisions)[at] is :open and found.choices.value.size == 1 and not found.is_broken {
       @decisions[at] == :approved(0)
     } else {
       @decisions[at] == (old @decisions)[at]
@@ -79,7 +79,8 @@ pub fn Review.approve_all(edit self) {
   }
 
   @decisions = List.filled_by(@size(), at => {
-    if @decisions[at] is :open and @choice_count(at) == 1 { :approved(0) } else { @decisions[at] }
+    is_sure = @choice_count(at) == 1 and not @matches.value[at].is_broken
+    if @decisions[at] is :open and is_sure { :approved(0) } else { @decisions[at] }
   })
 }
 

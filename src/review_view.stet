@@ -80,6 +80,7 @@ fn match_cell(review: Review, row: Size, column: Size) {
       :approved(_) => ui.label("✓ approved", style: Style { color: :green })
       :skipped => ui.label("✗ skipped", style: Style { dim: true })
       :open if review.choice_count(row) > 1 => ui.label("? choose", style: Style { color: :yellow })
+      :open if found.is_broken => ui.label("? check", style: Style { color: :yellow })
       :open => ui.label("")
     }
   }

@@ -10,7 +10,13 @@ import ./pattern { Sound }
 import ./prose { Span, sets_off_endings }
 
 // A word together with its particles. The span and each choice cover them all.
-pub data Match { span: Span, line_number: Int, choices: Frozen<List<Choice>> }
+pub data Match {
+  span: Span,
+  line_number: Int,
+  choices: Frozen<List<Choice>>,
+  // A hyphen breaks the word, so it may be only the start of another.
+  is_broken: Bool,
+}
 
 // A noun as the teacher typed it.
 pub data Term { word: Word, typed: Letters }
@@ -117,7 +123,12 @@ pub fn Search.run(self, text: Str) -> List<Match> {
 
     line_number += text[counted..span.start].count("\n")
     counted = span.start
-    matches.push(Match { span: Span { start: span.start, end }, line_number, choices: found })
+    matches.push(Match {
+      span: Span { start: span.start, end },
+      line_number,
+      choices: found,
+      is_broken: prose.is_broken(text, span),
+    })
   }
 
   matches
@@ -305,6 +316,7 @@ spec fn Search.is_right(self, found: Match, first: Span, text: Str) -> Bool {
     and text.slice(first.end, found.span.end) is some(run)
     and @is_form(word)
     and @offers(found.choices.value, word, run)
+    and found.is_broken == prose.is_broken(text, first)
 }
 
 spec fn Search.is_form(self, word: Str) -> Bool {
