@@ -384,3 +384,24 @@ test "a particle that two rows account for is a choice where they differ" {
   found = Search(Term("ev"), Term("okul"), listed).run("ev miyken de")[0]
   expect found.choices.value.map(choice => choice.text) == ["okul muyken de", "okul muykan da"]
 }
+
+test "a closing single quote stays, whatever the next line has" {
+  next = each("‘-de’ ekini yazın.", "Ankara’___ geldim.", "Kesme işaretini (’) unutmayın.")
+  expect offered("Ali", "çocuk", "Metinde ‘Ali’yi bulun.\n{next}")
+    == "Metinde ‘Çocuk’u bulun.\n{next}"
+  expect offered("ev", "buzdolabı", "‘ev’imde\n{next}") == "‘buzdolabım’da\n{next}"
+}
+
+test "the apostrophe of a blank neither closes a quote nor opens one" {
+  (text, expected) = each(
+    ("Metinde ‘Ali’yi bulun. Ankara'..... geldim.", "Metinde ‘Çocuk’u bulun. Ankara'..... geldim."),
+    ("‘Ali’yi ___’da gördüm’ dedi.", "‘Çocuğu ___’da gördüm’ dedi."),
+    ("___'Ali'yi", "___'Çocuğu"),
+  )
+  expect offered("Ali", "çocuk", text) == expected
+}
+
+test "three dots aren't a blank" {
+  dots = each("...", "…")
+  expect offered("Ali", "çocuk", "‘Ali’yi gördüm’{dots}") == "‘Çocuğu gördüm’{dots}"
+}
