@@ -405,3 +405,42 @@ test "three dots aren't a blank" {
   dots = each("...", "…")
   expect offered("Ali", "çocuk", "‘Ali’yi gördüm’{dots}") == "‘Çocuğu gördüm’{dots}"
 }
+
+// Worksheets are made of such pieces.
+const pieces = [
+  " ‘Ali’yi",
+  " 'Ali'ye",
+  " Ali",
+  " de",
+  "mi",
+  " ",
+  "-",
+  "‘",
+  "’",
+  "'",
+  "”",
+  "(",
+  ")",
+  ", ",
+  " ‘-de’",
+]
+
+fn drawn_text(picks: [u8]) -> Text { picks.map(pick => pieces[pick % pieces.size]).join("") }
+
+test "what a word becomes never depends on a later line" (first: List<u8>, later: List<u8>) {
+  query = search_for("Ali", "çocuk")
+  alone = query.run(drawn_text(first))
+  for line_break in ["\n", "\r\n", "\r", "\x0b", "\x0c", "\u{85}", "\u{2028}", "\u{2029}"] {
+    expect query.run(drawn_text(first) + line_break + drawn_text(later)).first_items(alone.size)
+      == alone
+  }
+}
+
+test "in telling a quote from an apostrophe, a blank is as good as letters" (runs: List<List<u8>>) {
+  query = search_for("Ali", "çocuk")
+  text = "{each("‘Ali’yi", "'Ali'yi")} {runs.map(run => drawn_text(run.first_items(2))).join("#")}"
+  expected = query.run(text.replace("#", "kır"))[0].choices.value[0].text.words().first()
+  for blank in ["_", "___", "....", ".........", "……", "…."] {
+    expect query.run(text.replace("#", blank))[0].choices.value[0].text.words().first() == expected
+  }
+}
