@@ -9,7 +9,8 @@ import ./search { Search, Term }
 
 pub type Page = worksheet | endings
 
-// `search` has the table, and `confirm_quit` the unsaved pages, as they were when the dialog opened.
+// `search` has the table, and `confirm_quit` the unsaved pages, as they were when the dialog
+// opened.
 pub type Dialog =
   | search(Frozen<Grammar>)
   | save_as

@@ -85,7 +85,9 @@ fn Document.is_in_file(self) -> Bool {
   {
     // Reading a pipe would wait forever.
     io.stat(@path)?.kind == :file and io.read(@path, max_bytes: contents.size) == contents.bytes
-  } catch _ { false }
+  } catch _ {
+    false
+  }
 }
 
 pub fn Document.contents(self) -> Text { @layout.encode(@area.text()) }
