@@ -24,6 +24,7 @@ None.
 11. **The title always names the file that Ctrl-S would write.**
 12. **"Yes to all" never changes a broken word.** That's one with a hyphen directly after it, where
     the hyphen has a letter next or ends the line.
+13. **What a word becomes never depends on a later line.**
 
 ## Other rules
 - A word is letters and digits. A hyphen or an underscore ends it, so `ev___` matches and `ev2`
@@ -47,7 +48,9 @@ None.
   Kocaelimizde, and a closing quote moves past the possessive, so “ev”imde becomes “buzdolabım”da.
 - After a mark, 'su' takes regular endings: Su'nun and “su”nun. So “su”yun isn't matched.
 - The mark in ‘ev’de is a closing quote if a single quote opens just before the word, and nothing
-  later closes it. Otherwise it's an apostrophe.
+  later on its line closes it. Otherwise it's an apostrophe.
+- There a blank counts as letters, so the marks in `___’da` and `Ankara’___` neither open nor close
+  a quote. A blank is any run of underscores, or four or more dots, and … counts as three.
 - A common noun that replaces a name keeps the capital only at the start of a sentence, a line, a
   quotation or an item of a list. Any dot counts as a sentence's end, even the one in 'Dr. Ali',
   and anything like '(12)' or 'a-' counts as an item's label, even inside a sentence.

@@ -60,25 +60,38 @@ pub fn is_broken(text: Str, word: Span) -> Bool {
 fn shown(text: Str) -> List<Char> { text.chars.filter(c => not unicode.is_default_ignorable(c)) }
 
 // Whether an apostrophe in this word is really a closing quote, as in ‘ev’de. It is if a single
-// quote opens just before the word, and nothing after the word closes it.
+// quote opens just before the word, and nothing later on its line closes it.
 pub fn closes_single_quote(text: Str, word: Span) -> Bool {
-  (before, after) = (text[..word.start], text[word.end..])
-  if not (before.ends_with("‘") or before.ends_with("'")) { return false }
+  var before = text[..word.start]
+  if before.next_back() is not some('‘' | '\'') or ends_like_word(before) { return false }
 
-  var follows_letter = true
-  for (at, c) in unicode.char_indices(after) {
-    if is_apostrophe(c) {
-      precedes_letter = after[at + c.utf8_size()..].chars.first() is some(next) and is_in_word(next)
-      opens_another = after[..at].ends_with(" ") or (precedes_letter and not follows_letter)
-      if opens_another { return true }
-      if not precedes_letter { return false }
-    }
-
-    follows_letter = is_in_word(c)
+  for (offset, c) in unicode.char_indices(text[word.end..]) {
+    if is_line_break(c) { break }
+    if not is_apostrophe(c) { continue }
+    at = word.end + offset
+    precedes_word = starts_like_word(text[at + c.utf8_size()..])
+    opens_another = text[..at].ends_with(" ") or (precedes_word and not ends_like_word(text[..at]))
+    if opens_another { return true }
+    if not precedes_word { return false }
   }
 
   true
 }
+
+// Here and below, a blank to fill in counts as letters, as in Ankara’___ and ....’da.
+fn starts_like_word(text: Str) -> Bool {
+  (text.chars.first() is some(first) and (is_in_word(first) or first == '_'))
+    or is_dotted_blank(unicode.split_prefix_where(text, c => c is '.' | '…').0)
+}
+
+fn ends_like_word(text: Str) -> Bool {
+  var rest = text
+  (rest.next_back() is some(last) and (is_in_word(last) or last == '_'))
+    or is_dotted_blank(unicode.split_suffix_where(text, c => c is '.' | '…').1)
+}
+
+// A word processor turns each three dots into one character.
+fn is_dotted_blank(dots: Str) -> Bool { dots.count(".") + 3 * dots.count("…") >= 4 }
 
 // These include the breaks that word processors write.
 fn is_line_break(c: Char) -> Bool { c is '\n'..='\r' | '\u{85}' | '\u{2028}' | '\u{2029}' }

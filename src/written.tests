@@ -215,13 +215,13 @@ test "single quotes are treated as double ones are" {
     .map(usage => trial.old_word(usage))
   (opening, closing) = each(("‘", "’"), ("'", "'"))
 
-  // The quote closes before an ending.
-  named = words.map(word => "<{word} ve Ayşe*ye").join(each(" ", "\n"))
+  // The quote closes before an ending. A mark on a later line doesn't count.
+  named = words.map(word => "<{word} ve Ayşe*ye").join(each(" ", "\n", "\ngeldi.* "))
   expect choices_in(query, named.replace("<", opening).replace("*", closing), closing)
     == choices_in(query, named.replace("<", "“").replace("*", "”"), "”")
 
-  // The quote closes later, so the mark in the word is an apostrophe.
-  rest = each("", " ve\nAyşe*ye.")
+  // The quote closes later on the line, so the mark in the word is an apostrophe.
+  rest = each("", " ve Ayşe*ye.")
   quoted = words.map(word => "<{word}{rest}>").join(" ").replace("*", closing)
   expect choices_in(query, quoted.replace("<", opening).replace(">", closing), closing)
     == choices_in(query, quoted.replace("<", "“").replace(">", "”"), closing)
