@@ -536,3 +536,24 @@ test "a match that's a broken word waits for its own 'yes'" {
   expect io.read_text("sheet.txt")
     == "Okulda ev-ler-de yaz, okul-aile oku, ev-{line_break}lenecekler"
 }
+
+test "the forms that a missing row would match are the first under 'Not matched'" {
+  (sought, text, listed) = each(
+    (
+      "senet",
+      "Senet nerede? Senetsiz olmaz. Senedi getir, senelerce sakla.",
+      "(2): Senedi, Senetsiz",
+    ),
+    ("asır", "Asır, asrın, asri", "(1): asrın"),
+    ("nakit", "nakit, nakdi", "(1): nakdi"),
+  )
+  var teacher = Teacher(text)
+  screen = teacher.replace(sought, each("belge", "yıl", "para"))
+  expect screen.contains("0 of 1 approved") and screen.contains("\nNot matched {listed}\n")
+}
+
+test "with no near miss, there's no 'Not matched'" {
+  var teacher = Teacher("ev ve bahçe")
+  screen = teacher.replace("ev", "okul")
+  expect screen.contains("0 of 1 approved") and not screen.contains("Not matched")
+}
