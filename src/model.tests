@@ -115,3 +115,19 @@ test "a table without -ki and 'to be' matches just the other forms" {
   expect Set.of(matches.map(found => Text(text[found.span.start..found.span.end])))
     == Set.of(earlier.map(endings => sought.decline(endings)))
 }
+
+test "without its row, each form of a noun that softens or drops a vowel is matched or listed" {
+  // The others keep their stem, gain a letter, or differ in their vowels.
+  nouns = irregular.filter(entry => {
+    not entry.his.starts_with(entry.word)
+      and entry.his.char_count() <= entry.word.char_count() + 1
+      and standard.exceptions[entry.word.char_list()].is_front is none
+  })
+
+  sought = nouns[each(0..nouns.size)]
+  query = Search(Term(sought.word), Term("ev"), grammar.Grammar { ..standard, exceptions: Map() })
+  forms = Set.of(common_endings.map(endings => sought.decline(endings))).keys()
+  other_word = "{sought.word}gil"
+  expect query.near_misses("{other_word} {forms.join(" ")} {forms.join(" ")}")
+    == forms.filter(word => query.run(word).is_empty()) + [other_word]
+}
