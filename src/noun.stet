@@ -100,6 +100,34 @@ fn softened(stem: Word) -> Word {
   stem[..stem.size - 1] + [soft]
 }
 
+// If the noun has no row of exceptions, returns what each likely row would make of it.
+pub fn Noun.with_likely_rows(self, grammar: Grammar) -> List<Noun> {
+  if grammar.exceptions.has(@word) { return [] }
+  var stems: List<Word> = [@word]
+  if without_last_vowel(@word) is some(shorter) { stems.push(shorter) }
+  stems += stems.filter_map(stem => with_soft_last_letter(stem))
+  stems[1..].map(stem => {
+    Noun(@word, Grammar { exceptions: Map.of_pairs([(@word, Exception { bound_stem: stem })]) })
+  })
+}
+
+fn without_last_vowel(word: Word) -> Word? {
+  [.., 'ı' | 'i' | 'u' | 'ü', last] = word else return none
+  Word.of(word[..word.size - 2] + [last])
+}
+
+fn with_soft_last_letter(word: Word) -> Word? {
+  soft = match word[word.size - 1] {
+    'p' => 'b'
+    'ç' => 'c'
+    't' => 'd'
+    'k' => 'ğ'
+    else => return none
+  }
+
+  word[..word.size - 1] + [soft]
+}
+
 // If the bound stem drops a vowel, returns the whole stem, softened just if the bound one is.
 fn with_vowel_kept(stem: Word, bound_stem: Word) -> Word {
   if vowel_count(bound_stem) >= vowel_count(stem) { return bound_stem }

@@ -164,15 +164,25 @@ fn Search.readings(self, word: Str) -> List<Reading> {
   @finder.readings(spelling_of(letters.of(word)))
 }
 
-// Returns the words that begin like the noun but don't match, once each. One of them may have an
-// ending that the table lacks.
+// Returns the unmatched words that may show a gap in the table, once each. First come those that a
+// likely row of exceptions would match, and then those that only begin like the noun.
 pub fn Search.near_misses(self, text: Str) -> List<Text> {
   var words = Set<Text>()
   for span in prose.words(text) { words.add(text[span.start..span.end]) }
-  words.keys().filter(word => {
+
+  guesses =
+    @finder.noun.with_likely_rows(@finder.grammar).map(guess => Finder(guess, @finder.grammar))
+  var likely = List<Text>(), others = List<Text>()
+  for word in words {
     spelling = spelling_of(letters.of(word))
-    @finder.noun.begins(spelling) and @finder.readings(spelling).is_empty()
-  })
+    is_likely =
+      guesses.any(guess => guess.noun.begins(spelling) and not guess.readings(spelling).is_empty())
+    is_near = is_likely or @finder.noun.begins(spelling)
+    if not is_near or not @finder.readings(spelling).is_empty() { continue }
+    if is_likely { likely.push(word) } else { others.push(word) }
+  }
+
+  likely + others
 }
 
 // Returns the word as the finder spells its forms.

@@ -444,3 +444,15 @@ test "in telling a quote from an apostrophe, a blank is as good as letters" (run
     expect query.run(text.replace("#", blank))[0].choices.value[0].text.words().first() == expected
   }
 }
+
+test "a stem is guessed only for a noun with no row, and only where a row's would be used" {
+  (sought, text, listed) = each(
+    ("vakit", "vakdi vakidi vakti", ""),
+    ("saat", "saadi saadı", ""),
+    ("senet", "sened senedde senedı sened'i senti senedli SENEDİ", "SENEDİ"),
+    ("nakit", "nakitsiz nakti nakdiz nakidiz nakdi", "nakti nakidiz nakdi nakitsiz"),
+    ("süt", "stü sdü südü", "südü"),
+    ("kitap", "kitabı kitbı", ""),
+  )
+  expect search_for(sought, "ev").near_misses(text).join(" ") == listed
+}
