@@ -456,3 +456,27 @@ test "a stem is guessed only for a noun with no row, and only where a row's woul
   )
   expect search_for(sought, "ev").near_misses(text).join(" ") == listed
 }
+
+test "a name's capital stays after a note, an item's sign or any opening quote" {
+  text = each(
+    "1. (10 puan) Ali okula gitti.",
+    "Ayşe: (Gülerek) Ali geldi!",
+    "[5 puan] (Kolay) Ali nerede?",
+    "Örnek → Ali okula gitti.",
+    "① Ali geldi   ② Ali gitti",
+    "☐ Veli geldi   ☐ Ali geldi",
+    "Annem ”Ali geldi” dedi.",
+    "Annem „Ali geldi“ dedi.",
+  )
+  expect offered("Ali", "çocuk", text) == text.replace("Ali", "Çocuk")
+}
+
+test "it doesn't stay in mid-sentence after a note, a closing quote or a bare number" {
+  text = each(
+    "Dün (saat üçte) Ali geldi.",
+    "Bu “küçük” Ali geldi.",
+    "Sınıfta 2 Ali var.",
+    "Soru 1 Ali nereye gitti?",
+  )
+  expect offered("Ali", "çocuk", text) == text.replace("Ali", "çocuk")
+}
