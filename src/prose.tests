@@ -103,3 +103,64 @@ test "what only looks like a label doesn't call for a capital" {
 test "what can't be seen makes no difference to a capital" {
   expect is_capital_after(each("✔\u{fe0f} ", "a\u{200b}) ", "O, \"\u{200e}", "Geldi. \u{ad}"))
 }
+
+const quotation_marks = "\"'“”„\u{201f}‘’‚‛«»‹›「」『』\u{301d}\u{301e}\u{ff02}＇\u{275d}\u{275e}`´"
+
+// A # shows where notes may stand.
+const starts = [
+  "#",
+  "Başlık\n#",
+  "Geldi. #",
+  "Geldi #. #",
+  "Ayşe: #",
+  "1. #— ",
+  "elma b) #",
+  "elma (b) #",
+  "elma [IV] #",
+  "Soru 1 #- ",
+  "Soru 1 #\t#",
+  "elma • #",
+  "Örnek → #",
+  "elma [ ] #",
+  "Annem “#",
+  "Annem \"#",
+  "Annem „#",
+]
+
+const middles = [
+  "Dün #", "Geldi. Dün #", "Dün, #", "Dün #- #", "Soru 1 #", "Bu \"küçük\" #", "Dün #(",
+]
+
+const notes = [
+  "(10 puan) ",
+  "[Kolay] ",
+  "(bkz. sayfa 3 ve sonrası) ",
+  "(Not: “zor” soru) ",
+  "(zor (çok zor)) ",
+  "[(a) şıkkı [zor]] ",
+  "[a) şıkkı] ",
+  "(*) ",
+]
+
+test "notes make no difference to a capital" (picks: List<u8>) {
+  drawn = picks.map(pick => notes[pick % notes.size]).join("")
+  for place in starts[..] + middles[..] {
+    before = place.replace("#", drawn)
+    expect (before, is_capital_after(before)) == (before, starts.has(place))
+  }
+}
+
+test "each kind of arrow, check box and circled number calls for a capital" {
+  signs = "→←↓↳⇒⇨⟶⟹➔➜➡➢➤⮕⬅🡪▶►☐☑☒□■▢◻⬜❏❑✅🔲①⑳⓪⓫⓵❶❿➀➓㉑㊿".chars.map(c => "{c}")
+  gap = each("", " ", "\t", " **")
+  for sign in signs + ["➡\u{fe0f}", "->", "-->", "=>", "<-", "[ ]"] {
+    before = "elma {sign}{gap}"
+    expect (before, is_capital_after(before)) == (before, true)
+  }
+}
+
+test "any quotation mark that touches the word calls for a capital" {
+  for mark in quotation_marks.chars {
+    expect (mark, is_capital_after("Annem {mark}")) == (mark, true)
+  }
+}
