@@ -48,7 +48,7 @@ pub fn is_only_spaces(gap: Str) -> Bool {
 pub fn is_broken(text: Str, word: Span) -> Bool {
   (between, later) =
     unicode.split_prefix_where(text[word.end..], c => not is_in_word(c) and not is_line_break(c))
-  gap = shown(between)
+  gap = between.chars.filter(c => not unicode.is_default_ignorable(c))
   if gap.first() is not some('-' | '\u{2010}' | '\u{2011}') { return false }
   if later.chars.first() is some(next) and is_in_word(next) {
     gap.size == 1 and unicode.is_letter(next)
@@ -56,8 +56,6 @@ pub fn is_broken(text: Str, word: Span) -> Bool {
     gap[1..].all(c => is_space(c))
   }
 }
-
-fn shown(text: Str) -> List<Char> { text.chars.filter(c => not unicode.is_default_ignorable(c)) }
 
 // Whether an apostrophe in this word is really a closing quote, as in ‘ev’de. It is if a single
 // quote opens just before the word, and nothing later on its line closes it.
@@ -98,23 +96,50 @@ fn is_line_break(c: Char) -> Bool { c is '\n'..='\r' | '\u{85}' | '\u{2028}' | '
 
 fn ends_sentence(c: Char) -> Bool { c is '.' | '!' | '?' | '…' or is_line_break(c) }
 
-// Whether a word that starts here would have a capital even if it weren't a name. That's so at the
-// start of a sentence, a line, a quotation or an item of a list.
-pub fn calls_for_capital(text: Str, at: Size) -> Bool {
-  (earlier, between) = unicode.split_suffix_where(text[..at], c => not is_in_word(c))
-  gap = shown(between)
-  earlier.is_empty()
-    or (gap.last() is some('"' | '\''))
-    or gap.any(c => ends_sentence(c) or c is ':' | '“' | '‘' | '«' | '•')
-    or ends_label(earlier, gap)
+// Returns whether each of the text's words would have a capital even if it weren't a name. That's
+// so at the start of a sentence, a line, a quotation or an item of a list.
+pub fn calls_for_capitals(text: Str, spans: [Span]) -> List<Bool> {
+  var called_for = List<Bool>(), end: Size = 0
+  for span in spans {
+    var as_written = Gap { word_end: end, has_start: called_for.is_empty() }
+    for (offset, c) in unicode.char_indices(text[end..span.start]) {
+      as_written.add(c, text[..end + offset])
+    }
+
+    called_for.push(as_written.calls_for_capital())
+    end = span.end
+  }
+
+  called_for
 }
+
+// What has come since the last word.
+data Gap {
+  // Where that word ends, so long as only spaces have followed it.
+  word_end: Size?,
+  // A sentence, a quotation or an item has started.
+  has_start: Bool,
+  ends_in_quote: Bool = false,
+}
+
+// `earlier` is all of the text before the character.
+fn Gap.add(edit self, c: Char, earlier: Str) {
+  if @has_start or unicode.is_default_ignorable(c) { return }
+  @ends_in_quote = c is '"' | '\''
+  if c == ' ' { return }
+  @has_start = ends_sentence(c)
+    or c is ':' | '“' | '‘' | '«' | '•'
+    or (@word_end is some(end) and ends_label(earlier[..end], c))
+  @word_end = none
+}
+
+fn Gap.calls_for_capital(self) -> Bool { @has_start or @ends_in_quote }
 
 // This makes an emoji of the digit before it.
 const keycap = '\u{20e3}'
 
-// Whether the gap makes the word before it an item's label, as in "a)", "(b)", "3-" or "[IV]".
-fn ends_label(earlier: Str, gap: [Char]) -> Bool {
-  mark = gap.first_where(c => c != ' ') else return false
+// Whether the mark makes the word before it an item's label, as in "a)", "(b)", "3-" or "[IV]".
+fn ends_label(earlier: Str, mark: Char) -> Bool {
   if mark == ')' and not has_open_parenthesis(earlier) { return true }
   if mark is not ')' | ']' | '-' | '–' | '\t' and mark != keycap { return false }
   (_, word) = unicode.split_suffix_where(earlier, c => is_in_word(c) or sets_off_endings(c))

@@ -17,7 +17,10 @@ test "digits, accents and foreign letters don't split a word" {
   expect words_of("ev2 s\u{327}ev névé ev\u{ad}lat") == "ev2|s\u{327}ev|névé|ev\u{ad}lat"
 }
 
-fn is_capital_after(text: Str) -> Bool { calls_for_capital(text, text.size) }
+fn is_capital_after(before: Str) -> Bool {
+  text = "{before}Ali"
+  calls_for_capitals(text, words(text)).last() else panic("it has a word")
+}
 
 test "where a capital is called for" {
   expect is_capital_after(each("", "— ", "Geldi. ", "Başlık\n", "a) ", "Dedi ki: ", "O, \"", "O “"))

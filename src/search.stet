@@ -92,6 +92,12 @@ pub fn Search.run(self, text: Str) -> List<Match> {
   var line_number = 1, counted = 0, seen = particles.Seen()
   spans = prose.words(text)
   sounds = @last_sounds(text, spans)
+  keeps_capital = if @renaming is :from_name {
+    prose.calls_for_capitals(text, spans)
+  } else {
+    List.filled(spans.size, true)
+  }
+
   for at, span in spans {
     invariant every key, offered in known { @offers(offered.value, key.0, key.1) }
     invariant every each in matches {
@@ -113,7 +119,7 @@ pub fn Search.run(self, text: Str) -> List<Match> {
 
     (word, run) = (text[span.start..span.end], text[span.end..end])
     place = Place {
-      loses_capital: @renaming is :from_name and not prose.calls_for_capital(text, span.start),
+      loses_capital: not keeps_capital[at],
       closes_single_quote: prose.closes_single_quote(text, span),
     }
 
