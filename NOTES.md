@@ -53,7 +53,11 @@ None.
   a quote. A blank is any run of underscores, or four or more dots, and … counts as three.
 - A common noun that replaces a name keeps the capital only at the start of a sentence, a line, a
   quotation or an item of a list. Any dot counts as a sentence's end, even the one in 'Dr. Ali',
-  and anything like '(12)' or 'a-' counts as an item's label, even inside a sentence.
+  and anything like '(12)' or 'a-' counts as an item's label, even inside a sentence. A bare
+  number doesn't.
+- It also keeps the capital after an arrow, a check box, a circled number or a quotation mark that
+  touches it, and after notes in parentheses or square brackets on its line, if it would without
+  them. `->`, `=>`, `<-` and ▶ count as arrows, and `[ ]` and □ as check boxes.
 - Choices that need -ki or an ending for "to be" come after those that don't.
 - The plural of -ki and the lAr of "to be" aren't a name's plural, so it keeps its apostrophe:
   Ankara'dakiler and Ankara'dalar.

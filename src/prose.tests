@@ -167,3 +167,12 @@ test "any quotation mark that touches the word calls for a capital" {
     expect (mark, is_capital_after("Annem {mark}")) == (mark, true)
   }
 }
+
+test "a note counts only if it's closed, and on the word's line" {
+  expect not is_capital_after(
+    each("1. [on\npuan] ", "1. (on puan ", "1. on puan] ", "1. (on puan] ")
+  )
+  expect not is_capital_after(
+    each("Dün ( ) ", "Dün () ", "Bu \"küçük\"(sıfat) ", "Dün (saat 3) (sabah) ")
+  )
+}
