@@ -107,7 +107,9 @@ pub fn Noun.with_likely_rows(self, grammar: Grammar) -> List<Noun> {
   if without_last_vowel(@word) is some(shorter) { stems.push(shorter) }
   stems += stems.filter_map(stem => with_soft_last_letter(stem))
   stems[1..].map(stem => {
-    Noun(@word, Grammar { exceptions: Map.of_pairs([(@word, Exception { bound_stem: stem })]) })
+    var with_row = Grammar {}
+    with_row.exceptions[@word] = Exception { bound_stem: stem }
+    Noun(@word, with_row)
   })
 }
 

@@ -46,15 +46,20 @@ pub fn is_only_spaces(gap: Str) -> Bool {
 
 // Whether a hyphen joins the word to a letter or ends its line, so that it may be part of another.
 pub fn is_broken(text: Str, word: Span) -> Bool {
-  (between, later) =
-    unicode.split_prefix_where(text[word.end..], c => not is_in_word(c) and not is_line_break(c))
-  gap = between.chars.filter(c => not unicode.is_default_ignorable(c))
-  if gap.first() is not some('-' | '\u{2010}' | '\u{2011}') { return false }
-  if later.chars.first() is some(next) and is_in_word(next) {
-    gap.size == 1 and unicode.is_letter(next)
-  } else {
-    gap[1..].all(c => is_space(c))
+  var rest =
+    unicode.split_prefix_where(text[word.end..], c => unicode.is_default_ignorable(c)).1.chars
+  if rest.next() is not some('-' | '\u{2010}' | '\u{2011}') { return false }
+
+  var follows_hyphen = true
+  while rest.next() is some(c) {
+    if is_space(c) {
+      follows_hyphen = false
+    } else if not unicode.is_default_ignorable(c) {
+      return is_line_break(c) or (follows_hyphen and unicode.is_letter(c) and not is_apostrophe(c))
+    }
   }
+
+  true
 }
 
 // Whether an apostrophe in this word is really a closing quote, as in ‘ev’de. It is if a single
