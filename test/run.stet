@@ -46,7 +46,14 @@ fn main() {
   wait_for(terminal, edit screen, "Saved sheet.txt.")
   terminal.add("\x1a\x12Işık çalışması.txt\r".bytes)  // Undo, and save that under another name.
   wait_for(terminal, edit screen, "Saved Işık çalışması.txt.")
+  if io.read_text("Işık çalışması.txt") != original { panic("'save as' wrote the wrong text") }
+
+  // Another program changes only the last byte, so a quit has to read it all.
+  io.save("Işık çalışması.txt", original.trim_suffix("\n") + "?")
   terminal.add("\x11".bytes)
+  wait_for(terminal, edit screen, "Save your changes before quitting?")
+  io.remove("Işık çalışması.txt")
+  terminal.add("s".bytes)
 
   // Read to the end, since it can't end while the terminal's buffer is full.
   while tasks.limit_waits(60s, () => terminal.next()) is not none {}
@@ -55,5 +62,5 @@ fn main() {
   expected = "Odalarda ışık var. Evet, odası da büyük; odadaki, odaya mı?\r\n"
     + "Odalarda ışık var. Evet, evi de büyük; odadaki, odaya mı?\r\n".repeat(line_count - 1)
   if io.read_text("sheet.txt") != expected { panic("it saved the wrong text") }
-  if io.read_text("Işık çalışması.txt") != original { panic("'save as' wrote the wrong text") }
+  if io.read_text("Işık çalışması.txt") != original { panic("the quit didn't save it again") }
 }
