@@ -1,7 +1,10 @@
 # Notes
 
 ## Open questions
-None.
+- Does a hyphen end its line if spaces follow it? They can't be seen, so it's taken to, and the word
+  waits for a check.
+- Is a file "edited" once every edit is undone? It's taken to be, so if another program then changes
+  it, Ctrl-Q asks.
 
 ## Rules that must always hold
 1. **Only my noun is found.** A word matches only if the stem and listed endings account for every
@@ -29,9 +32,8 @@ None.
 ## Other rules
 - A word is letters and digits. A hyphen or an underscore ends it, so `ev___` matches and `ev2`
   doesn't. An apostrophe or a closing quote between letters doesn't end it.
-- A hyphen ends its line even if spaces follow it. Unicode's hyphen and no-break hyphen break a word
-  as `-` does, but a dash or a soft hyphen doesn't.
- are letters of their own, so 'kâğıt' doesn't find 'kağıt'.
+- Unicode's hyphen and no-break hyphen break a word too, but a dash or a soft hyphen doesn't.
+- â, î and û are letters of their own, so 'kâğıt' doesn't find 'kağıt'.
 - A letter that's stored as two code points counts as one, and a character that can't be seen, such
   as a soft hyphen, is passed over. A word whose letters change has neither inside it afterward.
 - Each noun that's typed is one word with a vowel, in Turkish letters or q, w and x.
@@ -40,7 +42,7 @@ None.
 - The stem and each ending keep their own capitals, so 'evlerDE' becomes 'okullarDA'. A new stem
   takes only a first capital or all capitals from the old one, so 'iPhone' becomes 'telefon'.
 - A name with a capital after its first letter is as it was typed even at the start of a sentence
-  (iPhone'da), and a compound is as far as it's still spelled: KOCAELİ'nde, but KOCAELlerinde.
+  (iPhone'de), and a compound is as far as it's still spelled: KOCAELİ'nde, but KOCAELlerinde.
 - A name that replaces a common noun takes no apostrophe in the plural: 'Ahmetlere'.
 - After an apostrophe or a closing quote, a whole compound matches with an ordinary noun's endings
   as well as its own: Kocaeli'de and Kocaeli'nde, but not 'Kocaelide'.
@@ -51,7 +53,7 @@ None.
   later on its line closes it. Otherwise it's an apostrophe.
 - There a blank counts as letters, so the marks in `___’da` and `Ankara’___` neither open nor close
   a quote. A blank is any run of underscores, or four or more dots, and … counts as three.
-- A common noun that replaces a name keeps the capital only at the start of a sentence, a line, a
+- A common noun that replaces a name keeps the capital at the start of a sentence, a line, a
   quotation or an item of a list. Any dot counts as a sentence's end, even the one in 'Dr. Ali',
   and anything like '(12)' or 'a-' counts as an item's label, even inside a sentence. A bare
   number doesn't.
@@ -75,8 +77,7 @@ None.
 - A file has to be UTF-8. Its byte-order mark and line breaks are kept, and a missing file is
   created by the first save.
 - If another program has changed a file since it was opened or saved, a save asks first.
-- At the end, a file that can't be read counts as gone. A file that I edited counts as my work even
-  if I undid the edits, so Ctrl-Q asks if another program has changed it.
+- At the end, a file that can't be read counts as gone.
 - Ctrl-D discards only the work that the question named.
 - "Save as" with the very name that's in the title is an ordinary save. Any other name that leads to
   the file that I opened, such as `./ev.txt` or a link, is refused. So is `ev.txt` itself, once I've
