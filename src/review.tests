@@ -32,7 +32,17 @@ test "replacing a noun by itself changes nothing" (pieces: List<(Text, u8)>) {
   text = pieces.map(((filler, pick)) => "{filler} {words[pick % words.size]} ").join("")
   var review = Review(text, Search(Term("ev"), Term("ev"), standard).run(text))
   review.approve_all()
+  for at in 0..review.size() {
+    if review.matches.value[at].is_broken { expect review.approve(at) }
+  }
+
   expect review.mended() == text and review.decisions.all(decision => decision is :approved(0))
+}
+
+test "a broken word is approved only by itself" {
+  var review = review_of("Ev-a")
+  review.approve_all()
+  expect review.decisions == [:open] and review.approve(0) and review.mended() == "Oda-a"
 }
 
 // What may come straight after a word, with a - for any hyphen, and whether that breaks the word.
