@@ -28,7 +28,7 @@ test "a word with two replacements changes only when one is chosen" {
 }
 
 test "replacing a noun by itself changes nothing" (pieces: List<(Text, u8)>) {
-  words = ["ev", "Evler", "EVİNDE", "ev’de", "evet"]
+  words = ["ev", "Evler", "EVİNDE", "ev’de", "evet", "ev-aile"]
   text = pieces.map(((filler, pick)) => "{filler} {words[pick % words.size]} ").join("")
   var review = Review(text, Search(Term("ev"), Term("ev"), standard).run(text))
   review.approve_all()
