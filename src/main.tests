@@ -5,9 +5,10 @@ import server/scenarios {
   start_command, write_file,
 }
 import ./fixtures { earlier_table }
-import ./keys { backspace, ctrl, ctrl_end, end, enter, escape, some_keys }
+import ./keys { backspace, ctrl, ctrl_end, down, end, enter, escape, some_keys }
 
 const home = "HOME=home"
+const example_worksheet: Str = embed "../examples/worksheet.txt"
 
 fn screen(program: HostProcess) -> Text {
   var pane = tui.Pane.new(80, 24, 0)
@@ -34,6 +35,25 @@ test "a worksheet is shown until the teacher quits" with scenarios {
     press(program, "", "Evlerde ışık var.")
     program.type_text(ctrl('q'))
     expect program.wait_for_exit(1s) == 0
+  })
+}
+
+test "the example in README.md gives the worksheet that it shows" with scenarios {
+  scenarios.run(main, autostart: false, settings: [home], () => {
+    program = open_worksheet(example_worksheet)
+    press(program, "{ctrl('f')}ev{enter}oda{enter}a2{down}1{enter}", "Changed 7 words.")
+    press(program, ctrl('s'), "Saved sheet.txt.")
+    program.type_text(ctrl('q'))
+    expect program.wait_for_exit(1s) == 0
+    expect read_file("sheet.txt") == """
+      ODAMIZ
+
+      1. Odalarda ışıklar yanıyor. Evet, Ali odaya geç geldi.
+      2. Ali'nin odası çok büyük. Odadaki kediler bahçede uyuyor.
+      3. Odanın kapısı açık mı?
+      4. Boşluğu doldur: Sabah oda___ çıktım.
+
+      """
   })
 }
 
@@ -140,6 +160,20 @@ test "--endings names another table" with scenarios {
     press(program, ctrl('t'), "1 ending and 0 exceptions")
     press(program, "# kolay{enter}{ctrl('s')}", "Saved easy.txt.")
     expect read_file("easy.txt") == "# kolay\n[plural]\nçoğul | lAr\n"
+  })
+}
+
+test "XDG_CONFIG_HOME and XDG_STATE_HOME move the table and the copies" with scenarios {
+  settings = [home, "XDG_CONFIG_HOME=config", "XDG_STATE_HOME=state"]
+  scenarios.run(main, autostart: false, settings: settings, () => {
+    program = open_worksheet("ev")
+    program.type_text("A{ctrl('t')}{ctrl('s')}{ctrl('q')}k")
+    expect program.wait_for_exit(1s) == 0
+    expect read_file("config/mend/endings.txt") == grammar.standard_text
+    expect copies() == ["Aev"] and file_names().any(name => name.starts_with("state/mend/unsaved/"))
+    for folder in ["home/.config", "home/.local"] {
+      expect not scenarios.main_host().edit_disk(disk => disk.is_folder(folder))
+    }
   })
 }
 
@@ -499,6 +533,17 @@ test "a name that can't be saved under can be corrected" with scenarios {
     program.type_text("B{ctrl('q')}s")
     expect program.wait_for_exit(1s) == 0
     expect read_file("okul.txt") == "AB{house}" and read_file("ev.txt") == house
+  })
+}
+
+test "'save as' takes ~ as an ordinary letter" with scenarios {
+  scenarios.run(main, autostart: false, settings: [home], () => {
+    write_file("home/other.txt", "")
+    program = open_worksheet(house, "ev.txt")
+    press(program, save_as("~/okul.txt"), "Not saved: ~/okul.txt: no such file or folder")
+    write_file("~/other.txt", "")
+    press(program, enter, "Saved ~/okul.txt.")
+    expect read_file("~/okul.txt") == house and read_file("home/okul.txt") is none
   })
 }
 

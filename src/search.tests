@@ -77,6 +77,12 @@ test "an apostrophe doesn't hide letters that no ending accounts for" {
   expect offered("Ankara", "İzmir", text) == text
 }
 
+test "what's set apart from a word isn't mended, and a quote between letters joins two words" {
+  expect offered("ev", "okul", "“Ev” mi? **ev**de, öd-ev, Annem\"evde kal\" dedi.")
+    == "“Okul” mi? **okul**de, öd-okul, Annem\"evde kal\" dedi."
+  expect offered("Ankara", "İzmir", "Ankara' da") == "İzmir' da"
+}
+
 test "a name that replaces a common noun gets a capital and an apostrophe" {
   expect offered("şehir", "Zonguldak", "şehir şehre şehirlerde ŞEHİRDE")
     == "Zonguldak Zonguldak'a Zonguldaklarda ZONGULDAK'TA"
@@ -392,6 +398,15 @@ test "a closing single quote stays, whatever the next line has" {
   expect offered("ev", "buzdolabı", "‘ev’imde\n{next}") == "‘buzdolabım’da\n{next}"
 }
 
+test "a single quote of several words loses the mark that closes it before an ending" {
+  expect offered("Ali", "çocuk", "‘Küçük Ali’yi okuyun.") == "‘Küçük çocuğu okuyun."
+}
+
+test "a later mark with no letter after it opens another quote only after an ordinary space" {
+  expect offered("Ali", "çocuk", "‘Ali’yi bulun ‘-de’ yazın.") == "‘Çocuk’u bulun ‘-de’ yazın."
+  expect offered("Ali", "çocuk", "‘Ali’yi bulun\t‘-de’ yazın.") == "‘Çocuğu bulun\t‘-de’ yazın."
+}
+
 test "the apostrophe of a blank neither closes a quote nor opens one" {
   (text, expected) = each(
     ("Metinde ‘Ali’yi bulun. Ankara'..... geldim.", "Metinde ‘Çocuk’u bulun. Ankara'..... geldim."),
@@ -479,4 +494,15 @@ test "it doesn't stay in mid-sentence after a note, a closing quote or a bare nu
     "Soru 1 Ali nereye gitti?",
   )
   expect offered("Ali", "çocuk", text) == text.replace("Ali", "çocuk")
+}
+
+test "only a line feed parts a closing parenthesis from its opening one" {
+  expect offered("Ali", "çocuk", "Dün (bir\nüç iki) Ali geldi") == "Dün (bir\nüç iki) Çocuk geldi"
+  expect offered("Ali", "çocuk", "Dün (bir\x0büç iki) Ali geldi")
+    == "Dün (bir\x0büç iki) çocuk geldi"
+}
+
+test "only ordinary spaces may come between a label and its dash" {
+  expect offered("Ali", "çocuk", "elma 3 - Ali") == "elma 3 - Çocuk"
+  expect offered("Ali", "çocuk", "elma 3\u{a0}- Ali") == "elma 3\u{a0}- çocuk"
 }

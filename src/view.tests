@@ -135,6 +135,21 @@ test "with no replacement, a search goes from match to match" {
   expect teacher.press(ctrl('n')).contains("Match 1 of 2.")
 }
 
+test "before any search, Ctrl-N opens the dialog for finding" {
+  var teacher = Teacher("Bir\nev\nve\neve")
+  expect teacher.press(ctrl('n')).contains("Find and replace a noun")
+}
+
+test "Escape leaves the cursor at the selected match, and Enter at the first change" {
+  (keys, expected) =
+    each((down + escape, "Bir\nev\nve\n#eve"), ("a{down}{enter}", "Bir\n#oda\nve\nodaya"))
+  var teacher = Teacher("Bir\nev\nve\neve")
+  _ = teacher.replace("ev", "oda")
+  _ = teacher.press(keys)
+  _ = teacher.press("#")
+  expect teacher.text() == expected
+}
+
 test "no keys break the screen, or edit the text under a review" (
   picks: List<u8>,
   columns: u8,
@@ -535,6 +550,16 @@ test "a match that's a broken word waits for its own 'yes'" {
   _ = teacher.press(ctrl('s'))
   expect io.read_text("sheet.txt")
     == "Okulda ev-ler-de yaz, okul-aile oku, ev-{line_break}lenecekler"
+}
+
+test "a broken word with several replacements waits for a choice, and one with one for a check" {
+  var teacher = Teacher("evi-miz ev-aile")
+  _ = teacher.replace("ev", "oda")
+  screen = teacher.press("a")
+  expect screen.contains("0 of 2 approved")
+  expect screen.contains("1 evi odayı / odası ? choose\n1 ev oda ? check\n")
+  _ = teacher.press("2y{ctrl('s')}")
+  expect io.read_text("sheet.txt") == "odası-miz oda-aile"
 }
 
 test "the forms that a missing row would match are the first under 'Not matched'" {
