@@ -3,6 +3,7 @@ import ./grammar { Grammar }
 import ./letters { Letters, is_capital }
 import ./pattern { Pattern, Sound }
 import ./prose { Span }
+import ./hyphens
 
 // Its d is a small letter, since the particle is never te or ta.
 const de = pattern.parse("dA") else panic("it's a pattern")
@@ -79,7 +80,7 @@ pub type Seen = Map<(Text, Sound), Sound?>
 pub fn Particles.end_of_run(self, text: Str, words: [Span], sound: Sound, edit seen: Seen) -> Size {
   var end = words[0].end, before = sound
   for span in words[1..] {
-    if not prose.is_only_spaces(text[end..span.start]) or prose.is_broken(text, span) { break }
+    if not prose.is_only_spaces(text[end..span.start]) or hyphens.is_broken(text, span) { break }
     word = text[span.start..span.end]
     before = seen.get_or_insert_by((word, before), () => @sound_after(word, before)) else break
     end = span.end

@@ -13,7 +13,7 @@ pub fn is_apostrophe(c: Char) -> Bool { c is '\'' | '’' | '‘' | 'ʼ' | '´' 
 pub fn sets_off_endings(c: Char) -> Bool { is_apostrophe(c) or c is '"' | '”' | '»' }
 
 // Digits and accents count, so that no noun is found inside a longer word.
-fn is_in_word(c: Char) -> Bool {
+pub fn is_in_word(c: Char) -> Bool {
   if sets_off_endings(c) or unicode.is_default_ignorable(c) { return false }
   unicode.is_letter(c) or unicode.is_digit(c) or unicode.category(c) is :nonspacing_mark
 }
@@ -36,70 +36,25 @@ pub fn words(text: Str) -> List<Span> {
   spans
 }
 
-// It's an ordinary or a no-break one.
-fn is_space(c: Char) -> Bool { c is ' ' | '\u{a0}' | '\u{2007}' | '\u{202f}' }
+// The rules don't all count the same spaces and line breaks, and that shows in their answers. Most
+// use `is_space` and `is_line_break`. One that counts only one of these two says so.
+pub const ordinary_space: Char = ' '
+pub const line_feed: Char = '\n'
+
+// It's an ordinary or a no-break one, and not a tab.
+pub fn is_space(c: Char) -> Bool {
+  c is prose.ordinary_space | '\u{a0}' | '\u{2007}' | '\u{202f}'
+}
+
+// These include the breaks that word processors write, such as a vertical tab.
+pub fn is_line_break(c: Char) -> Bool { c is '\n'..='\r' | '\u{85}' | '\u{2028}' | '\u{2029}' }
 
 // Whether all that shows here is spaces.
 pub fn is_only_spaces(gap: Str) -> Bool {
   gap.chars.all(c => is_space(c) or unicode.is_default_ignorable(c))
 }
 
-// Whether a hyphen joins the word to a letter or ends its line, so that it may be part of another.
-pub fn is_broken(text: Str, word: Span) -> Bool {
-  var rest =
-    unicode.split_prefix_where(text[word.end..], c => unicode.is_default_ignorable(c)).1.chars
-  if rest.next() is not some('-' | '\u{2010}' | '\u{2011}') { return false }
-
-  var follows_hyphen = true
-  while rest.next() is some(c) {
-    if is_space(c) {
-      follows_hyphen = false
-    } else if not unicode.is_default_ignorable(c) {
-      return is_line_break(c) or (follows_hyphen and unicode.is_letter(c) and not is_apostrophe(c))
-    }
-  }
-
-  true
-}
-
-// Whether an apostrophe in this word is really a closing quote, as in ‘ev’de. It is if a single
-// quote opens just before the word, and nothing later on its line closes it.
-pub fn closes_single_quote(text: Str, word: Span) -> Bool {
-  var before = text[..word.start]
-  if before.next_back() is not some('‘' | '\'') or ends_like_word(before) { return false }
-
-  for (offset, c) in unicode.char_indices(text[word.end..]) {
-    if is_line_break(c) { break }
-    if not is_apostrophe(c) { continue }
-    at = word.end + offset
-    precedes_word = starts_like_word(text[at + c.utf8_size()..])
-    opens_another = text[..at].ends_with(" ") or (precedes_word and not ends_like_word(text[..at]))
-    if opens_another { return true }
-    if not precedes_word { return false }
-  }
-
-  true
-}
-
-// Here and below, a blank to fill in counts as letters, as in Ankara’___ and ....’da.
-fn starts_like_word(text: Str) -> Bool {
-  (text.chars.first() is some(first) and (is_in_word(first) or first == '_'))
-    or is_dotted_blank(unicode.split_prefix_where(text, c => c is '.' | '…').0)
-}
-
-fn ends_like_word(text: Str) -> Bool {
-  var rest = text
-  (rest.next_back() is some(last) and (is_in_word(last) or last == '_'))
-    or is_dotted_blank(unicode.split_suffix_where(text, c => c is '.' | '…').1)
-}
-
-// A word processor turns each three dots into one character.
-fn is_dotted_blank(dots: Str) -> Bool { dots.count(".") + 3 * dots.count("…") >= 4 }
-
-// These include the breaks that word processors write.
-fn is_line_break(c: Char) -> Bool { c is '\n'..='\r' | '\u{85}' | '\u{2028}' | '\u{2029}' }
-
-fn ends_sentence(c: Char) -> Bool { c is '.' | '!' | '?' | '…' or is_line_break(c) }
+pub fn ends_sentence(c: Char) -> Bool { c is '.' | '!' | '?' | '…' or is_line_break(c) }
 
 // Returns whether each of the text's words would have a capital even if it weren't a name. That's
 // so at the start of a sentence, a line, a quotation or an item of a list, even after notes.
@@ -139,7 +94,7 @@ data Gap {
 fn Gap.add(edit self, c: Char, earlier: Str) {
   if @has_start or unicode.is_default_ignorable(c) { return }
   @ends_in_quote = is_quotation_mark(c)
-  if c == ' ' { return }
+  if c == ordinary_space { return }
   @has_start = ends_sentence(c)
     or c is ':' | '“' | '‘' | '«'
     or ends_item_sign(c, earlier)
@@ -221,47 +176,5 @@ fn is_label(word: [Char]) -> Bool {
 }
 
 fn has_open_parenthesis(text: Str) -> Bool {
-  unicode.split_suffix_where(text, c => c is not '(' | ')' | '\n').0.ends_with("(")
-}
-
-pub data Sentence { span: Span, is_start_cut: Bool, is_end_cut: Bool }
-
-// A long sentence is cut at a space, no more than `reach` bytes from the word.
-pub fn sentence_around(text: Str, word: Span, reach: Size) -> Sentence {
-  var start = word.start - text[..word.start].last_bytes(reach).size
-  var end = word.end + text[word.end..].first_bytes(reach).size
-  var is_start_cut = start > 0, is_end_cut = end < text.size
-  gaps = sentence_gaps(text, start, end)
-  if gaps.last_where(each => each.end <= word.start) is some(gap) {
-    (start, is_start_cut) = (gap.end, false)
-  } else if is_start_cut and text[start..word.start].bytes.find(' ') is some(space) {
-    start += space + 1
-  }
-
-  if gaps.first_where(each => each.start >= word.end) is some(gap) {
-    (end, is_end_cut) = (gap.start, false)
-  } else if is_end_cut and text[word.end..end].bytes.find_last(' ') is some(space) {
-    end = word.end + space
-  }
-
-  Sentence { span: Span { start, end }, is_start_cut, is_end_cut }
-}
-
-fn sentence_gaps(text: Str, start: Size, end: Size) -> List<Span> {
-  var gaps = List<Span>()
-  for (offset, c) in unicode.char_indices(text[start..end]) {
-    at = start + offset
-    if is_line_break(c) or (c == ' ' and is_sentence_over(text[..at])) {
-      gaps.push(Span { start: at, end: at + c.utf8_size() })
-    }
-  }
-
-  gaps
-}
-
-// The dot of a number doesn't count, since "3. ev" means the third house.
-fn is_sentence_over(text: Str) -> Bool {
-  var before = unicode.split_suffix_where(text, c => sets_off_endings(c)).0
-  last = before.next_back() else return false
-  ends_sentence(last) and not (last == '.' and before.next_back() is some('0'..='9'))
+  unicode.split_suffix_where(text, c => c is not '(' | ')' | prose.line_feed).0.ends_with("(")
 }

@@ -1,4 +1,5 @@
 import extra/tui
+import ./preview
 
 fn words_of(text: Str) -> Text {
   words(text).map(span => text[span.start..span.end]).join("|")
@@ -74,7 +75,7 @@ test "whatever begins a line on the screen begins a sentence" {
   for gap in breaks {
     expect (gap, is_capital_after("bir{gap}")) == (gap, true)
     text = "bir{gap}bu ev iyi{gap}üç"
-    expect sentence_around(text, words(text)[2], 100).span.text_in(text) == "bu ev iyi"
+    expect preview.sentence_around(text, words(text)[2], 100).span.text_in(text) == "bu ev iyi"
   }
 }
 

@@ -8,6 +8,8 @@ import ./noun { Analysis, Form, Noun, Word, apostrophe }
 import ./particles { Particles }
 import ./pattern { Sound }
 import ./prose { Span, sets_off_endings }
+import ./hyphens
+import ./quotes
 
 // A word together with its particles. The span and each choice cover them all.
 pub data Match {
@@ -120,7 +122,7 @@ pub fn Search.run(self, text: Str) -> List<Match> {
     (word, run) = (text[span.start..span.end], text[span.end..end])
     place = Place {
       loses_capital: not keeps_capital[at],
-      closes_single_quote: prose.closes_single_quote(text, span),
+      closes_single_quote: quotes.closes_single_quote(text, span),
     }
 
     found = known.get_or_insert_by((word, run, place), () => {
@@ -133,7 +135,7 @@ pub fn Search.run(self, text: Str) -> List<Match> {
       span: Span { start: span.start, end },
       line_number,
       choices: found,
-      is_broken: prose.is_broken(text, span),
+      is_broken: hyphens.is_broken(text, span),
     })
   }
 
@@ -332,7 +334,7 @@ spec fn Search.is_right(self, found: Match, first: Span, text: Str) -> Bool {
     and text.slice(first.end, found.span.end) is some(run)
     and @is_form(word)
     and @offers(found.choices.value, word, run)
-    and found.is_broken == prose.is_broken(text, first)
+    and found.is_broken == hyphens.is_broken(text, first)
 }
 
 spec fn Search.is_form(self, word: Str) -> Bool {
