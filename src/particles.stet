@@ -1,9 +1,9 @@
 // The particles de and mi, which are separate words that echo the word before them.
 import ./grammar { Grammar }
+import ./hyphens
 import ./letters { Letters, is_capital }
 import ./pattern { Pattern, Sound }
 import ./prose { Span }
-import ./hyphens
 
 // Its d is a small letter, since the particle is never te or ta.
 const de = pattern.parse("dA") else panic("it's a pattern")

@@ -3,13 +3,14 @@ import unicode
 import ./choices { Candidate, Choice }
 import ./finder { Finder, Reading }
 import ./grammar { Grammar }
+import ./hyphens
 import ./letters { Casing, Letters, casing_of, is_capital }
 import ./noun { Analysis, Form, Noun, Word, apostrophe }
 import ./particles { Particles }
 import ./pattern { Sound }
 import ./prose { Span, sets_off_endings }
-import ./hyphens
 import ./quotes
+import ./sentence_starts
 
 // A word together with its particles. The span and each choice cover them all.
 pub data Match {
@@ -95,7 +96,7 @@ pub fn Search.run(self, text: Str) -> List<Match> {
   spans = prose.words(text)
   sounds = @last_sounds(text, spans)
   keeps_capital = if @renaming is :from_name {
-    prose.calls_for_capitals(text, spans)
+    sentence_starts.calls_for_capitals(text, spans)
   } else {
     List.filled(spans.size, true)
   }
