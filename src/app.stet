@@ -4,6 +4,7 @@ import system
 import unicode
 import ./document { ChangedOnDisk, Document, Refusal }
 import ./grammar { Grammar }
+import ./near_misses
 import ./review { Decision, Review }
 import ./search { Search, Term }
 
@@ -233,7 +234,7 @@ fn App.start_review(edit self, listed: Grammar) {
 
   @dialog = none
   @reviewing = Reviewing {
-    near_misses: Frozen.of(query.near_misses(text)),
+    near_misses: Frozen.of(near_misses.in_text(text, query.finder)),
     review: Review(text, matches),
   }
 }

@@ -3,7 +3,9 @@
 // It goes through a word from its stem, and follows each ending that's spelled as the word goes on.
 // The endings are spelled by the code that rebuilds them, so the two can't disagree.
 import ./grammar { Ending, Grammar }
+import ./letters { Letters }
 import ./noun { Analysis, Edge, Noun, Slot, Word, apostrophe, mark_if }
+import ./prose { sets_off_endings }
 
 // One way to read a word. Its noun is the one that's sought, which may have been taken whole.
 pub data Reading { noun: Noun, analysis: Analysis }
@@ -20,6 +22,21 @@ pub fn Finder.new(sought: Noun, grammar: Grammar) -> Finder {
 // This is a form of the noun that the table allows.
 pub spec fn Finder.allows(self, reading: Reading) -> Bool {
   reading.analysis.is_allowed_by(@grammar) and @noun.can_be_read_as(reading.noun, reading.analysis)
+}
+
+// Returns the word as the finder spells its forms.
+pub fn spelling_of(written: [Char]) -> Letters {
+  claim result == written.map(c => plain(c))
+
+  letters.lowercase(written).map(c => if sets_off_endings(c) { apostrophe } else { c })
+}
+
+// A letter without its capital, and any apostrophe or closing quote as the plain one.
+pub spec fn plain(c: Char) -> Char {
+  // So neither finding nor rebuilding takes one i for the other.
+  claim (result == 'i') == (c is 'i' | 'İ') and (result == 'ı') == (c is 'ı' | 'I')
+
+  if sets_off_endings(c) { apostrophe } else { letters.lower(c) }
 }
 
 // Returns every way to read a word, given in small letters, as the noun and its endings.

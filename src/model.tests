@@ -3,6 +3,7 @@ import ./declension { Endings, Entry, all_endings, common_endings }
 import ./dictionary { compounds, irregular, look_up, regular }
 import ./fixtures { earlier_table, standard }
 import ./grammar
+import ./near_misses
 import ./search { Search, Term }
 
 // Some forms of a noun, each with every way to read it.
@@ -128,6 +129,6 @@ test "without its row, each form of a noun that softens or drops a vowel is matc
   query = Search(Term(sought.word), Term("ev"), grammar.Grammar { ..standard, exceptions: Map() })
   forms = Set.of(common_endings.map(endings => sought.decline(endings))).keys()
   other_word = "{sought.word}gil"
-  expect query.near_misses("{other_word} {forms.join(" ")} {forms.join(" ")}")
+  expect near_misses.in_text("{other_word} {forms.join(" ")} {forms.join(" ")}", query.finder)
     == forms.filter(word => query.run(word).is_empty()) + [other_word]
 }

@@ -1,7 +1,7 @@
 // Finds a noun throughout a text, and works out what each match could become.
 import unicode
 import ./choices { Candidate, Choice }
-import ./finder { Finder, Reading }
+import ./finder { Finder, Reading, plain, spelling_of }
 import ./grammar { Grammar }
 import ./hyphens
 import ./letters { Casing, Letters, casing_of, is_capital }
@@ -53,7 +53,7 @@ fn has_own_capitals(sought: Term, replacement: Term) -> Bool {
 data Place { loses_capital: Bool, closes_single_quote: Bool }
 
 pub type Search {
-  finder: Finder,
+  pub readonly finder: Finder,
   replacement: Noun,
   particles: Particles,
   renaming: Renaming,
@@ -171,34 +171,6 @@ fn Search.readings(self, word: Str) -> List<Reading> {
   claim every reading: Reading { result.has(reading) == @reads_as(word, reading) }
 
   @finder.readings(spelling_of(letters.of(word)))
-}
-
-// Returns the unmatched words that may show a gap in the table, once each. First come those that a
-// likely row of exceptions would match, and then those that only begin like the noun.
-pub fn Search.near_misses(self, text: Str) -> List<Text> {
-  var words = Set<Text>()
-  for span in prose.words(text) { words.add(text[span.start..span.end]) }
-
-  guesses =
-    @finder.noun.with_likely_rows(@finder.grammar).map(guess => Finder(guess, @finder.grammar))
-  var likely = List<Text>(), others = List<Text>()
-  for word in words {
-    spelling = spelling_of(letters.of(word))
-    is_likely =
-      guesses.any(guess => guess.noun.begins(spelling) and not guess.readings(spelling).is_empty())
-    is_near = is_likely or @finder.noun.begins(spelling)
-    if not is_near or not @finder.readings(spelling).is_empty() { continue }
-    if is_likely { likely.push(word) } else { others.push(word) }
-  }
-
-  likely + others
-}
-
-// Returns the word as the finder spells its forms.
-fn spelling_of(written: [Char]) -> Letters {
-  claim result == written.map(c => plain(c))
-
-  letters.lowercase(written).map(c => if sets_off_endings(c) { apostrophe } else { c })
 }
 
 // `run` has the word's particles, which suit `sound`.
@@ -396,12 +368,4 @@ spec fn Search.is_replacement_with(self, written: [Char], analysis: Analysis) ->
 spec fn is_spelled_as(written: [Char], spelling: [Char]) -> Bool {
   written.size == spelling.size
     and every at in 0..written.size { plain(written[at]) == plain(spelling[at]) }
-}
-
-// A letter without its capital, and any apostrophe or closing quote as the plain one.
-spec fn plain(c: Char) -> Char {
-  // So neither finding nor rebuilding takes one i for the other.
-  claim (result == 'i') == (c is 'i' | 'İ') and (result == 'ı') == (c is 'ı' | 'I')
-
-  if sets_off_endings(c) { apostrophe } else { letters.lower(c) }
 }

@@ -1,7 +1,12 @@
 import ./fixtures { standard }
+import ./near_misses
 
 fn search_for(sought: Str, replacement: Str) -> Search {
   Search(Term(sought), Term(replacement), standard)
+}
+
+fn not_matched(sought: Str, text: Str) -> List<Text> {
+  near_misses.in_text(text, search_for(sought, sought).finder)
 }
 
 // Returns the text with each match replaced by its choices, which have a / between them.
@@ -127,7 +132,7 @@ test "a changed word has no soft hyphen, and no letter in two pieces" {
 }
 
 test "words that only begin like the noun are listed" {
-  expect search_for("kitap", "ev").near_misses("kitapçı kitabı kitapçı kit Kitabevi kıtapçı")
+  expect not_matched("kitap", "kitapçı kitabı kitapçı kit Kitabevi kıtapçı")
     == ["kitapçı", "Kitabevi"]
 }
 
@@ -249,7 +254,7 @@ test "after a mark, a whole compound is found with an ordinary noun's endings to
   text = "Kocaeli'de, Kocaeli'ye, Kocaeli'den, Kocaeli'miz, Kocaeli'da, Kocaelide"
   expect offered("Kocaeli", "İzmir", text)
     == "İzmir'de, İzmir'e, İzmir'den, İzmir'imiz, Kocaeli'da, Kocaelide"
-  expect search_for("Kocaeli", "İzmir").near_misses(text) == ["Kocaeli'da", "Kocaelide"]
+  expect not_matched("Kocaeli", text) == ["Kocaeli'da", "Kocaelide"]
   expect offered("Kocaeli", "İzmir", "Kocaeli'nde") == "İzmir'de/İzmiri'nde/İzmir'inde"
   expect offered("buzdolabı", "ev", "“buzdolabı”da buzdolabıda") == "“ev”de buzdolabıda"
 }
@@ -308,7 +313,7 @@ test "a stem that keeps its vowel softens as its row does" {
 test "it softens only straight before the vowel of 'to be'" {
   expect offered("oda", "kayıp", "odadır, odaydı, “oda”yız, ODAYIZ")
     == "kayıptır, kayıptı, “kayıp”ız, KAYIBIZ"
-  expect search_for("kayıp", "oda").near_misses("kayıbız kayıpız kayıba kayıbdır kayıb'ız")
+  expect not_matched("kayıp", "kayıbız kayıpız kayıba kayıbdır kayıb'ız")
     == ["kayıpız", "kayıba", "kayıbdır", "kayıb'ız"]
 }
 
@@ -469,7 +474,7 @@ test "a stem is guessed only for a noun with no row, and only where a row's woul
     ("süt", "stü sdü südü", "südü"),
     ("kitap", "kitabı kitbı", ""),
   )
-  expect search_for(sought, "ev").near_misses(text).join(" ") == listed
+  expect not_matched(sought, text).join(" ") == listed
 }
 
 test "a name's capital stays after a note, an item's sign or any opening quote" {
