@@ -57,6 +57,8 @@ pub data Form {
   sound: Sound,
 }
 
+pub fn Form.stem(self) -> [Char] { @spelling[..@parts[0].size] }
+
 pub data Part { start: Size = 0, size: Size = 0 }
 
 // The end of what's written so far, which the next ending has to suit.

@@ -1,15 +1,17 @@
 // Finds a noun throughout a text, and works out what each match could become.
 import unicode
+import ./capitals { OldWord }
 import ./choices { Candidate, Choice }
 import ./finder { Finder, Reading, plain, spelling_of }
 import ./grammar { Grammar }
 import ./hyphens
-import ./letters { Casing, Letters, casing_of, is_capital }
-import ./noun { Analysis, Form, Noun, Word, apostrophe }
+import ./letters { Letters }
+import ./noun { Analysis, Noun, Word, apostrophe }
 import ./particles { Particles }
 import ./pattern { Sound }
 import ./prose { Span, sets_off_endings }
 import ./quotes
+import ./renaming { Renaming }
 import ./sentence_starts
 
 // A word together with its particles. The span and each choice cover them all.
@@ -34,31 +36,18 @@ pub fn Term.new(typed: Str) -> Term {
   Term { word: noun.parse_word(trimmed), typed: letters.of(trimmed) }
 }
 
-// A name has a capital wherever it stands, and an apostrophe before its endings.
-type Renaming = same_kind | to_name | from_name
-
-table renaming(sought: Casing, replacement: Casing) -> Renaming {
-  :small or :capitals | :capitalized => :to_name
-  :capitalized        | :small       => :from_name
-  _                   | _            => :same_kind
-}
-
-// Whether the replacement is a name like ODTÜ or TikTok, whose capitals are part of its spelling.
-fn has_own_capitals(sought: Term, replacement: Term) -> Bool {
-  is_caps_lock_on = (sought.typed + replacement.typed).all(letter => is_capital(letter))
-  replacement.typed[1..].any(letter => is_capital(letter)) and not is_caps_lock_on
-}
-
 // What the text around a word means for its replacement.
-data Place { loses_capital: Bool, closes_single_quote: Bool }
+data Place {
+  // This is none if the renaming doesn't need it, since finding it out takes a pass over the text.
+  starts_sentence: Bool?,
+  closes_single_quote: Bool,
+}
 
 pub type Search {
   pub readonly finder: Finder,
   replacement: Noun,
   particles: Particles,
   renaming: Renaming,
-  // The replacement as it was typed, if it has capitals of its own.
-  typed_name: Letters?,
 }
 
 pub fn Search.new(sought: Term, replacement: Term, grammar: Grammar) -> Search {
@@ -66,14 +55,11 @@ pub fn Search.new(sought: Term, replacement: Term, grammar: Grammar) -> Search {
   claim result.replacement == Noun(replacement.word, grammar)
   claim identical(result.finder.grammar, grammar)
 
-  keeps_capitals = has_own_capitals(sought, replacement)
-  new_casing: Casing = if keeps_capitals { :capitalized } else { casing_of(replacement.typed) }
   Search {
     finder: Finder(Noun(sought.word, grammar), grammar),
     replacement: Noun(replacement.word, grammar),
     particles: Particles(grammar),
-    renaming: renaming(casing_of(sought.typed), new_casing),
-    typed_name: if keeps_capitals { replacement.typed } else { none },
+    renaming: Renaming(sought.typed, replacement.typed),
   }
 }
 
@@ -95,10 +81,10 @@ pub fn Search.run(self, text: Str) -> List<Match> {
   var line_number = 1, counted = 0, seen = particles.Seen()
   spans = prose.words(text)
   sounds = @last_sounds(text, spans)
-  keeps_capital = if @renaming is :from_name {
+  starts: List<Bool>? = if @renaming.needs_sentence_starts() {
     sentence_starts.calls_for_capitals(text, spans)
   } else {
-    List.filled(spans.size, true)
+    none
   }
 
   for at, span in spans {
@@ -122,7 +108,7 @@ pub fn Search.run(self, text: Str) -> List<Match> {
 
     (word, run) = (text[span.start..span.end], text[span.end..end])
     place = Place {
-      loses_capital: not keeps_capital[at],
+      starts_sentence: if starts is some(answers) { answers[at] } else { none },
       closes_single_quote: quotes.closes_single_quote(text, span),
     }
 
@@ -220,18 +206,9 @@ fn Search.rebuild(self, written: [Char], reading: Reading, place: Place) -> (Let
   mark = written.first_where(c => sets_off_endings(c)) else apostrophe
   is_quote = reading.analysis.apostrophe_before is not none
     and (place.closes_single_quote or not prose.is_apostrophe(mark))
-  old_form = reading.noun.inflect(reading.analysis)
   form = @replacement.inflect(@place_mark(reading.analysis, is_quote))
-
-  var capitals = carry_capitals(written, old_form, form)
-  if @renaming is :to_name { capitals[0] = true }
-  if place.loses_capital and not has_stem_in_capitals(written) { capitals[0] = false }
-  if @typed_name is some(name) {
-    is_all_capitals = @has_whole_stem_in_capitals(written, old_form)
-    for at, was_typed in typed_capitals(name, form) { capitals[at] = was_typed or is_all_capitals }
-  }
-
-  cased = letters.with_capitals(form.spelling, capitals)
+  was = OldWord(written, reading.noun, reading.analysis)
+  cased = letters.with_capitals(form.spelling, @renaming.capitals(was, form, place.starts_sentence))
   (cased.map(c => if c == apostrophe { mark } else { c }), form.sound)
 }
 
@@ -239,63 +216,8 @@ fn Search.rebuild(self, written: [Char], reading: Reading, place: Place) -> (Let
 fn Search.place_mark(self, analysis: Analysis, is_quote: Bool) -> Analysis {
   claim result.has_endings_of(analysis)
 
-  renamed = match @renaming {
-    :to_name if not is_quote => analysis.for_name()
-    :from_name if not is_quote => analysis.without_apostrophe()
-    else => analysis
-  }
-
+  renamed = if is_quote { analysis } else { @renaming.place_apostrophe(analysis) }
   @replacement.keep_whole(renamed, is_quote)
-}
-
-// Returns which letters of the new form are capitals. The stem and each ending follow their own
-// old part, since a worksheet may stress one, as in evlerDE.
-fn carry_capitals(written: [Char], before: Form, after: Form) -> List<Bool> {
-  var capitals = List.filled(after.spelling.size, false)
-  var is_all_capitals = has_stem_in_capitals(written)
-  stem = after.spelling[..after.parts[0].size]
-  is_same_stem = stem == before.spelling[..before.parts[0].size]
-  for at in 0..stem.size {
-    capitals[at] = if at == 0 or is_same_stem { is_capital(written[at]) } else { is_all_capitals }
-  }
-
-  for index in 1..after.parts.size {
-    (old_part, part) = (before.parts[index], after.parts[index])
-    model = written[old_part.start..][..old_part.size]
-
-    // A part that the old word lacked, such as a compound's possessive, follows the one before it.
-    if not model.is_empty() { is_all_capitals = model.all(letter => is_capital(letter)) }
-
-    // A linking letter may come or go, so the two line up at their ends.
-    for back in 1..=part.size {
-      capitals[part.start + part.size - back] =
-        is_all_capitals or (back <= model.size and is_capital(model[model.size - back]))
-    }
-  }
-
-  capitals
-}
-
-// The first two letters decide, since a stem's last may be written with its ending, as in HAKkı.
-fn has_stem_in_capitals(written: [Char]) -> Bool { casing_of(written.first_items(2)) is :capitals }
-
-// A name gives up its own capitals only if the old stem has no small letter, as TRTspor has. The
-// letter that doubles in HAKkı doesn't count.
-fn Search.has_whole_stem_in_capitals(self, written: [Char], form: Form) -> Bool {
-  stem = written[..min(form.parts[0].size, @finder.noun.word.size)]
-  has_stem_in_capitals(written) and stem.all(letter => is_capital(letter))
-}
-
-// Returns which of the form's first letters were typed as capitals. They cover its stem, and a
-// compound's own possessive wherever the form still spells that.
-fn typed_capitals(name: [Char], form: Form) -> List<Bool> {
-  is_whole = form.spelling.first_items(name.size) == letters.lowercase(name)
-  size = if is_whole { max(form.parts[0].size, name.size) } else { form.parts[0].size }
-  List.filled_by(size, at => {
-    // A letter was typed later if a vowel has dropped, and as another if it has softened.
-    rest = name[min(at, name.size - 1)..]
-    is_capital(rest.first_where(letter => letters.lower(letter) == form.spelling[at]) else rest[0])
-  })
 }
 
 // What a search has to return.
