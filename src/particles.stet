@@ -77,7 +77,7 @@ pub type Seen = Map<(Text, Sound), Sound?>
 
 // Returns where the first word's particles end. That word ends in `sound`, and the rest are those
 // that follow it.
-pub fn Particles.end_of_run(self, text: Str, words: [Span], sound: Sound, edit seen: Seen) -> Size {
+pub fn Particles.end_after(self, text: Str, words: [Span], sound: Sound, edit seen: Seen) -> Size {
   var end = words[0].end, before = sound
   for span in words[1..] {
     if not prose.is_only_spaces(text[end..span.start]) or hyphens.is_broken(text, span) { break }
@@ -89,16 +89,16 @@ pub fn Particles.end_of_run(self, text: Str, words: [Span], sound: Sound, edit s
   end
 }
 
-// `run` has the particles that followed the sound `was`, and the spaces before them. Returns them
+// `text` has the particles that followed the sound `was`, and the spaces before them. Returns them
 // as they're written after `now`. There are several ways only if a table's rows are spelled alike.
-pub fn Particles.respell_run(self, run: Str, was: Sound, now: Sound) -> List<Text> {
+pub fn Particles.respell_all(self, text: Str, was: Sound, now: Sound) -> List<Text> {
   claim not result.is_empty()
-  claim if run.is_empty() { result == [""] }
+  claim if text.is_empty() { result == [""] }
 
-  if run.is_empty() { return [""] }
+  if text.is_empty() { return [""] }
   var ways: List<Phrase> = [Phrase { text: "", sound: now }], before = was, end = 0
-  for span in prose.words(run) {
-    (gap, word) = (run[end..span.start], run[span.start..span.end])
+  for span in prose.words(text) {
+    (gap, word) = (text[end..span.start], text[span.start..span.end])
     for at in 0..ways.size {
       respelled = @respell(word, before, ways[at].sound)
       for other in respelled[1..] {
@@ -110,7 +110,7 @@ pub fn Particles.respell_run(self, run: Str, was: Sound, now: Sound) -> List<Tex
       ways[at].add(gap, respelled[0])
     }
 
-    before = @sound_after(word, before) else panic("a run has only particles")
+    before = @sound_after(word, before) else panic("the text has only particles")
     end = span.end
   }
 

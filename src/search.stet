@@ -43,6 +43,16 @@ data Place {
   closes_single_quote: Bool,
 }
 
+// A form of the noun, where it stands in the text.
+data Occurrence {
+  word: Str,
+  // The word's particles, with the spaces before them.
+  particle_text: Str,
+  // What the word ends in, which those particles suit.
+  sound: Sound,
+  place: Place,
+}
+
 pub type Search {
   pub readonly finder: Finder,
   replacement: Noun,
@@ -104,18 +114,19 @@ pub fn Search.run(self, text: Str) -> List<Match> {
     // A word that's itself a match is never a particle.
     later = sounds[at + 1..]
     unmatched = later.find_where(each => each is not none) else later.size
-    end = @particles.end_of_run(text, spans[at..][..1 + unmatched], sound, edit seen)
+    end = @particles.end_after(text, spans[at..][..1 + unmatched], sound, edit seen)
 
-    (word, run) = (text[span.start..span.end], text[span.end..end])
+    (word, particle_text) = (text[span.start..span.end], text[span.end..end])
     place = Place {
       starts_sentence: if starts is some(answers) { answers[at] } else { none },
       closes_single_quote: quotes.closes_single_quote(text, span),
     }
 
-    found = known.get_or_insert_by((word, run, place), () => {
-      Frozen.of(@choices_for(word, run, sound, place))
+    found = known.get_or_insert_by((word, particle_text, place), () => {
+      Frozen.of(@choices_for(Occurrence { word, particle_text, sound, place }))
     })
 
+    // As in the editor's title, only a line feed counts here.
     line_number += text[counted..span.start].count("\n")
     counted = span.start
     matches.push(Match {
@@ -159,43 +170,41 @@ fn Search.readings(self, word: Str) -> List<Reading> {
   @finder.readings(spelling_of(letters.of(word)))
 }
 
-// `run` has the word's particles, which suit `sound`.
-fn Search.choices_for(self, word: Str, run: Str, sound: Sound, place: Place) -> List<Choice> {
-  claim @offers(result, word, run)
+fn Search.choices_for(self, found: Occurrence) -> List<Choice> {
+  claim @offers(result, found.word, found.particle_text)
 
-  readings = @readings(word)
-  candidates = readings.flat_map(reading => @candidates(word, run, sound, reading, place))
+  readings = @readings(found.word)
+  candidates = readings.flat_map(reading => @candidates(found, reading))
   prove every reading in readings {
-    any each in candidates { @keeps_endings(each.text, word, run, reading.analysis) }
+    any each in candidates {
+      @keeps_endings(each.text, found.word, found.particle_text, reading.analysis)
+    }
   }
 
   merged = choices.merge(candidates)
 
   prove every choice in merged {
-    any reading in readings { @keeps_endings(choice.text, word, run, reading.analysis) }
+    any reading in readings {
+      @keeps_endings(choice.text, found.word, found.particle_text, reading.analysis)
+    }
   }
 
   merged
 }
 
-fn Search.candidates(
-  self,
-  word: Str,
-  run: Str,
-  sound: Sound,
-  reading: Reading,
-  place: Place,
-) -> List<Candidate> {
+fn Search.candidates(self, found: Occurrence, reading: Reading) -> List<Candidate> {
   claim not result.is_empty()
-  claim every each in result { @keeps_endings(each.text, word, run, reading.analysis) }
+  claim every each in result {
+    @keeps_endings(each.text, found.word, found.particle_text, reading.analysis)
+  }
 
-  written = letters.of(word)
-  (rebuilt, new_sound) = @rebuild(written, reading, place)
+  written = letters.of(found.word)
+  (rebuilt, new_sound) = @rebuild(written, reading, found.place)
 
   // A word whose letters don't change keeps its bytes too.
-  new_word: Text = if rebuilt == written { word } else { letters.to_text(rebuilt) }
-  @particles.respell_run(run, sound, new_sound)
-    .map(new_run => Candidate { text: new_word + new_run, reason: reading.analysis.describe() })
+  new_word: Text = if rebuilt == written { found.word } else { letters.to_text(rebuilt) }
+  @particles.respell_all(found.particle_text, found.sound, new_sound)
+    .map(respelled => Candidate { text: new_word + respelled, reason: reading.analysis.describe() })
 }
 
 // Returns the new word, and the sound that it ends in.
@@ -222,13 +231,13 @@ fn Search.place_mark(self, analysis: Analysis, is_quote: Bool) -> Analysis {
 
 // What a search has to return.
 
-// The match is of the word at `first`, and the rest of it is that word's run of particles.
+// The match is of the word at `first`, and the rest of it is that word's particles.
 spec fn Search.is_right(self, found: Match, first: Span, text: Str) -> Bool {
   found.span.start == first.start
     and first.text_in(text) is some(word)
-    and text.slice(first.end, found.span.end) is some(run)
+    and text.slice(first.end, found.span.end) is some(particle_text)
     and @is_form(word)
-    and @offers(found.choices.value, word, run)
+    and @offers(found.choices.value, word, particle_text)
     and found.is_broken == hyphens.is_broken(text, first)
 }
 
@@ -244,17 +253,20 @@ spec fn Search.reads_as(self, word: Str, reading: Reading) -> Bool {
 }
 
 // Each way to read the word has a choice, each choice comes from one, and no two are the same.
-spec fn Search.offers(self, offered: [Choice], word: Str, run: Str) -> Bool {
+spec fn Search.offers(self, offered: [Choice], word: Str, particle_text: Str) -> Bool {
   opaque
   has_each = every reading: Reading {
     if @reads_as(word, reading) {
-      any choice in offered { @keeps_endings(choice.text, word, run, reading.analysis) }
+      any choice in offered {
+        @keeps_endings(choice.text, word, particle_text, reading.analysis)
+      }
     }
   }
 
   has_no_other = every choice in offered {
     any reading: Reading {
-      @reads_as(word, reading) and @keeps_endings(choice.text, word, run, reading.analysis)
+      @reads_as(word, reading)
+        and @keeps_endings(choice.text, word, particle_text, reading.analysis)
     }
   }
 
@@ -264,12 +276,18 @@ spec fn Search.offers(self, offered: [Choice], word: Str, run: Str) -> Bool {
 }
 
 // It's the new word, and then anything more only if the old word had particles.
-spec fn Search.keeps_endings(self, offered: Str, word: Str, run: Str, analysis: Analysis) -> Bool {
+spec fn Search.keeps_endings(
+  self,
+  offered: Str,
+  word: Str,
+  particle_text: Str,
+  analysis: Analysis,
+) -> Bool {
   opaque
   any new_word: Text {
     @is_new_word(new_word, word, analysis)
       and offered.starts_with(new_word)
-      and (offered == new_word or not run.is_empty())
+      and (offered == new_word or not particle_text.is_empty())
   }
 }
 
