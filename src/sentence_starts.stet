@@ -20,6 +20,7 @@ pub fn calls_for_capitals(text: Str, spans: [Span]) -> List<Bool> {
     var as_written = Gap { last_word, has_start: called_for.is_empty() }
     var without_notes = copy as_written
     for (offset, c) in unicode.char_indices(text[end..span.start]) {
+      if unicode.is_default_ignorable(c) { continue }
       earlier = text[..end + offset]
       closed = brackets.add(earlier, c, without_notes)
       as_written.add(earlier, c)
@@ -46,7 +47,7 @@ data Gap {
 }
 
 fn Gap.add(edit self, earlier: Str, c: Char) {
-  if @has_start or unicode.is_default_ignorable(c) { return }
+  if @has_start { return }
   @ends_in_quote = is_quotation_mark(c)
 
   // Only an ordinary space is passed over, so a no-break one parts the 3 of "3 - " from its dash.
@@ -88,11 +89,8 @@ fn Brackets.add(edit self, earlier: Str, c: Char, gap: Gap) -> Note? {
 data Note { closer: Char, start: Size, gap_before: Gap }
 
 fn Note.new(earlier: Str, opener: Char, gap: Gap) -> Note {
-  // A quotation may begin with a note, as "(Gülerek) Ali geldi" does. A mark that touches the word
-  // before it closes one.
-  var before_marks = unicode.split_suffix_where(earlier, c => is_quotation_mark(c)).0
-  opens_quotation =
-    gap.ends_in_quote and before_marks.next_back() is some(last) and not is_in_word(last)
+  // A quotation may begin with a note, as "(Gülerek) Ali geldi" does.
+  opens_quotation = gap.ends_in_quote and are_last_marks_opening(earlier)
   Note {
     closer: if opener == '(' { ')' } else { ']' },
     start: earlier.size + 1,
@@ -104,6 +102,12 @@ fn Note.new(earlier: Str, opener: Char, gap: Gap) -> Note {
 // "(saat 3)" only ends in a label, so it's still a note.
 fn Note.begins_item(self, earlier: Str) -> Bool {
   list_items.is_only_label(earlier[@start..]) or list_items.ends_sign(earlier, @closer)
+}
+
+// Quotation marks that touch the word before them close a quotation.
+fn are_last_marks_opening(text: Str) -> Bool {
+  var before_marks = unicode.split_suffix_where(text, c => is_quotation_mark(c)).0
+  before_marks.next_back() is some(last) and not is_in_word(last)
 }
 
 fn is_quotation_mark(c: Char) -> Bool {
