@@ -1,10 +1,9 @@
 // Compares the search with the plain declension, in small letters.
 import ./declension { Endings, Entry, all_endings, common_endings }
 import ./dictionary { compounds, irregular, look_up, regular }
-import ./fixtures { earlier_table, standard }
+import ./fixtures { earlier_table, search_for, standard }
 import ./grammar
 import ./near_misses
-import ./search { Search, Term }
 
 // Some forms of a noun, each with every way to read it.
 data Forms { sought: Entry, readings: Map<Text, List<Endings>> }
@@ -20,7 +19,7 @@ fn Forms.new(sought: Entry, tried: [Endings]) -> Forms {
 
 fn Forms.expect_rebuilt_as(self, replacement: Entry) {
   words = @readings.keys()
-  matches = Search(Term(@sought.word), Term(replacement.word), standard).run(words.join(" "))
+  matches = search_for(@sought.word, replacement.word).run(words.join(" "))
   expect (@sought.word, matches.size) == (@sought.word, words.size)
   for at, word in words {
     offered = matches[at].choices.value.map(choice => choice.text)
@@ -71,7 +70,7 @@ test "a form with one letter changed, added or dropped matches only if it's a fo
   }
 
   text = words.keys().join(" ")
-  matches = Search(Term(sought.word), Term("ev"), standard).run(text)
+  matches = search_for(sought.word, "ev").run(text)
   expect matches.map(found => Text(text[found.span.start..found.span.end]))
     == words.keys().filter(word => forms.has(word))
 }
@@ -95,7 +94,7 @@ test "a compound takes an ordinary noun's endings just after a mark, and no wron
   mark = each("", "'", "”")
   words = tails.filter_map(tail => if tail.is_empty() { none } else { sought.word + mark + tail })
   text = words.join(" ")
-  matches = Search(Term(sought.word), Term("ev"), standard).run(text)
+  matches = search_for(sought.word, "ev").run(text)
   expect matches.map(found => Text(text[found.span.start..found.span.end]))
     == words.filter(word => {
       if mark.is_empty() {
@@ -112,7 +111,7 @@ test "a table without -ki and 'to be' matches just the other forms" {
     grammar.parse("{earlier_table}\n[exceptions]\nnesil | nesl-\nbuzdolabı | compound of buzdolap")
   earlier = all_endings.filter(endings => endings.ki is none and endings.to_be is none)
   text = all_endings.map(endings => sought.decline(endings)).join(" ")
-  matches = Search(Term(sought.word), Term("ev"), listed).run(text)
+  matches = search_for(sought.word, "ev", listed).run(text)
   expect Set.of(matches.map(found => Text(text[found.span.start..found.span.end])))
     == Set.of(earlier.map(endings => sought.decline(endings)))
 }
@@ -126,7 +125,7 @@ test "without its row, each form of a noun that softens or drops a vowel is matc
   })
 
   sought = nouns[each(0..nouns.size)]
-  query = Search(Term(sought.word), Term("ev"), grammar.Grammar { ..standard, exceptions: Map() })
+  query = search_for(sought.word, "ev", grammar.Grammar { ..standard, exceptions: Map() })
   forms = Set.of(common_endings.map(endings => sought.decline(endings))).keys()
   other_word = "{sought.word}gil"
   expect near_misses.in_text("{other_word} {forms.join(" ")} {forms.join(" ")}", query.finder)

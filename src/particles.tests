@@ -1,9 +1,7 @@
 // Compares the particles that a search mends with those of the plain declension.
 import ./declension { Endings, Entry, ToBe }
 import ./dictionary { compounds, irregular, look_up, regular }
-import ./fixtures { standard }
-import ./review { Review }
-import ./search { Search, Term }
+import ./fixtures { review_of, search_for }
 
 const nouns = regular + irregular + compounds
 const bare = Endings { is_plural: false, person: :nobody, case: :nominative }
@@ -26,7 +24,7 @@ test "after any form of any noun, any run of particles suits the new word" (
   (sought, replacement) = (nouns[picks.0 % nouns.size], nouns[picks.1 % nouns.size])
   endings = any_endings.made_possible()
   (text, expected) = (phrase(sought, endings, run), phrase(replacement, endings, run))
-  matches = Search(Term(sought.word), Term(replacement.word), standard).run(text)
+  matches = search_for(sought.word, replacement.word).run(text)
   expect matches.map(found => found.span) == [Span { start: 0, end: text.size }]
   expect matches[0].choices.value.any(choice => choice.text == expected)
 }
@@ -45,7 +43,7 @@ test "of every spelling of every particle, just those that suited the old word c
       }
     }
 
-    var review = Review(text, Search(Term(sought.word), Term(replacement.word), standard).run(text))
+    var review = review_of(sought.word, replacement.word, text)
     for at in 0..review.size() { review.decide(at, :approved(0)) }
     expect review.mended() == expected
   }

@@ -1,26 +1,21 @@
-import ./fixtures { standard }
-import ./search { Search, Term }
-
-fn review_of(text: Str) -> Review {
-  Review(text, Search(Term("ev"), Term("oda"), standard).run(text))
-}
+import ./fixtures { review_of }
 
 test "only approved words change" {
-  var review = review_of("Evde  eve\r\n\tevden…")
+  var review = review_of("ev", "oda", "Evde  eve\r\n\tevden…")
   expect review.mended() == "Evde  eve\r\n\tevden…"
   expect review.approve(0) and review.approve(2)
   expect review.mended() == "Odada  eve\r\n\todadan…"
 }
 
 test "approving all leaves the skipped words, and those that need a choice" {
-  var review = review_of("evde eve evi")
+  var review = review_of("ev", "oda", "evde eve evi")
   review.decide(1, :skipped)
   review.approve_all()
   expect review.mended() == "odada eve evi"
 }
 
 test "a word with two replacements changes only when one is chosen" {
-  var review = review_of("evi")
+  var review = review_of("ev", "oda", "evi")
   expect not review.approve(0) and review.mended() == "evi"
   review.decide(0, :approved(1))
   review.approve_all()
@@ -30,7 +25,7 @@ test "a word with two replacements changes only when one is chosen" {
 test "replacing a noun by itself changes nothing" (pieces: List<(Text, u8)>) {
   words = ["ev", "Evler", "EVİNDE", "ev’de", "evet", "ev-aile"]
   text = pieces.map(((filler, pick)) => "{filler} {words[pick % words.size]} ").join("")
-  var review = Review(text, Search(Term("ev"), Term("ev"), standard).run(text))
+  var review = review_of("ev", "ev", text)
   review.approve_all()
   for at in 0..review.size() {
     if review.matches.value[at].is_broken { expect review.approve(at) }
@@ -40,7 +35,7 @@ test "replacing a noun by itself changes nothing" (pieces: List<(Text, u8)>) {
 }
 
 test "a broken word is approved only by itself" {
-  var review = review_of("Ev-a")
+  var review = review_of("ev", "oda", "Ev-a")
   review.approve_all()
   expect review.decisions == [:open] and review.approve(0) and review.mended() == "Oda-a"
 }
@@ -92,7 +87,7 @@ test "approving all changes every word but a broken one" (picks: List<(u8, u8)>)
     expected.add(" {words.join(" ")}{sequel.replace("-", hyphen)}")
   }
 
-  var review = review_of(text)
+  var review = review_of("ev", "oda", text)
   review.approve_all()
   expect review.mended() == expected and review.size() == picks.size
 }

@@ -1,26 +1,8 @@
-import ./fixtures { standard }
+import ./fixtures { offered, search_for, with_rows }
 import ./near_misses
-
-fn search_for(sought: Str, replacement: Str) -> Search {
-  Search(Term(sought), Term(replacement), standard)
-}
 
 fn not_matched(sought: Str, text: Str) -> List<Text> {
   near_misses.in_text(text, search_for(sought, sought).finder)
-}
-
-// Returns the text with each match replaced by its choices, which have a / between them.
-fn offered(sought: Str, replacement: Str, text: Str) -> Text {
-  var result: Text = text
-  for found in reverse search_for(sought, replacement).run(text) {
-    result.replace_range(
-      found.span.start,
-      found.span.end,
-      found.choices.value.map(choice => choice.text).join("/"),
-    )
-  }
-
-  result
 }
 
 test "the spec's example" { expect offered("ev", "okul", "evlerde") == "okullarda" }
@@ -144,17 +126,14 @@ test "each kind of row that a teacher adds is used" {
     madensuyu | compound of madensu, madensuy-
     twitter | back
     """
-  listed = grammar.parse(grammar.standard_text + rows)
   (word, expected) = each(
     ("şerit", "şeridim şeritlerde"),
     ("kristal", "kristalim kristallerde"),
-    ("huzurevi", "huzurevim huzureviyim huzurevlerinde"),
-    ("madensuyu", "madensuyum madensuyuyum madensularında"),
+    ("huzurevi", "huzurevim/huzureviyim huzurevlerinde"),
+    ("madensuyu", "madensuyum/madensuyuyum madensularında"),
     ("Twitter", "Twitter'ım Twitterlarda"),
   )
-  matches = Search(Term("ev"), Term(word), listed).run("evim evlerde")
-  expect matches.flat_map(found => found.choices.value.map(choice => choice.text)).join(" ")
-    == expected
+  expect offered("ev", word, "evim evlerde", with_rows(rows)) == expected
 }
 
 test "a character that can't be seen neither hides a word nor splits one" {
@@ -320,10 +299,9 @@ test "it softens only straight before the vowel of 'to be'" {
 test "a row that's added decides whether its stem softens before 'to be'" {
   (word, stem, form) =
     each(("nakit", "nakd", "nakidiz"), ("zabıt", "zapt", "zabıtız"), ("içeri", "içer", "içeriyiz"))
-  listed = grammar.parse("{grammar.standard_text}{word} | {stem}-")
-  found = Search(Term("oda"), Term(word), listed).run("odayız")[0]
-  expect found.choices.value.map(choice => choice.text) == [form]
-  expect Search(Term(word), Term("oda"), listed).run(form).size == 1
+  listed = with_rows("{word} | {stem}-")
+  expect offered("oda", word, "odayız", listed) == form
+  expect search_for(word, "oda", listed).run(form).size == 1
 }
 
 test "mI takes lAr" { expect offered("ev", "okul", "evde miler") == "okulda mılar" }
@@ -392,8 +370,7 @@ test "a particle whose letters don't change keeps its bytes, and so do the space
 
 test "a particle that two rows account for is a choice where they differ" {
   listed = grammar.parse("[to be]\nwhile | (y)ken\nwhile, in a dialect | (y)kAn")
-  found = Search(Term("ev"), Term("okul"), listed).run("ev miyken de")[0]
-  expect found.choices.value.map(choice => choice.text) == ["okul muyken de", "okul muykan da"]
+  expect offered("ev", "okul", "ev miyken de", listed) == "okul muyken de/okul muykan da"
 }
 
 test "a closing single quote stays, whatever the next line has" {

@@ -2,8 +2,8 @@
 // noun, as a name or not, with apostrophes, quotes and capitals, all at once.
 import ./declension { Endings, Entry, Pieces, common_endings }
 import ./dictionary { look_up }
-import ./fixtures { standard }
-import ./search { Search, Term }
+import ./fixtures { search_for }
+import ./search { Search }
 
 // There's one of each kind of stem, and some begin with each kind of i.
 const nouns =
@@ -119,15 +119,15 @@ fn Trial.new_mark_at(self, usage: Usage) -> Int? {
   if endings.person is :his and filled_pieces(endings) is [2, _, ..] { 3 } else { none }
 }
 
+fn Trial.search(self) -> Search {
+  search_for(with_initial(@sought.word, @was_name), with_initial(@replacement.word, @is_name))
+}
+
 // Each word is tried at the start of a sentence, and then inside it.
 fn Trial.check(self) {
   all = usages(@sought)
   words = all.map(usage => @old_word(usage))
-  matches = Search(
-    Term(with_initial(@sought.word, @was_name)),
-    Term(with_initial(@replacement.word, @is_name)),
-    standard,
-  ).run(words.map(word => "{word} {word}.").join(" "))
+  matches = @search().run(words.map(word => "{word} {word}.").join(" "))
   expect matches.size == 2 * words.size
 
   spellings = words.map(word => in_capitals(word))
@@ -205,11 +205,7 @@ test "single quotes are treated as double ones are" {
     capitals: :initial,
   }
 
-  query = Search(
-    Term(with_initial(trial.sought.word, trial.was_name)),
-    Term(with_initial(trial.replacement.word, trial.is_name)),
-    standard,
-  )
+  query = trial.search()
   words = usages(trial.sought)
     .filter(usage => usage.mark_at is not none)
     .map(usage => trial.old_word(usage))
@@ -251,7 +247,7 @@ test "whichever letters are capitals, none strays to another letter" (
     old_pieces = sought.pieces(endings)
     was = with_capitals(sought.decline(endings), capitals)
     for replacement in ["oda", "arkeolog"].map(word => look_up(word)) {
-      matches = Search(Term(sought.word), Term(replacement.word), standard).run(was)
+      matches = search_for(sought.word, replacement.word).run(was)
       expect matches[0].choices.value.any(choice => {
         in_capitals(choice.text) == in_capitals(replacement.decline(endings))
           and has_no_stray_capital(was, old_pieces, choice.text, replacement.pieces(endings))
@@ -286,7 +282,7 @@ test "whichever capitals a name is typed with, it has them in every form" (
     typed = with_capitals(replacement.word, typed_capitals)
     for (word, was_name) in [("isim", false), ("ışık", true), ("buzdolabı", false)] {
       sought = look_up(word)
-      query = Search(Term(with_initial(word, was_name)), Term(typed), standard)
+      query = search_for(with_initial(word, was_name), typed)
       usage = Usage {
         endings,
         mark_at: if was_name { filled_pieces(endings).first() } else { none },
