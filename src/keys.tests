@@ -13,6 +13,13 @@ pub const backspace = "\x7f"
 
 pub fn ctrl(letter: u8) -> Text { "{Char(letter & 0x1f)}" }
 
+// This begins a review, or only finds if the replacement is empty.
+pub fn find_and_replace(sought: Str, replacement: Str) -> Text {
+  "{ctrl('f')}{sought}{enter}{replacement}{enter}"
+}
+
+pub fn save_as(name: Str) -> Text { "{ctrl('r')}{name}{enter}" }
+
 // Generated tests pick from these.
 pub const some_keys = [
   ctrl('f'),
@@ -28,7 +35,7 @@ pub const some_keys = [
   left,
   right,
   "ev{enter}oda{enter}",
-  "{ctrl('f')}ev{enter}oda{enter}",
+  find_and_replace("ev", "oda"),
   "y",
   "n",
   "a",

@@ -5,7 +5,9 @@ import server/scenarios {
   start_command, write_file,
 }
 import ./fixtures { earlier_table }
-import ./keys { backspace, ctrl, ctrl_end, down, end, enter, escape, some_keys }
+import ./keys {
+  backspace, ctrl, ctrl_end, down, end, enter, escape, find_and_replace, save_as, some_keys,
+}
 
 const home = "HOME=home"
 const example_worksheet: Str = embed "../examples/worksheet.txt"
@@ -41,7 +43,7 @@ test "a worksheet is shown until the teacher quits" with scenarios {
 test "the example in README.md gives the worksheet that it shows" with scenarios {
   scenarios.run(main, autostart: false, settings: [home], () => {
     program = open_worksheet(example_worksheet)
-    press(program, "{ctrl('f')}ev{enter}oda{enter}a2{down}1{enter}", "Changed 7 words.")
+    press(program, "{find_and_replace("ev", "oda")}a2{down}1{enter}", "Changed 7 words.")
     press(program, ctrl('s'), "Saved sheet.txt.")
     program.type_text(ctrl('q'))
     expect program.wait_for_exit(1s) == 0
@@ -180,7 +182,7 @@ test "XDG_CONFIG_HOME and XDG_STATE_HOME move the table and the copies" with sce
 test "if the editor is stopped, unsaved work is kept in a copy" with scenarios {
   scenarios.run(main, autostart: false, settings: [home], () => {
     program = open_worksheet("eve")
-    press(program, "bu {ctrl('f')}ev{enter}okul{enter}y", "1 of 1 approved")
+    press(program, "bu {find_and_replace("ev", "okul")}y", "1 of 1 approved")
     program.signal(each(:hup, :term))
     expect program.wait_for_exit(5s) is not none and read_file("sheet.txt") == "eve"
     expect scenarios.count_files_containing("bu okula") == 1
@@ -226,7 +228,7 @@ test "a save and a copy both keep the byte-order mark and the line breaks" with 
     original = "{mark}Eve{first}\tgel\x0c\r evde{second}"
     expected = "{mark}1{typed}Okula{first}\tgel\x0c\r okulda{second}"
     program = open_worksheet(original)
-    press(program, "1{enter}{ctrl('f')}ev{enter}okul{enter}a{enter}", "Changed 2 words.")
+    press(program, "1{enter}{replace_ev("okul")}", "Changed 2 words.")
     key = each("s", "k")
     program.type_text(ctrl('q') + key)
     expect program.wait_for_exit(1s) == 0
@@ -365,11 +367,11 @@ test "outside the worksheet and the table, Ctrl-Z leaves even a message there" w
     program = open_worksheet("evi eve")
     write_file("sheet.txt", "okul")
     write_file("oda.txt", "oda")
-    review = "{ctrl('f')}ev{enter}oda{enter}"
+    review = find_and_replace("ev", "oda")
     (keys, shown) = each(
       (ctrl('f'), "Find and replace"),
       ("{ctrl('f')}ev{enter}oda", "Replace with  oda"),
-      ("{ctrl('f')}kır{enter}{enter}", "No word is"),
+      (find_and_replace("kır", ""), "No word is"),
       ("{review}y", "Choose one by its number."),
       ("{review}2", "1 of 2 approved"),
       (review + ctrl('c'), "Save your changes"),
@@ -427,7 +429,7 @@ test "the first screen warns of a missing table, until it has been saved" with s
     write_file("sheet.txt", "evde")
     program = start_command("sheet.txt --endings nope.txt", has_terminal: true)
     press(program, "", no_table)
-    press(program, "{ctrl('f')}ev{enter}okul{enter}a{ctrl('s')}", "Saved sheet.txt.")
+    press(program, "{find_and_replace("ev", "okul")}a{ctrl('s')}", "Saved sheet.txt.")
     expect read_file("sheet.txt") == "okulda" and read_file("nope.txt") is none
     press(program, ctrl('t') + ctrl('s'), "Saved nope.txt.")
     expect read_file("nope.txt") == grammar.standard_text
@@ -474,16 +476,14 @@ test "a table that was saved earlier matches what it did, and particles are mend
     write_file("sheet.txt", "evdeki, evim, evdir, evdekiler, ev de, ev mi, ev misin")
     program = start_command("sheet.txt --endings mine.txt", has_terminal: true)
     press(program, "", "sheet.txt")
-    press(program, "{ctrl('f')}ev{enter}oda{enter}a{ctrl('s')}", "Saved sheet.txt.")
+    press(program, "{find_and_replace("ev", "oda")}a{ctrl('s')}", "Saved sheet.txt.")
     expect read_file("sheet.txt") == "odadaki, odam, evdir, evdekiler, oda da, oda mı, oda misin"
   })
 }
 
 const house = "Evde misin?"
 
-fn save_as(name: Str) -> Text { "{ctrl('r')}{name}{enter}" }
-
-fn replace_ev(word: Str) -> Text { "{ctrl('f')}ev{enter}{word}{enter}a{enter}" }
+fn replace_ev(word: Str) -> Text { "{find_and_replace("ev", word)}a{enter}" }
 
 fn title(program: HostProcess) -> Text { screen(program).lines()[0].words().list().join(" ") }
 

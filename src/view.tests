@@ -2,7 +2,10 @@
 import file_details
 import io
 import system { FakeDisk }
-import ./keys { backspace, ctrl, ctrl_end, down, enter, escape, left, right, some_keys, up }
+import ./keys {
+  backspace, ctrl, ctrl_end, down, enter, escape, find_and_replace, left, right, save_as, some_keys,
+  up,
+}
 
 with Fs, Disk, FileInfo, FileControl = FakeDisk.new()
 
@@ -24,7 +27,7 @@ fn Teacher.press(edit self, typed: Str) -> Text {
 }
 
 fn Teacher.replace(edit self, sought: Str, replacement: Str) -> Text {
-  @press("{ctrl('f')}{sought}{enter}{replacement}{enter}")
+  @press(find_and_replace(sought, replacement))
 }
 
 fn Teacher.text(self) -> Text { @app.worksheet.area.text() }
@@ -238,7 +241,7 @@ test "no key for editing answers a question in a way that loses work" {
     (ctrl('s'), "has changed"),
     (ctrl('q'), "Save your"),
     (ctrl('c'), "Save your"),
-    ("{ctrl('r')}oda.txt{enter}", "exists already"),
+    (save_as("oda.txt"), "exists already"),
   )
   expect teacher.press("bu {asking}").contains(question)
   keys = editing_keys()
@@ -319,12 +322,12 @@ test "Ctrl-R does nothing in the table, a review or a dialog" {
   (keys, shown) = each(
     (ctrl('t'), "endings.txt"),
     ("{ctrl('f')}ev", "Find ev"),
-    ("{ctrl('f')}kır{enter}{enter}", "No word is"),
-    ("{ctrl('f')}ev{enter}okul{enter}y", "1 of 1 approved"),
+    (find_and_replace("kır", ""), "No word is"),
+    ("{find_and_replace("ev", "okul")}y", "1 of 1 approved"),
     (ctrl('q'), "Save your changes"),
     (ctrl('s'), "has changed"),
     ("{ctrl('r')}okul", "File name okul"),
-    (ctrl('r') + enter, "Type a name."),
+    (save_as(""), "Type a name."),
   )
   before = teacher.press("bu {keys}")
   expect before.contains(shown) and teacher.press(ctrl('r')) == before
@@ -341,13 +344,13 @@ test "the cursor, undo and redo carry on as if there had been no 'save as'" (
     before.map(pick => keys[pick % keys.size]).join(""),
     after.map(pick => keys[pick % keys.size]).join(""),
   )
-  expect teacher.press("{first}{ctrl('r')}okul.txt{enter}").contains("Saved okul.txt.")
+  expect teacher.press("{first}{save_as("okul.txt")}").contains("Saved okul.txt.")
   _ = teacher.press("{second}|")
   _ = other.press("{first}{second}|")
   expect teacher.text() == other.text()
 }
 
-fn Teacher.save_as(edit self, name: Str) -> Text { @press("{ctrl('r')}{name}{enter}") }
+fn Teacher.save_as(edit self, name: Str) -> Text { @press(save_as(name)) }
 
 // She has opened sheet.txt, which holds "ev", and made it "bu ev".
 fn teacher_with_an_edit() -> Teacher {
@@ -481,11 +484,10 @@ test "after any keys, Ctrl-S writes just the file in the title, and no other key
 ) {
   var teacher = teacher_with_an_edit()
   Fs.write_file("oda.txt", "oda")
-  var keys = ["okul.txt", "oda.txt", "yok/okul.txt", "./sheet.txt", "endings.txt"].map(
-    name => "{ctrl('r')}{name}{enter}"
-  )
+  var keys =
+    ["okul.txt", "oda.txt", "yok/okul.txt", "./sheet.txt", "endings.txt"].map(name => save_as(name))
   keys += [
-    "{ctrl('f')}ev{enter}oda{enter}a",
+    "{find_and_replace("ev", "oda")}a",
     "bu ",
     ctrl('t'),
     ctrl('z'),
