@@ -1,7 +1,6 @@
-// Compares the particles that a search mends with those of the plain declension.
 import ./declension { Endings, Entry, ToBe }
 import ./dictionary { compounds, irregular, look_up, regular }
-import ./fixtures { review_of, search_for }
+import ./fixtures { offered, review_of, search_for }
 
 const nouns = regular + irregular + compounds
 const bare = Endings { is_plural: false, person: :nobody, case: :nominative }
@@ -15,6 +14,63 @@ fn every_particle() -> List<declension.Particle> {
 fn phrase(entry: Entry, endings: Endings, run: [declension.Particle]) -> Text {
   ([entry.decline(endings)] + entry.echoes(endings, run)).join(" ")
 }
+
+// Examples
+
+test "de and mi are respelled to suit the new word, with their own capitals and spaces" {
+  expect offered("okul", "saat", "okul da, okul mu") == "saat de, saat mi"
+  expect offered("saat", "okul", "saat de, saat da, saat mı") == "okul da, okul da, okul mı"
+  expect offered("Ayşe", "Burak", "Ben Ayşe'yim. Ayşe mi?") == "Ben Burak'ım. Burak mı?"
+  expect offered("öğretmen", "aşçı", "öğretmen misin") == "aşçı mısın"
+  expect offered("ev", "kız", "ev \u{a0}De\u{202f}mİYdi, EV miSİN")
+    == "kız \u{a0}Da\u{202f}mIYdı, KIZ mıSIN"
+}
+
+test "mI takes lAr" { expect offered("ev", "okul", "evde miler") == "okulda mılar" }
+
+test "each choice has particles that suit it" {
+  expect offered("buzdolabı", "okul", "buzdolabıyla mı") == "okulla mı/okuluyla mı"
+  expect offered("hat", "okul", "hattı mı") == "okulu mu/okuldu mu"
+  expect offered("ev", "oda", "evi de") == "odayı da/odası da"
+}
+
+test "a particle that two rows account for is a choice where they differ" {
+  listed = grammar.parse("[to be]\nwhile | (y)ken\nwhile, in a dialect | (y)kAn")
+  expect offered("ev", "okul", "ev miyken de", listed) == "okul muyken de/okul muykan da"
+}
+
+test "a particle whose letters don't change keeps its bytes, and so do the spaces before one" {
+  expect offered("göz", "gül", "göz mu\u{308}\u{ad}sün") == "gül mu\u{308}\u{ad}sün"
+  expect offered("göz", "kız", "göz\u{200e} mu\u{308}\u{ad}sün") == "kız\u{200e} mısın"
+}
+
+test "a word that isn't a particle of the match stays as it is" {
+  expect offered("okul", "oda", "okul de") == "oda de"
+  rest = each(
+    "\tde",
+    "\nde",
+    " \r\nde",
+    "\u{2003}de",
+    ", de",
+    "” de",
+    " te",
+    " dede",
+    " de2",
+    " MI",
+    " mi'dir",
+    " da mi",
+    " dedir",
+  )
+  expect offered("ev", "okul", "ev{rest}") == "okul{rest}"
+}
+
+test "a word that's itself a match is never a particle" {
+  expect offered("müdür", "öğretmen", "müdür müdür") == "öğretmen öğretmen"
+  expect offered("müdür", "aşçı", "müdür mü müdür mü") == "aşçı mı aşçı mı"
+  expect offered("göz", "aşçı", "göz müdür") == "aşçı mıdır"
+}
+
+// Compared with the plain declension
 
 test "after any form of any noun, any run of particles suits the new word" (
   picks: (u8, u8),

@@ -1,4 +1,5 @@
 import extra/tui
+import ./fixtures { offered }
 import ./preview
 import ./prose { words }
 
@@ -140,4 +141,48 @@ test "a note counts only if it's closed, and on the word's line" {
   expect not is_capital_after(
     each("Dün ( ) ", "Dün () ", "Bu \"küçük\"(sıfat) ", "Dün (saat 3) (sabah) ")
   )
+}
+
+// In a search
+
+test "a name's capital stays at the start of an item, a quotation or a page" {
+  expect offered("Ali", "çocuk", "1- Ali geldi") == "1- Çocuk geldi"
+  expect offered("Ali", "çocuk", "(a) Ali (b) Ali") == "(a) Çocuk (b) Çocuk"
+  expect offered("Ali", "çocuk", "O, ‘Ali geldi’ dedi") == "O, ‘Çocuk geldi’ dedi"
+  expect offered("Ali", "çocuk", "Başlık\x0cAli") == "Başlık\x0cÇocuk"
+}
+
+test "a name's capital stays after a note, an item's sign or any opening quote" {
+  text = each(
+    "1. (10 puan) Ali okula gitti.",
+    "Ayşe: (Gülerek) Ali geldi!",
+    "[5 puan] (Kolay) Ali nerede?",
+    "Örnek → Ali okula gitti.",
+    "① Ali geldi   ② Ali gitti",
+    "☐ Veli geldi   ☐ Ali geldi",
+    "Annem ”Ali geldi” dedi.",
+    "Annem „Ali geldi“ dedi.",
+  )
+  expect offered("Ali", "çocuk", text) == text.replace("Ali", "Çocuk")
+}
+
+test "a name's capital is lost in mid-sentence after a note, a closing quote or a bare number" {
+  text = each(
+    "Dün (saat üçte) Ali geldi.",
+    "Bu “küçük” Ali geldi.",
+    "Sınıfta 2 Ali var.",
+    "Soru 1 Ali nereye gitti?",
+  )
+  expect offered("Ali", "çocuk", text) == text.replace("Ali", "çocuk")
+}
+
+test "only a line feed parts a closing parenthesis from its opening one" {
+  expect offered("Ali", "çocuk", "Dün (bir\nüç iki) Ali geldi") == "Dün (bir\nüç iki) Çocuk geldi"
+  expect offered("Ali", "çocuk", "Dün (bir\x0büç iki) Ali geldi")
+    == "Dün (bir\x0büç iki) çocuk geldi"
+}
+
+test "only ordinary spaces may come between a label and its dash" {
+  expect offered("Ali", "çocuk", "elma 3 - Ali") == "elma 3 - Çocuk"
+  expect offered("Ali", "çocuk", "elma 3\u{a0}- Ali") == "elma 3\u{a0}- çocuk"
 }
