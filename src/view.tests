@@ -30,7 +30,63 @@ fn Teacher.replace(edit self, sought: Str, replacement: Str) -> Text {
   @press(find_and_replace(sought, replacement))
 }
 
+fn Teacher.save_as(edit self, name: Str) -> Text { @press(save_as(name)) }
+
 fn Teacher.text(self) -> Text { @app.worksheet.area.text() }
+
+// She has opened sheet.txt, which holds "ev", and made it "bu ev".
+fn teacher_with_an_edit() -> Teacher {
+  Fs.write_file("sheet.txt", "ev")
+  var teacher = Teacher("")
+  _ = teacher.press("bu ")
+  teacher
+}
+
+// Finding
+
+test "a search that can't be run says why" {
+  var teacher = Teacher("kir")
+  expect teacher.replace("", "okul").contains("Type a noun to find.")
+  _ = teacher.press(escape)
+  expect teacher.replace("iki ev", "okul").contains("'iki ev' isn't one word in Turkish letters.")
+  _ = teacher.press(escape)
+  expect teacher.replace("kır", "okul").contains("No word is 'kır' with endings from the table.")
+}
+
+test "Up brings back an earlier search" {
+  var teacher = Teacher("evde")
+  _ = teacher.replace("ev", "okul")
+  _ = teacher.press(escape)
+  expect teacher.press("{ctrl('f')}{up}{enter}{up}{enter}").contains("evde okulda")
+}
+
+test "with no replacement, a search goes from match to match" {
+  var teacher = Teacher("Kırda\nkirde\nKIRLAR")
+  expect teacher.replace("kır", "").contains("Match 1 of 2.")
+  expect teacher.press(ctrl('n')).contains("Match 2 of 2.")
+  expect teacher.app.worksheet.area.line_number() == 3
+  expect teacher.press(ctrl('n')).contains("Match 1 of 2.")
+}
+
+test "before any search, Ctrl-N opens the dialog for finding" {
+  var teacher = Teacher("Bir\nev\nve\neve")
+  expect teacher.press(ctrl('n')).contains("Find and replace a noun")
+}
+
+// Reviewing
+
+type ReviewKey = yes | no | yes_to_all | first | second | third | previous | next
+
+table typed_for(key: ReviewKey) -> Str {
+  :yes        => "y"
+  :no         => "n"
+  :yes_to_all => "a"
+  :first      => "1"
+  :second     => "2"
+  :third      => "3"
+  :previous   => up
+  :next       => down
+}
 
 test "changes are listed, and made only once they're approved and applied" {
   var teacher = Teacher("Evlerde ışık var.\nEvet, eve gel. Ev güzel.")
@@ -72,77 +128,6 @@ test "Escape changes nothing, and one undo takes back a whole replacement" {
   expect teacher.text() == "bu ev eve"
 }
 
-test "a second Enter or a Ctrl-C doesn't lose the review" {
-  var teacher = Teacher("ev")
-  _ = teacher.replace("ev", "okul")
-  expect teacher.press(enter).contains("Nothing is approved yet.")
-  expect teacher.press("y{ctrl('c')}").contains("Enter applies") and not teacher.session.has_quit()
-  expect teacher.press(ctrl('s')).contains("Saved sheet.txt.")
-  expect Fs.files.get("sheet.txt") == "okul".bytes
-}
-
-test "a search that can't be run says why" {
-  var teacher = Teacher("kir")
-  expect teacher.replace("", "okul").contains("Type a noun to find.")
-  _ = teacher.press(escape)
-  expect teacher.replace("iki ev", "okul").contains("'iki ev' isn't one word in Turkish letters.")
-  _ = teacher.press(escape)
-  expect teacher.replace("kır", "okul").contains("No word is 'kır' with endings from the table.")
-}
-
-test "an ending that's added to the table is found and rebuilt" {
-  var teacher = Teacher("evce evince")
-  _ = teacher.press("{ctrl('t')}{ctrl_end}[case]{enter}as | CA | nCA{ctrl('t')}")
-  _ = teacher.replace("ev", "sınıf")
-  _ = teacher.press("a{enter}")
-  expect teacher.text() == "sınıfça sınıfınca"
-}
-
-test "a search goes to a mistake in the table" {
-  var teacher = Teacher("ev")
-  _ = teacher.press("{ctrl('t')}{down}{down}?{ctrl_end}{ctrl('t')}")
-  expect teacher.press(ctrl('f')).contains("Line 3: begin with a heading")
-  expect teacher.app.page is :endings and teacher.app.endings.area.line_number() == 3
-}
-
-test "Up brings back an earlier search" {
-  var teacher = Teacher("evde")
-  _ = teacher.replace("ev", "okul")
-  _ = teacher.press(escape)
-  expect teacher.press("{ctrl('f')}{up}{enter}{up}{enter}").contains("evde okulda")
-}
-
-test "each choice is previewed in the sentence" {
-  var teacher = Teacher("Geldik. Evde evi gördüm. Çıktık.")
-  expect teacher.replace("ev", "oda")
-    .contains("Now Evde evi gördüm. │\n│ New Odada evi gördüm. │\n│ locative")
-  screen = teacher.press("y")
-  expect screen.contains("1 Odada odayı gördüm. │\n│ accusative")
-  expect screen.contains("2 Odada odası gördüm. │\n│ his, her, its")
-}
-
-test "every choice is in view, however long the sentence is" {
-  var teacher = Teacher("{"çok ".repeat(200)}evi{" güzel".repeat(200)}")
-  teacher.session.resize(each((80, 24), (50, 16), (120, 40)))
-  screen = teacher.replace("ev", "oda")
-  expect screen.count("odayı") == 2
-    and screen.count("odası") == 2
-    and screen.contains("his, her, its")
-}
-
-test "with no replacement, a search goes from match to match" {
-  var teacher = Teacher("Kırda\nkirde\nKIRLAR")
-  expect teacher.replace("kır", "").contains("Match 1 of 2.")
-  expect teacher.press(ctrl('n')).contains("Match 2 of 2.")
-  expect teacher.app.worksheet.area.line_number() == 3
-  expect teacher.press(ctrl('n')).contains("Match 1 of 2.")
-}
-
-test "before any search, Ctrl-N opens the dialog for finding" {
-  var teacher = Teacher("Bir\nev\nve\neve")
-  expect teacher.press(ctrl('n')).contains("Find and replace a noun")
-}
-
 test "Escape leaves the cursor at the selected match, and Enter at the first change" {
   (keys, expected) =
     each((down + escape, "Bir\nev\nve\n#eve"), ("a{down}{enter}", "Bir\n#oda\nve\nodaya"))
@@ -153,30 +138,13 @@ test "Escape leaves the cursor at the selected match, and Enter at the first cha
   expect teacher.text() == expected
 }
 
-test "no keys break the screen, or edit the text under a review" (
-  picks: List<u8>,
-  columns: u8,
-  rows: u8,
-) {
-  var teacher = Teacher("Evi eve.\n\nEvin evet")
-  teacher.session.resize((columns % 90, rows % 30))
-  for pick in picks.first_items(30) {
-    _ = teacher.press(some_keys[pick % some_keys.size])
-    if teacher.app.reviewing is some(current) { expect current.review.text.value == teacher.text() }
-  }
-}
-
-type ReviewKey = yes | no | yes_to_all | first | second | third | previous | next
-
-table typed_for(key: ReviewKey) -> Str {
-  :yes        => "y"
-  :no         => "n"
-  :yes_to_all => "a"
-  :first      => "1"
-  :second     => "2"
-  :third      => "3"
-  :previous   => up
-  :next       => down
+test "a second Enter or a Ctrl-C doesn't lose the review" {
+  var teacher = Teacher("ev")
+  _ = teacher.replace("ev", "okul")
+  expect teacher.press(enter).contains("Nothing is approved yet.")
+  expect teacher.press("y{ctrl('c')}").contains("Enter applies") and not teacher.session.has_quit()
+  expect teacher.press(ctrl('s')).contains("Saved sheet.txt.")
+  expect Fs.files.get("sheet.txt") == "okul".bytes
 }
 
 test "after any keys in a review, just the approved words change" (
@@ -216,43 +184,28 @@ test "after any keys in a review, just the approved words change" (
   expect teacher.text() == if applies { approved.join(gap) } else { words.join(gap) }
 }
 
-test "the keys of a review do nothing behind the question about quitting" {
-  var teacher = Teacher("ev")
-  _ = teacher.press("bu ")
-  _ = teacher.replace("ev", "okul")
-  expect teacher.press("{ctrl('c')}ya1{enter}").contains("Save your changes")
-  expect teacher.press(escape).contains("0 of 1 approved") and teacher.text() == "bu ev"
+test "no keys break the screen, or edit the text under a review" (
+  picks: List<u8>,
+  columns: u8,
+  rows: u8,
+) {
+  var teacher = Teacher("Evi eve.\n\nEvin evet")
+  teacher.session.resize((columns % 90, rows % 30))
+  for pick in picks.first_items(30) {
+    _ = teacher.press(some_keys[pick % some_keys.size])
+    if teacher.app.reviewing is some(current) { expect current.review.text.value == teacher.text() }
+  }
 }
 
-// Every key that she may press while she thinks that she's still editing.
-fn editing_keys() -> List<Text> {
-  var keys: List<Text> = [enter, "\t", backspace, up, down, left, right]
-  for code in 32..127 { keys.push("{Char(u8(code))}") }
-  for letter in "çğıöşüÇĞİÖŞÜ".chars { keys.push("{letter}") }
-  for letter in "acfnqrstvxyz".bytes { keys.push(ctrl(letter)) }
-  keys
-}
+// The preview
 
-test "no key for editing answers a question in a way that loses work" {
-  var teacher = Teacher("ev")
-  Fs.files["sheet.txt"] = copy "okul".bytes
-  Fs.files["oda.txt"] = copy "oda".bytes
-  (asking, question) = each(
-    (ctrl('s'), "has changed"),
-    (ctrl('q'), "Save your"),
-    (ctrl('c'), "Save your"),
-    (save_as("oda.txt"), "exists already"),
-  )
-  expect teacher.press("bu {asking}").contains(question)
-  keys = editing_keys()
-  _ = teacher.press(keys[each(0..keys.size)] + enter)
-  expect Fs.files.get("sheet.txt") == "okul".bytes and teacher.app.discarded == []
-  expect Fs.files.get("oda.txt") == "oda".bytes
-}
-
-test "a poem from a word processor doesn't push a choice off the screen" {
-  var teacher = Teacher("{"çok\x0b".repeat(20)}evi")
-  expect teacher.replace("ev", "oda").contains("2 odası")
+test "each choice is previewed in the sentence" {
+  var teacher = Teacher("Geldik. Evde evi gördüm. Çıktık.")
+  expect teacher.replace("ev", "oda")
+    .contains("Now Evde evi gördüm. │\n│ New Odada evi gördüm. │\n│ locative")
+  screen = teacher.press("y")
+  expect screen.contains("1 Odada odayı gördüm. │\n│ accusative")
+  expect screen.contains("2 Odada odası gördüm. │\n│ his, her, its")
 }
 
 test "the preview names -ki and 'to be', and a search with no replacement finds them" {
@@ -261,6 +214,36 @@ test "the preview names -ki and 'to be', and a search with no replacement finds 
   _ = teacher.press(escape)
   expect teacher.replace("ev", "").contains("Match 1 of 2.")
 }
+
+test "every choice is in view, however long the sentence is" {
+  var teacher = Teacher("{"çok ".repeat(200)}evi{" güzel".repeat(200)}")
+  teacher.session.resize(each((80, 24), (50, 16), (120, 40)))
+  screen = teacher.replace("ev", "oda")
+  expect screen.count("odayı") == 2
+    and screen.count("odası") == 2
+    and screen.contains("his, her, its")
+}
+
+test "a poem from a word processor doesn't push a choice off the screen" {
+  var teacher = Teacher("{"çok\x0b".repeat(20)}evi")
+  expect teacher.replace("ev", "oda").contains("2 odası")
+}
+
+test "every choice is in view, however many particles it has" {
+  run = " de miydiniz".repeat(each(0..6))
+  var teacher = Teacher("{"çok ".repeat(200)}evindekiler{run}{" güzel".repeat(200)}")
+  teacher.session.resize(each((80, 24), (50, 16), (50, 24), (120, 40)))
+  screen = teacher.replace("ev", "oda")
+  expect screen.contains("your + locative") and screen.contains("his, her, its + locative")
+}
+
+test "a long match with long analyses doesn't crowd out the list" {
+  found = "evlerindekilerden de miydiniz"
+  var teacher = Teacher("{"bir ".repeat(200)}{found}{" var".repeat(200)}{"\nev de".repeat(5)}")
+  expect teacher.replace("ev", "oda").contains("4 ev de oda da")
+}
+
+// Particles
 
 test "a match and its particles are one row, and are approved and undone together" {
   text = "Ev de güzel. Evde misin? EV Mİ? Ev  de mi? Evdeki de. Ev miydi?"
@@ -283,18 +266,74 @@ test "a skipped word keeps its particles as they were" {
   expect teacher.text() == "ev mi, okul da, okul, de, okul dede, okul da"
 }
 
-test "every choice is in view, however many particles it has" {
-  run = " de miydiniz".repeat(each(0..6))
-  var teacher = Teacher("{"çok ".repeat(200)}evindekiler{run}{" güzel".repeat(200)}")
-  teacher.session.resize(each((80, 24), (50, 16), (50, 24), (120, 40)))
-  screen = teacher.replace("ev", "oda")
-  expect screen.contains("your + locative") and screen.contains("his, her, its + locative")
+// Broken words
+
+test "'yes to all' doesn't take the start of a broken word for a particle" {
+  (text, expected) = each(
+    ("Ev de-ni-ze ya-kın.", "Okul de-ni-ze ya-kın."),
+    ("ev mi-\nsafirlere", "okul mi-\nsafirlere"),
+    ("Hepsi -ev de- boyandı.", "Hepsi -okul da- boyandı."),
+  )
+  var teacher = Teacher(text)
+  _ = teacher.replace("ev", "okul")
+  _ = teacher.press("a{ctrl('s')}")
+  expect io.read_text("sheet.txt") == expected
 }
 
-test "a long match with long analyses doesn't crowd out the list" {
-  found = "evlerindekilerden de miydiniz"
-  var teacher = Teacher("{"bir ".repeat(200)}{found}{" var".repeat(200)}{"\nev de".repeat(5)}")
-  expect teacher.replace("ev", "oda").contains("4 ev de oda da")
+test "a match that's a broken word waits for its own 'yes'" {
+  line_break = each("\n", "\r\n")
+  var teacher = Teacher("Evde ev-ler-de yaz, ev-aile oku, ev-{line_break}lenecekler")
+  before = teacher.replace("ev", "okul")
+  screen = teacher.press("a")
+  expect screen.contains("1 of 4 approved, 3 to decide") and before.count("? check") == 3
+  expect screen.contains("1 Evde Okulda ✓ approved\n{"1 ev okul ? check\n".repeat(3)}")
+  expect teacher.press("{down}y").count("? check") == 2
+  _ = teacher.press(ctrl('s'))
+  expect io.read_text("sheet.txt")
+    == "Okulda ev-ler-de yaz, okul-aile oku, ev-{line_break}lenecekler"
+}
+
+test "a broken word with several replacements waits for a choice, and one with one for a check" {
+  var teacher = Teacher("evi-miz ev-aile")
+  _ = teacher.replace("ev", "oda")
+  screen = teacher.press("a")
+  expect screen.contains("0 of 2 approved")
+  expect screen.contains("1 evi odayı / odası ? choose\n1 ev oda ? check\n")
+  _ = teacher.press("2y{ctrl('s')}")
+  expect io.read_text("sheet.txt") == "odası-miz oda-aile"
+}
+
+// "Not matched"
+
+test "the forms that a missing row would match are the first under 'Not matched'" {
+  (sought, text, listed) = each(
+    (
+      "senet",
+      "Senet nerede? Senetsiz olmaz. Senedi getir, senelerce sakla.",
+      "(2): Senedi, Senetsiz",
+    ),
+    ("asır", "Asır, asrın, asri", "(1): asrın"),
+    ("nakit", "nakit, nakdi", "(1): nakdi"),
+  )
+  var teacher = Teacher(text)
+  screen = teacher.replace(sought, each("belge", "yıl", "para"))
+  expect screen.contains("0 of 1 approved") and screen.contains("\nNot matched {listed}\n")
+}
+
+test "with no near miss, there's no 'Not matched'" {
+  var teacher = Teacher("ev ve bahçe")
+  screen = teacher.replace("ev", "okul")
+  expect screen.contains("0 of 1 approved") and not screen.contains("Not matched")
+}
+
+// The table of endings
+
+test "an ending that's added to the table is found and rebuilt" {
+  var teacher = Teacher("evce evince")
+  _ = teacher.press("{ctrl('t')}{ctrl_end}[case]{enter}as | CA | nCA{ctrl('t')}")
+  _ = teacher.replace("ev", "sınıf")
+  _ = teacher.press("a{enter}")
+  expect teacher.text() == "sınıfça sınıfınca"
 }
 
 test "rows for 'to be' can be added and removed, and mI follows them" {
@@ -308,6 +347,15 @@ test "rows for 'to be' can be added and removed, and mI follows them" {
   _ = teacher.press(enter)
   expect teacher.text() == "odadaymışım, odada mıymışım, odam, evdeyim"
 }
+
+test "a search goes to a mistake in the table" {
+  var teacher = Teacher("ev")
+  _ = teacher.press("{ctrl('t')}{down}{down}?{ctrl_end}{ctrl('t')}")
+  expect teacher.press(ctrl('f')).contains("Line 3: begin with a heading")
+  expect teacher.app.page is :endings and teacher.app.endings.area.line_number() == 3
+}
+
+// Saving under another name
 
 test "the line of keys has 'save as' just on the worksheet, and room for the rest" {
   var teacher = Teacher("ev")
@@ -350,14 +398,17 @@ test "the cursor, undo and redo carry on as if there had been no 'save as'" (
   expect teacher.text() == other.text()
 }
 
-fn Teacher.save_as(edit self, name: Str) -> Text { @press(save_as(name)) }
-
-// She has opened sheet.txt, which holds "ev", and made it "bu ev".
-fn teacher_with_an_edit() -> Teacher {
-  Fs.write_file("sheet.txt", "ev")
-  var teacher = Teacher("")
-  _ = teacher.press("bu ")
-  teacher
+test "'save as' with the name in the title is an ordinary save" {
+  var teacher = teacher_with_an_edit()
+  Fs.free_bytes = 0
+  screen = teacher.save_as("sheet.txt")
+  expect screen.contains("Not saved: ") and screen.contains("File name sheet.txt")
+  Fs.free_bytes = 1_000_000
+  expect teacher.press(enter).contains("Saved sheet.txt.")
+  expect Fs.files.get("sheet.txt") == "bu ev".bytes
+  Fs.write_file("sheet.txt", "okul")
+  expect teacher.save_as("sheet.txt").contains("has changed")
+  expect Fs.files.get("sheet.txt") == "okul".bytes
 }
 
 test "a file that has the name already is replaced only at Ctrl-O" {
@@ -406,29 +457,6 @@ test "no other name reaches the file that was opened, even after a 'save as'" {
   expect io.read("sheet.txt") == "ev".bytes
 }
 
-test "the name in the title is an ordinary save" {
-  var teacher = teacher_with_an_edit()
-  Fs.free_bytes = 0
-  screen = teacher.save_as("sheet.txt")
-  expect screen.contains("Not saved: ") and screen.contains("File name sheet.txt")
-  Fs.free_bytes = 1_000_000
-  expect teacher.press(enter).contains("Saved sheet.txt.")
-  expect Fs.files.get("sheet.txt") == "bu ev".bytes
-  Fs.write_file("sheet.txt", "okul")
-  expect teacher.save_as("sheet.txt").contains("has changed")
-  expect Fs.files.get("sheet.txt") == "okul".bytes
-}
-
-test "after a 'save as', it's another program's changes to the new file that count" {
-  var teacher = teacher_with_an_edit()
-  Fs.write_file("sheet.txt", "oda")
-  expect teacher.save_as("okul.txt").contains("Saved okul.txt.")
-  expect teacher.press("bir {ctrl('s')}").contains("Saved okul.txt.")
-  Fs.write_file("okul.txt", "okul")
-  expect teacher.press(ctrl('s')).contains("Another program has written okul.txt.")
-  expect Fs.files.get("okul.txt") == "okul".bytes and Fs.files.get("sheet.txt") == "oda".bytes
-}
-
 test "the worksheet isn't saved in the table's file, whether or not that exists yet" {
   if each(true, false) { Fs.write_file("endings.txt", "[plural]") }
   var teacher = teacher_with_an_edit()
@@ -465,6 +493,16 @@ test "work can be saved elsewhere when its own file or the table's is out of rea
   var teacher = teacher_with_an_edit()
   Fs.denied = [each("sheet.txt", "endings.txt")]
   expect teacher.save_as("okul.txt").contains("Saved okul.txt.")
+}
+
+test "after a 'save as', it's another program's changes to the new file that count" {
+  var teacher = teacher_with_an_edit()
+  Fs.write_file("sheet.txt", "oda")
+  expect teacher.save_as("okul.txt").contains("Saved okul.txt.")
+  expect teacher.press("bir {ctrl('s')}").contains("Saved okul.txt.")
+  Fs.write_file("okul.txt", "okul")
+  expect teacher.press(ctrl('s')).contains("Another program has written okul.txt.")
+  expect Fs.files.get("okul.txt") == "okul".bytes and Fs.files.get("sheet.txt") == "oda".bytes
 }
 
 test "the title shows the file of a name that's too long for it" {
@@ -506,6 +544,17 @@ test "after any keys, Ctrl-S writes just the file in the title, and no other key
   }
 }
 
+// Quitting, and questions
+
+// Every key that she may press while she thinks that she's still editing.
+fn editing_keys() -> List<Text> {
+  var keys: List<Text> = [enter, "\t", backspace, up, down, left, right]
+  for code in 32..127 { keys.push("{Char(u8(code))}") }
+  for letter in "çğıöşüÇĞİÖŞÜ".chars { keys.push("{letter}") }
+  for letter in "acfnqrstvxyz".bytes { keys.push(ctrl(letter)) }
+  keys
+}
+
 test "a quit asks if the file that was saved can't be read back" {
   var teacher = teacher_with_an_edit()
   expect teacher.press(ctrl('s')).contains("Saved sheet.txt.")
@@ -529,58 +578,27 @@ test "after an edit is undone, a quit asks only if the file has lost the text" {
   expect teacher.session.has_quit() != is_removed
 }
 
-test "'yes to all' doesn't take the start of a broken word for a particle" {
-  (text, expected) = each(
-    ("Ev de-ni-ze ya-kın.", "Okul de-ni-ze ya-kın."),
-    ("ev mi-\nsafirlere", "okul mi-\nsafirlere"),
-    ("Hepsi -ev de- boyandı.", "Hepsi -okul da- boyandı."),
-  )
-  var teacher = Teacher(text)
+test "the keys of a review do nothing behind the question about quitting" {
+  var teacher = Teacher("ev")
+  _ = teacher.press("bu ")
   _ = teacher.replace("ev", "okul")
-  _ = teacher.press("a{ctrl('s')}")
-  expect io.read_text("sheet.txt") == expected
+  expect teacher.press("{ctrl('c')}ya1{enter}").contains("Save your changes")
+  expect teacher.press(escape).contains("0 of 1 approved") and teacher.text() == "bu ev"
 }
 
-test "a match that's a broken word waits for its own 'yes'" {
-  line_break = each("\n", "\r\n")
-  var teacher = Teacher("Evde ev-ler-de yaz, ev-aile oku, ev-{line_break}lenecekler")
-  before = teacher.replace("ev", "okul")
-  screen = teacher.press("a")
-  expect screen.contains("1 of 4 approved, 3 to decide") and before.count("? check") == 3
-  expect screen.contains("1 Evde Okulda ✓ approved\n{"1 ev okul ? check\n".repeat(3)}")
-  expect teacher.press("{down}y").count("? check") == 2
-  _ = teacher.press(ctrl('s'))
-  expect io.read_text("sheet.txt")
-    == "Okulda ev-ler-de yaz, okul-aile oku, ev-{line_break}lenecekler"
-}
-
-test "a broken word with several replacements waits for a choice, and one with one for a check" {
-  var teacher = Teacher("evi-miz ev-aile")
-  _ = teacher.replace("ev", "oda")
-  screen = teacher.press("a")
-  expect screen.contains("0 of 2 approved")
-  expect screen.contains("1 evi odayı / odası ? choose\n1 ev oda ? check\n")
-  _ = teacher.press("2y{ctrl('s')}")
-  expect io.read_text("sheet.txt") == "odası-miz oda-aile"
-}
-
-test "the forms that a missing row would match are the first under 'Not matched'" {
-  (sought, text, listed) = each(
-    (
-      "senet",
-      "Senet nerede? Senetsiz olmaz. Senedi getir, senelerce sakla.",
-      "(2): Senedi, Senetsiz",
-    ),
-    ("asır", "Asır, asrın, asri", "(1): asrın"),
-    ("nakit", "nakit, nakdi", "(1): nakdi"),
+test "no key for editing answers a question in a way that loses work" {
+  var teacher = Teacher("ev")
+  Fs.files["sheet.txt"] = copy "okul".bytes
+  Fs.files["oda.txt"] = copy "oda".bytes
+  (asking, question) = each(
+    (ctrl('s'), "has changed"),
+    (ctrl('q'), "Save your"),
+    (ctrl('c'), "Save your"),
+    (save_as("oda.txt"), "exists already"),
   )
-  var teacher = Teacher(text)
-  screen = teacher.replace(sought, each("belge", "yıl", "para"))
-  expect screen.contains("0 of 1 approved") and screen.contains("\nNot matched {listed}\n")
-}
-
-test "with no near miss, there's no 'Not matched'" {
-  var teacher = Teacher("ev ve bahçe")
-  screen = teacher.replace("ev", "okul")
-  expect screen.contains("0 of 1 approved") and not screen.contains("Not matched")
+  expect teacher.press("bu {asking}").contains(question)
+  keys = editing_keys()
+  _ = teacher.press(keys[each(0..keys.size)] + enter)
+  expect Fs.files.get("sheet.txt") == "okul".bytes and teacher.app.discarded == []
+  expect Fs.files.get("oda.txt") == "oda".bytes
 }
