@@ -49,7 +49,7 @@ pub data App {
 
 pub fn App.new(take worksheet: Document, take endings: Document) -> App {
   var app = App { worksheet, endings }
-  if not app.worksheet.has_file { app.tell("This is a new file.") }
+  if not app.worksheet.has_file() { app.tell("This is a new file.") }
   app
 }
 

@@ -14,9 +14,11 @@ pub type Document {
   layout: Layout,
   // The text as it was last read or saved.
   saved: Frozen<Text>,
-  pub readonly has_file: Bool,
-  was_saved: Bool = false,
+  file: FileHistory,
 }
+
+// Whether there was a file to open, until the first save.
+type FileHistory = missing | opened | saved
 
 // What Windows programs add to a text file. It's hidden while editing, and put back by a save.
 data Layout { has_byte_order_mark: Bool, uses_crlf: Bool }
@@ -51,11 +53,13 @@ pub fn Document.open(path: Path, initial: Str, folder: Path? = none) -> Document
     area: TextArea.new(text),
     layout,
     saved: Frozen.of(text),
-    has_file: contents is not none,
+    file: if contents is none { :missing } else { :opened },
   }
 }
 
 pub fn Document.name(self) -> Text { @path.display() }
+
+pub fn Document.has_file(self) -> Bool { @file is not :missing }
 
 pub fn Document.is_modified(self) -> Bool {
   // Otherwise the screen has just what was last read or saved.
@@ -64,19 +68,36 @@ pub fn Document.is_modified(self) -> Bool {
   @area.text() != @saved.value
 }
 
+// What the teacher stands to lose if the editor ends.
+type Stake = nothing | text_unless_in_file | text
+
+// A text that she has saved or edited is her work, even once every edit is undone, and another
+// program may have changed its file since. One that she has only opened isn't hers to lose, and nor
+// is what a new document begins with.
+table stake(is_modified: Bool, file: FileHistory, was_edited: Bool) -> Stake {
+  true  | _        | _     => :text
+  false | :saved   | _     => :text_unless_in_file
+  false | :opened  | true  => :text_unless_in_file
+  false | :opened  | false => :nothing
+  false | :missing | _     => :nothing
+}
+
 // Whether ending the editor now would lose any of the teacher's work.
 pub fn Document.has_unsaved_work(self) -> Bool {
   claim if @is_modified() { result }
 
   // What she has saved or edited counts as safe only if it has just been read back from its file.
-  claim if not result and (@was_saved or (@has_file and @area.was_edited)) {
+  claim if not result and (@file is :saved or (@has_file() and @area.was_edited)) {
     any io.read(path, _) returned found { path == @path and found == @screen_as_file() }
   }
 
-  claim if result { @is_modified() or @was_saved or @area.was_edited }
+  claim if result { @is_modified() or @file is :saved or @area.was_edited }
 
-  is_her_work = @was_saved or (@has_file and @area.was_edited)
-  @is_modified() or (is_her_work and not @is_in_file())
+  match stake(@is_modified(), @file, @area.was_edited) {
+    :nothing => false
+    :text_unless_in_file => not @is_in_file()
+    :text => true
+  }
 }
 
 // A file that can't be read may not hold the text, so it doesn't count.
@@ -98,7 +119,7 @@ pub spec fn Document.screen_as_file(self) -> [u8] { @layout.file_of(@area.text()
 pub fn Document.save(edit self, overwrites_changes: Bool) {
   // Work counts as saved only once it has been written.
   claim if succeeds { io.update returned _ } else { @saved == old @saved }
-  claim if succeeds { not @is_modified() and @was_saved }
+  claim if succeeds { not @is_modified() and @file is :saved }
   claim identical(@area, old @area) and @layout == old @layout
   claim @path == old @path and @opened == old @opened
   claim before io.update(path, _, _, _) { path == old @path }
@@ -119,8 +140,7 @@ pub fn Document.save(edit self, overwrites_changes: Bool) {
   })
 
   @saved = Frozen.of(@area.text())
-  @has_file = true
-  @was_saved = true
+  @file = :saved
 }
 
 // Saves the text in another file, which is the document's own from then on.
@@ -137,7 +157,7 @@ pub fn Document.save_as(edit self, path: Path, replaces_file: Bool) {
 
   // The name changes just when the file has been written.
   claim if succeeds {
-    Document.save returned _ and @path == path and not @is_modified() and @was_saved
+    Document.save returned _ and @path == path and not @is_modified() and @file is :saved
   } else {
     identical(self, old self)
   }

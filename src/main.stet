@@ -83,7 +83,7 @@ fn main() -> u8 {
   options = cli.read<Options>("mend") catch e { return cli.report(e) }
   var app = open(options) catch e { return io.report(1, "mend: {e}") }
   if rescue.reminder() is some(reminder) { app.warn(reminder) }
-  if options.endings is not none and not app.endings.has_file {
+  if options.endings is not none and not app.endings.has_file() {
     app.also_warn("{app.endings.name()} wasn't found, so the standard table is in use.")
   }
 
