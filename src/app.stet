@@ -2,7 +2,7 @@
 import io
 import system
 import unicode
-import ./document { ChangedOnDisk, Document, Refusal }
+import ./document { ChangedOnDisk, Document, NameTaken, Refusal }
 import ./grammar { Grammar }
 import ./near_misses
 import ./review { Decision, Review }
@@ -15,9 +15,11 @@ pub type Page = worksheet | endings
 pub type Dialog =
   | search(Frozen<Grammar>)
   | save_as
-  | confirm_replace
   | confirm_quit(List<Page>)
-  | confirm_overwrite(Page)
+  | confirm_overwrite(Conflict)
+
+// Why a save has to ask before it overwrites a file.
+pub type Conflict = changed_on_disk(Page) | name_taken
 
 // A message that stays until the next key.
 pub data Notice { text: Text, is_problem: Bool }
@@ -77,34 +79,38 @@ pub fn App.unsaved_pages(self) -> List<Page> {
   Page.all.filter(page => @document(page).has_unsaved_work())
 }
 
-// Returns whether it was saved. If it wasn't, the screen says why.
-pub fn App.save(edit self, page: Page, overwrites_changes: Bool = false) -> Bool {
+// Returns whether it was saved, which closes any dialog. If it wasn't, the screen says why.
+pub fn App.save(edit self, page: Page, overwrites: Bool = false) -> Bool {
   claim if result {
     Document.save returned _ and not @document(page).is_modified()
   }
 
-  claim before Document.save(_, overwrites) { overwrites == overwrites_changes }
+  claim before Document.save(_, passed) { passed == overwrites }
   claim page is :worksheet or identical(@worksheet, old @worksheet)
   claim page is :endings or identical(@endings, old @endings)
 
-  @dialog = none
-  @document(page).save(overwrites_changes) catch e {
+  @document(page).save(overwrites) catch e {
     match e {
-      ChangedOnDisk(_) => @dialog = :confirm_overwrite(page)
+      ChangedOnDisk(_) => @dialog = :confirm_overwrite(:changed_on_disk(page))
       io.Error(problem) => @warn("Not saved: {problem.unquoted()}")
     }
 
     return false
   }
 
-  @tell("Saved {@document(page).name()}.")
+  @finish_save(page)
   true
+}
+
+fn App.finish_save(edit self, page: Page) {
+  @dialog = none
+  @tell("Saved {@document(page).name()}.")
 }
 
 // Stops at the first that can't be saved, and returns false.
 pub fn App.save_all(edit self) -> Bool {
   claim if result { not @worksheet.is_modified() and not @endings.is_modified() }
-  claim before Document.save(_, overwrites_changes) { not overwrites_changes }
+  claim before Document.save(_, overwrites) { not overwrites }
 
   pages = @unsaved_pages()
   for at, page in pages {
@@ -123,13 +129,13 @@ pub fn App.open_save_as(edit self) {
   @dialog = :save_as
 }
 
-// Saves the worksheet under the name that's typed. If it can't, the screen says why.
-pub fn App.save_as(edit self, replaces_file: Bool = false) {
-  @dialog = :save_as
+// Saves the worksheet under the name that's typed. If it can't, the dialog stays and says why, or
+// gives way to a question.
+pub fn App.save_as(edit self, overwrites: Bool = false) {
   name = unicode.trim(@new_name.text)
   if name.is_empty() { return @warn("Type a name.") }
   if name == @worksheet.name() {
-    if not @save(:worksheet) and @dialog is none { @dialog = :save_as }
+    _ = @save(:worksheet)
     return
   }
 
@@ -139,9 +145,9 @@ pub fn App.save_as(edit self, replaces_file: Bool = false) {
   // A table that's out of reach mustn't stop the save. If the path is at fault, the save says so.
   is_table = @endings.is_at(path) catch _ { false }
   if is_table { return @warn("Not saved: {name} is the table of endings.") }
-  @worksheet.save_as(path, replaces_file) catch e {
+  @worksheet.save_as(path, overwrites) catch e {
     match e {
-      Refusal(:taken) => @dialog = :confirm_replace
+      NameTaken(_) => @dialog = :confirm_overwrite(:name_taken)
       Refusal(refusal) => @warn("Not saved: {name} {refusal.message}.")
       io.Error(problem) => @warn("Not saved: {problem.unquoted()}")
     }
@@ -149,8 +155,21 @@ pub fn App.save_as(edit self, replaces_file: Bool = false) {
     return
   }
 
-  @dialog = none
-  @tell("Saved {@worksheet.name()}.")
+  @finish_save(:worksheet)
+}
+
+// A taken name goes back to be corrected. Otherwise it's back to the page, whatever asked to save.
+pub fn App.leave_conflict(edit self, conflict: Conflict) {
+  @dialog = if conflict is :name_taken { :save_as } else { none }
+}
+
+// Answers the question by trying the save again, with the teacher's word.
+pub fn App.overwrite(edit self, conflict: Conflict) {
+  @leave_conflict(conflict)
+  match conflict {
+    :changed_on_disk(page) => _ = @save(page, overwrites: true)
+    :name_taken => @save_as(overwrites: true)
+  }
 }
 
 // The table counts as it stands on the screen, whether or not it has been saved.

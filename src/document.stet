@@ -28,9 +28,11 @@ const byte_order_mark = "\u{feff}"
 // Another program has written the file since it was read or saved here.
 pub data ChangedOnDisk {}
 
-// Why a document isn't saved under another name.
+// A file has the name that a document is to be saved under.
+pub data NameTaken {}
+
+// Why a document can't be saved under another name, even by overwriting.
 pub table Refusal | message: Str {
-  taken           | "exists already"
   opened          | "is the file that you opened"
   not_a_file      | "is a folder or a device"
 }
@@ -116,7 +118,7 @@ pub fn Document.contents(self) -> Text { @layout.encode(@area.text()) }
 // The text on the screen, with the file's own byte-order mark and line breaks.
 pub spec fn Document.screen_as_file(self) -> [u8] { @layout.file_of(@area.text()) }
 
-pub fn Document.save(edit self, overwrites_changes: Bool) {
+pub fn Document.save(edit self, overwrites: Bool) {
   // Work counts as saved only once it has been written.
   claim if succeeds { io.update returned _ } else { @saved == old @saved }
   claim if succeeds { not @is_modified() and @file is :saved }
@@ -131,12 +133,12 @@ pub fn Document.save(edit self, overwrites_changes: Bool) {
 
     // It refuses just when another program's work would be lost without the teacher's word.
     claim fails
-      == (not overwrites_changes
+      == (not overwrites
         and had is some(found)
         and found != @layout.file_of(@saved.value)
         and found != @screen_as_file())
 
-    @bytes_to_save(had, overwrites_changes)
+    @bytes_to_save(had, overwrites)
   })
 
   @saved = Frozen.of(@area.text())
@@ -144,12 +146,12 @@ pub fn Document.save(edit self, overwrites_changes: Bool) {
 }
 
 // Saves the text in another file, which is the document's own from then on.
-pub fn Document.save_as(edit self, path: Path, replaces_file: Bool) {
+pub fn Document.save_as(edit self, path: Path, overwrites: Bool) {
   // It saves the same screen at that path, and makes no folder.
-  claim before Document.save(saving, overwrites) {
+  claim before Document.save(saving, passed) {
     saving.path == path
       and saving.screen_as_file() == (old self).screen_as_file()
-      and overwrites == replaces_file
+      and passed == overwrites
   }
 
   claim io.make_folders never called
@@ -164,21 +166,21 @@ pub fn Document.save_as(edit self, path: Path, replaces_file: Bool) {
 
   claim identical(@area, old @area) and @layout == old @layout and @opened == old @opened
 
-  // A file that's found there is replaced only at the teacher's word, and never the one she opened.
+  // A file that's found there is overwritten only at her word, and never the one that she opened.
   claim before Document.save(_, _) {
     io.stat(path) returned none
-      or (replaces_file and io.is_same_file(path, old @opened) returned false)
+      or (overwrites and io.is_same_file(path, old @opened) returned false)
   }
 
   if io.stat(path) is some(found) {
     if found.kind is not :file { fail Refusal.not_a_file }
     if io.is_same_file(path, @opened) { fail Refusal.opened }
-    if not replaces_file { fail Refusal.taken }
+    if not overwrites { fail NameTaken {} }
   }
 
   // Another program may have just made the file. Then `save` refuses, unless it has this very text.
   var renamed = Document { ..self, path, folder: none, saved: Frozen.of(@area.text()) }
-  renamed.save(replaces_file) catch ChangedOnDisk(_) { fail Refusal.taken }
+  renamed.save(overwrites) catch ChangedOnDisk(_) { fail NameTaken {} }
   self = renamed
 }
 
@@ -190,11 +192,11 @@ pub fn Document.is_at(self, path: Path) -> Bool {
 }
 
 // Returns what's to take the place of what the file has now.
-fn Document.bytes_to_save(self, had: [u8]?, overwrites_changes: Bool) -> List<u8> {
+fn Document.bytes_to_save(self, had: [u8]?, overwrites: Bool) -> List<u8> {
   contents = @contents()
   expected = @layout.encode(@saved.value)
   if had is some(found) and found != expected.bytes and found != contents.bytes {
-    if not overwrites_changes { fail ChangedOnDisk {} }
+    if not overwrites { fail ChangedOnDisk {} }
   }
 
   contents.into_bytes()

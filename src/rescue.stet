@@ -13,7 +13,7 @@ fn folder() -> Path {
 
 // Returns where the copy is.
 pub fn keep(unsaved: Document) -> Path {
-  // The copy has just what a save would have written, and never replaces another file.
+  // The copy has just what a save would have written, and never overwrites another file.
   claim if succeeds { io.save_new returned _ }
   claim before io.save_new(_, written, _) { written == unsaved.screen_as_file() }
   claim never uses files except [io.make_private_folders, io.save_new]

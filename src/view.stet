@@ -2,7 +2,7 @@
 import unicode
 import extra/term_ui as ui
 import extra/tui { Style }
-import ./app { App, Field, Notice, Page }
+import ./app { App, Conflict, Field, Notice, Page }
 import ./document { Document }
 import ./grammar { Grammar }
 import ./review_view
@@ -33,9 +33,8 @@ pub fn show(edit app: App) {
   match app.dialog {
     some(:search(listed)) => search_dialog(edit app, copy listed)
     some(:save_as) => save_as_dialog(edit app)
-    some(:confirm_replace) => replace_dialog(edit app)
     some(:confirm_quit(pages)) => quit_dialog(edit app, copy pages)
-    some(:confirm_overwrite(page)) => overwrite_dialog(edit app, page)
+    some(:confirm_overwrite(conflict)) => overwrite_dialog(edit app, conflict)
     none => {}
   }
 }
@@ -156,7 +155,11 @@ fn field(name: Str, title: Str, edit typed: Field) -> Bool {
 fn quit_dialog(edit app: App, unsaved: [Page]) {
   ui.dialog("quit", "Save your changes before quitting?", width: :fixed(60), gap: 1, () => {
     ui.text(unsaved.map(page => app.document(page).name()).join("\n"))
-    if ui.is_pressed(:char('s'), help: "save") and app.save_all() { ui.quit() }
+    if ui.is_pressed(:char('s'), help: "save") {
+      app.dialog = none
+      if app.save_all() { ui.quit() }
+    }
+
     if ui.is_pressed(:char('k'), help: "keep a copy") { ui.quit() }
     if ui.is_pressed(:char('d'), mods: :ctrl, help: "discard") {
       app.discarded = unsaved
@@ -168,28 +171,23 @@ fn quit_dialog(edit app: App, unsaved: [Page]) {
   })
 }
 
-fn overwrite_dialog(edit app: App, page: Page) {
-  ui.dialog("overwrite", "The file has changed", gap: 1, () => {
-    ui.text(
-      "Another program has written {app.document(page).name()}. Saving would replace what it wrote."
+fn overwrite_dialog(edit app: App, conflict: Conflict) {
+  (title, warning) = match conflict {
+    :changed_on_disk(page) => (
+      "The file has changed",
+      "Another program has written {app.document(page).name()}. "
+        + "Saving would replace what it wrote.",
     )
-    if ui.is_pressed(:char('o'), mods: :ctrl, help: "overwrite") {
-      _ = app.save(page, overwrites_changes: true)
-    }
+    :name_taken => (
+      "That file exists already",
+      "Saving would replace what's in {unicode.trim(app.new_name.text)}.",
+    )
+  }
 
-    if ui.is_pressed(:escape, help: "go back") { app.dialog = none }
-    ui.key_help()
-  })
-}
-
-fn replace_dialog(edit app: App) {
-  ui.dialog("replace", "That file exists already", gap: 1, () => {
-    ui.text("Saving would replace what's in {unicode.trim(app.new_name.text)}.")
-    if ui.is_pressed(:char('o'), mods: :ctrl, help: "overwrite") {
-      app.save_as(replaces_file: true)
-    }
-
-    if ui.is_pressed(:escape, help: "go back") { app.dialog = :save_as }
+  ui.dialog("overwrite", title, gap: 1, () => {
+    ui.text(warning)
+    if ui.is_pressed(:char('o'), mods: :ctrl, help: "overwrite") { app.overwrite(conflict) }
+    if ui.is_pressed(:escape, help: "go back") { app.leave_conflict(conflict) }
     ui.key_help()
   })
 }

@@ -411,7 +411,7 @@ test "'save as' with the name in the title is an ordinary save" {
   expect Fs.files.get("sheet.txt") == "okul".bytes
 }
 
-test "a file that has the name already is replaced only at Ctrl-O" {
+test "a file that has the name already is overwritten only at Ctrl-O" {
   var teacher = teacher_with_an_edit()
   had = each("okul", "", "ev", "bu ev")
   Fs.write_file("okul.txt", had)
@@ -423,7 +423,7 @@ test "a file that has the name already is replaced only at Ctrl-O" {
   expect Fs.files.get("okul.txt") == "bu ev".bytes and Fs.files.get("sheet.txt") == "ev".bytes
 }
 
-test "if replacing a file fails, the name can be corrected, and the next is asked about" {
+test "if overwriting a file fails, the name can be corrected, and the next is asked about" {
   var teacher = teacher_with_an_edit()
   for name in ["okul", "okul2"] { Fs.write_file(name, "okul") }
   Fs.free_bytes = 0
