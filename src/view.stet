@@ -8,24 +8,7 @@ import ./grammar { Grammar }
 import ./review_view
 
 pub fn show(edit app: App) {
-  ui.intercept_keys(event => {
-    // Ctrl-Z is undo on a page. Anywhere else nothing would take it, which suspends the editor.
-    is_editing = app.reviewing is none and app.dialog is none
-    if event is :key(:char('z'), :ctrl) and not is_editing { return true }
-
-    // Ctrl-R is only for the worksheet. Anywhere else it doesn't even clear a message.
-    if event is :key(:char('r'), :ctrl) and not (is_editing and app.page is :worksheet) {
-      return true
-    }
-
-    app.notice = none
-
-    // Ctrl-C would otherwise quit without asking, even from a dialog.
-    if event is not :key(:char('c'), :ctrl) { return false }
-    ask_to_quit(edit app)
-    true
-  })
-
+  ui.intercept_keys(event => intercept(edit app, event))
   if app.reviewing is none { show_page(edit app) } else { review_view.show(edit app) }
   notice_line(status(app))
   ui.key_help()
@@ -36,6 +19,28 @@ pub fn show(edit app: App) {
     some(:confirm_quit(pages)) => quit_dialog(edit app, copy pages)
     some(:confirm_overwrite(conflict)) => overwrite_dialog(edit app, conflict)
     none => {}
+  }
+}
+
+// This sees each key before any page or dialog does, and returns true to keep it from them.
+fn intercept(edit app: App, event: tui.Event) -> Bool {
+  if is_out_of_place(app, event) { return true }
+  app.notice = none
+
+  // Ctrl-C would otherwise quit without asking, even from a dialog.
+  is_quit = event is :key(:char('c'), :ctrl)
+  if is_quit { ask_to_quit(edit app) }
+  is_quit
+}
+
+// Such a key does nothing, and doesn't even clear a message.
+fn is_out_of_place(app: App, event: tui.Event) -> Bool {
+  is_editing = app.reviewing is none and app.dialog is none
+  match event {
+    // Only a page takes it, as undo. If nothing took it, it would suspend the editor.
+    :key(:char('z'), :ctrl) => not is_editing
+    :key(:char('r'), :ctrl) => not (is_editing and app.page is :worksheet)
+    else => false
   }
 }
 
