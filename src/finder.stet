@@ -7,16 +7,16 @@ import ./letters { Letters }
 import ./noun { Analysis, Edge, Noun, Slot, Word, apostrophe, mark_if }
 import ./prose { sets_off_endings }
 
-// One way to read a word. Its noun is the one that's sought, which may have been taken whole.
+// One way to read a word. Its noun is the one that's sought, or that compound as an ordinary noun.
 pub data Reading { noun: Noun, analysis: Analysis }
 
-pub type Finder { pub readonly noun: Noun, whole: Noun?, pub readonly grammar: Grammar }
-  claim @whole == @noun.taken_whole()
+pub type Finder { pub readonly noun: Noun, as_ordinary: Noun?, pub readonly grammar: Grammar }
+  claim @as_ordinary == @noun.as_ordinary_noun()
 
 pub fn Finder.new(sought: Noun, grammar: Grammar) -> Finder {
   claim result.noun == sought and identical(result.grammar, grammar)
 
-  Finder { noun: sought, whole: sought.taken_whole(), grammar }
+  Finder { noun: sought, as_ordinary: sought.as_ordinary_noun(), grammar }
 }
 
 // This is a form of the noun that the table allows.
@@ -48,8 +48,8 @@ pub fn Finder.readings(self, word: [Char]) -> List<Reading> {
   }
 
   var found = @readings_as(@noun, word)
-  if @whole is some(whole) {
-    found += @readings_as(whole, word).filter(reading => reading.analysis.has_mark_after_stem())
+  if @as_ordinary is some(ordinary) {
+    found += @readings_as(ordinary, word).filter(reading => reading.analysis.has_mark_after_stem())
   }
 
   found.sort_by(reading => @rank(reading))
@@ -164,7 +164,7 @@ fn Finder.with_slot_filled(
 
     next = unmarked.after(ending) else continue
     longer = @endings_in(next, read_as, Int(slot) + 1)
-      .filter(later => not is_marked or later.apostrophe_before is none)
+      .filter(later => not is_marked or later.mark_before is none)
       .map(later => later.with_ending(slot, ending, is_marked))
     prove every analysis: Analysis {
       longer.has(analysis)
@@ -194,7 +194,7 @@ spec fn Finder.lists_from(self, at: Int, analysis: Analysis) -> Bool {
   every slot in Slot.all {
     match analysis.ending(slot) {
       some(ending) => Int(slot) >= at and slot.rows_in(@grammar).has(ending)
-      none => analysis.apostrophe_before != slot
+      none => analysis.mark_before != slot
     }
   }
 }
@@ -207,7 +207,7 @@ spec fn Finder.begins_at(
   is_marked: Bool,
   analysis: Analysis,
 ) -> Bool {
-  (analysis.apostrophe_before == slot) == is_marked and @fills(rest, read_as, Int(slot), analysis)
+  (analysis.mark_before == slot) == is_marked and @fills(rest, read_as, Int(slot), analysis)
 }
 
 proof fn Finder.one_more_ending(
@@ -224,7 +224,7 @@ proof fn Finder.one_more_ending(
   require rest.letters == mark_if(is_marked) + rest.edge.letters_of(ending) + next.letters
   require next.edge == rest.edge.after(ending)
 
-  claim if analysis.ending(slot) == ending and (analysis.apostrophe_before == slot) == is_marked {
+  claim if analysis.ending(slot) == ending and (analysis.mark_before == slot) == is_marked {
     @fills(rest, read_as, Int(slot), analysis)
         == @fills(next, read_as, Int(slot) + 1, analysis.without(slot))
       and analysis.without(slot).with_ending(slot, ending, is_marked) == analysis
@@ -241,8 +241,7 @@ proof fn Finder.one_more_ending(
 proof fn spelled_alike(a: Analysis, b: Analysis, at: Size, edge: Edge) {
   require every slot in Slot.all {
     Int(slot) < at
-      or (a.ending(slot) == b.ending(slot)
-        and (a.apostrophe_before == slot) == (b.apostrophe_before == slot))
+      or (a.ending(slot) == b.ending(slot) and (a.mark_before == slot) == (b.mark_before == slot))
   }
 
   decreases max(Slot.all.size - at, 0)

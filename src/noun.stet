@@ -36,9 +36,9 @@ pub data Analysis {
   ki_plural: Ending? = none,
   ki_case: Ending? = none,
   to_be: Ending? = none,
-  // As in Ankara'da or Atatürk Okulu'nda. It stands for a closing quote too, which may end the
-  // word.
-  apostrophe_before: Slot? = none,
+  // A mark is an apostrophe or a closing quote, as in Ankara'da, Atatürk Okulu'nda and “ev”de. A
+  // quote may end the word, and then its slot is empty.
+  mark_before: Slot? = none,
 }
 
 // The places for endings, in order.
@@ -46,12 +46,13 @@ pub type Slot = plural | possessive | case | ki | ki_plural | ki_case | to_be
 
 const part_count = 1 + Slot.all.size
 
+// A form's spelling has this for either kind of mark.
 pub const apostrophe: Char = '\''
 
 // A noun with its endings, in small letters.
 pub data Form {
   spelling: Letters,
-  // Where the stem is, and then the ending in each slot. An apostrophe is in none of them.
+  // Where the stem is, and then the ending in each slot. A mark is in none of them.
   parts: [Part; part_count],
   // What a particle after it has to suit.
   sound: Sound,
@@ -143,11 +144,11 @@ fn with_vowel_kept(stem: Word, bound_stem: Word) -> Word {
 fn vowel_count(word: Word) -> Int { word.count(letter => is_vowel(letter)) }
 
 pub spec fn Analysis.has_endings_of(self, other: Analysis) -> Bool {
-  self == Analysis { ..other, apostrophe_before: @apostrophe_before }
+  self == Analysis { ..other, mark_before: @mark_before }
 }
 
-// Each ending is listed for its slot and may follow the one before it, and an apostrophe has an
-// ending after it.
+// Each ending is listed for its slot and may follow the one before it, and a mark has an ending
+// after it.
 pub spec fn Analysis.is_allowed_by(self, grammar: Grammar) -> Bool {
   is_listed(@plural, grammar.plurals)
     and is_listed(@possessive, grammar.possessives)
@@ -157,7 +158,7 @@ pub spec fn Analysis.is_allowed_by(self, grammar: Grammar) -> Bool {
     and is_listed(@ki_case, grammar.cases)
     and is_listed(@to_be, grammar.to_be)
     and @is_well_formed()
-    and if @apostrophe_before is some(slot) { @ending(slot) is not none } else { true }
+    and if @mark_before is some(slot) { @ending(slot) is not none } else { true }
 }
 
 spec fn is_listed(chosen: Ending?, endings: [Ending]) -> Bool {
@@ -176,7 +177,8 @@ spec fn Analysis.is_well_formed(self) -> Bool {
   }
 }
 
-// Whether each ending may follow the one before it.
+// Whether each ending may follow the one before it. The rule is written out again above, apart from
+// this code, so that the claim checks one against the other.
 pub fn Analysis.has_endings_in_place(self) -> Bool {
   claim result == @is_well_formed()
 
@@ -219,7 +221,7 @@ pub fn Analysis.ending(self, slot: Slot) -> read Ending? {
 
 pub fn Analysis.with_ending(take self, slot: Slot, ending: Ending, is_marked: Bool) -> Analysis {
   var longer = self
-  if is_marked { longer.apostrophe_before = slot }
+  if is_marked { longer.mark_before = slot }
   match slot {
     :plural => longer.plural = ending
     :possessive => longer.possessive = ending
@@ -235,7 +237,7 @@ pub fn Analysis.with_ending(take self, slot: Slot, ending: Ending, is_marked: Bo
 
 // This undoes `with_ending`.
 pub spec fn Analysis.without(self, slot: Slot) -> Analysis {
-  unmarked = if @apostrophe_before == slot { @without_apostrophe() } else { self }
+  unmarked = if @mark_before == slot { @without_mark() } else { self }
   match slot {
     :plural => Analysis { ..unmarked, plural: none }
     :possessive => Analysis { ..unmarked, possessive: none }
@@ -256,31 +258,31 @@ pub fn Analysis.describe(self) -> Text {
 
 // A name's endings follow an apostrophe, unless it's plural: Ahmet'e, but Ahmetlere.
 pub fn Analysis.for_name(self) -> Analysis {
-  if @plural is not none { return @without_apostrophe() }
-  Analysis { ..self, apostrophe_before: @apostrophe_before else @filled_slots().first() }
+  if @plural is not none { return @without_mark() }
+  Analysis { ..self, mark_before: @mark_before else @filled_slots().first() }
 }
 
-pub fn Analysis.without_apostrophe(self) -> Analysis {
-  Analysis { ..self, apostrophe_before: none }
-}
+pub fn Analysis.without_mark(self) -> Analysis { Analysis { ..self, mark_before: none } }
 
 // A compound runs to the end of its possessive, and no mark may split it. A closing quote moves
 // there: “buzdolabım”da. An apostrophe only follows the name itself: Kocaeli'nde, but Kocaelimizde.
-pub fn Noun.keep_whole(self, analysis: Analysis, is_quote: Bool) -> Analysis {
-  if @own_possessive is none or analysis.apostrophe_before is not some(:plural | :possessive) {
+pub fn Noun.move_mark_out_of_compound(self, analysis: Analysis, is_quote: Bool) -> Analysis {
+  if @own_possessive is none or analysis.mark_before is not some(:plural | :possessive) {
     return analysis
   }
 
   follows_name = analysis.plural is none
     and analysis.possessive == @own_possessive
     and analysis.filled_slots().size > 1
-  Analysis { ..analysis, apostrophe_before: if is_quote or follows_name { :case } else { none } }
+
+  // The case's slot is the next after the possessive, whether or not it has an ending.
+  Analysis { ..analysis, mark_before: if is_quote or follows_name { :case } else { none } }
 }
 
-// Returns a compound as an ordinary noun, whose stem is the whole word.
-pub fn Noun.taken_whole(self) -> Noun? {
+// Returns a compound as an ordinary noun, whose stem is the whole word, as in Kocaeli'de.
+pub fn Noun.as_ordinary_noun(self) -> Noun? {
   claim (result is none) == (@own_possessive is none)
-  claim if result is some(whole) { whole.stem == @word and whole.own_possessive is none }
+  claim if result is some(ordinary) { ordinary.stem == @word and ordinary.own_possessive is none }
 
   if @own_possessive is none { none } else { Noun(@word, Grammar {}) }
 }
@@ -288,16 +290,16 @@ pub fn Noun.taken_whole(self) -> Noun? {
 pub fn Analysis.has_mark_after_stem(self) -> Bool {
   // The mark has an ending after it, and none before it.
   claim result
-    == (@apostrophe_before is some(marked)
+    == (@mark_before is some(marked)
       and @ending(marked) is not none
       and every slot in Slot.all { Int(slot) >= Int(marked) or @ending(slot) is none })
 
-  @apostrophe_before is not none and @apostrophe_before == @filled_slots().first()
+  @mark_before is not none and @mark_before == @filled_slots().first()
 }
 
 // A compound has an ordinary noun's endings only after a mark, as in Kocaeli'de.
 pub spec fn Noun.can_be_read_as(self, other: Noun, analysis: Analysis) -> Bool {
-  other == self or (@taken_whole() == other and analysis.has_mark_after_stem())
+  other == self or (@as_ordinary_noun() == other and analysis.has_mark_after_stem())
 }
 
 pub fn Noun.begins(self, word: [Char]) -> Bool {
@@ -321,6 +323,8 @@ pub fn Noun.inflect(self, analysis: Analysis) -> Form {
   }
 
   form.sound = edge.sound
+
+  // Only a linking letter lengthens a stem that ends in a vowel.
   if stem.size > @stem.size and is_vowel(@stem[@stem.size - 1]) {
     give_link_to_ending(edit form.parts)
   }
@@ -340,12 +344,12 @@ pub fn Noun.with_own_possessive(self, analysis: Analysis) -> Analysis {
   Analysis { ..analysis, possessive: analysis.possessive else @own_possessive }
 }
 
-// Before an apostrophe, a stem is written as it is: Zonguldak'a.
+// Before a mark, a stem is written as it is: Zonguldak'a.
 pub fn Noun.stem_for(self, analysis: Analysis) -> Word {
   endings = @with_own_possessive(analysis)
   slot = Slot.all.first_where(each => endings.ending(each) is not none) else return @stem
   brings_vowel = endings.ending(slot) is some(first) and first.pattern.brings_vowel()
-  if not brings_vowel or endings.apostrophe_before == slot { return @stem }
+  if not brings_vowel or endings.mark_before == slot { return @stem }
   if slot is :to_be { @to_be_stem } else { @bound_stem }
 }
 
@@ -370,7 +374,7 @@ fn Form.attach(edit self, endings: Analysis, slot: Slot, edit edge: Edge) {
   claim @spelling + endings.spelling_from(Int(slot) + 1, edge)
     == old @spelling + endings.spelling_from(Int(slot), old edge)
 
-  if endings.apostrophe_before == slot { @spelling.push(apostrophe) }
+  if endings.mark_before == slot { @spelling.push(apostrophe) }
   spelled = edge.spell(endings.ending(slot) else return)
   @parts[1 + Int(slot)] = Part { start: @spelling.size, size: spelled.size }
   @spelling.extend(spelled)
@@ -387,7 +391,7 @@ pub spec fn Analysis.spelling_from(self, at: Int, edge: Edge) -> [Char] {
   decreases max(Slot.all.size - at, 0)
 
   slot = Slot.all.get(at) else return []
-  mark = mark_if(@apostrophe_before == slot)
+  mark = mark_if(@mark_before == slot)
   ending = @ending(slot) else return mark + @spelling_from(at + 1, edge)
   mark + edge.letters_of(ending) + @spelling_from(at + 1, edge.after(ending))
 }

@@ -54,7 +54,7 @@ test "a case takes an n after the third person" {
 
 test "'their' doesn't double the plural" {
   expect not analyses(standard).any(each => each.describe().starts_with("plural + their"))
-  expect analyses(standard).count(each => each.apostrophe_before is none) == (7 + 6) * 7
+  expect analyses(standard).count(each => each.mark_before is none) == (7 + 6) * 7
 }
 
 test "a last consonant softens by the usual rules" {

@@ -36,7 +36,7 @@ pub fn Renaming.place_apostrophe(self, analysis: Analysis) -> Analysis {
   match @change {
     :same_kind => analysis
     :to_name => analysis.for_name()
-    :from_name => analysis.without_apostrophe()
+    :from_name => analysis.without_mark()
   }
 }
 

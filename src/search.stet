@@ -213,7 +213,7 @@ fn Search.rebuild(self, written: [Char], reading: Reading, place: Place) -> (Let
 
   // This is the word's own kind of apostrophe or quote, if it has one.
   mark = written.first_where(c => sets_off_endings(c)) else apostrophe
-  is_quote = reading.analysis.apostrophe_before is not none
+  is_quote = reading.analysis.mark_before is not none
     and (place.closes_single_quote or not prose.is_apostrophe(mark))
   form = @replacement.inflect(@place_mark(reading.analysis, is_quote))
   was = OldWord(written, reading.noun, reading.analysis)
@@ -226,7 +226,7 @@ fn Search.place_mark(self, analysis: Analysis, is_quote: Bool) -> Analysis {
   claim result.has_endings_of(analysis)
 
   renamed = if is_quote { analysis } else { @renaming.place_apostrophe(analysis) }
-  @replacement.keep_whole(renamed, is_quote)
+  @replacement.move_mark_out_of_compound(renamed, is_quote)
 }
 
 // What a search has to return.
