@@ -1,7 +1,10 @@
 // The words that a review lists as "Not matched", since they may show a gap in the table.
 import ./finder { Finder, spelling_of }
+import ./grammar { Exception }
 import ./letters
+import ./noun { Noun }
 import ./prose
+import ./stems
 
 // Returns each once. First come those that a likely row of exceptions would match, and then those
 // that only begin like the noun.
@@ -9,7 +12,7 @@ pub fn in_text(text: Str, sought: Finder) -> List<Text> {
   var words = Set<Text>()
   for span in prose.words(text) { words.add(text[span.start..span.end]) }
 
-  guesses = sought.noun.with_likely_rows(sought.grammar).map(guess => Finder(guess, sought.grammar))
+  guesses = with_likely_rows(sought)
   var likely = List<Text>(), others = List<Text>()
   for word in words {
     spelling = spelling_of(letters.of(word))
@@ -21,4 +24,12 @@ pub fn in_text(text: Str, sought: Finder) -> List<Text> {
   }
 
   likely + others
+}
+
+// If the noun has no row of exceptions, returns what would find it with each likely row.
+fn with_likely_rows(sought: Finder) -> List<Finder> {
+  word = sought.noun.word
+  if sought.grammar.exceptions.has(word) { return [] }
+  stems.likely_bound_stems(word)
+    .map(stem => Finder(Noun.with_row(word, Exception { bound_stem: stem }), sought.grammar))
 }

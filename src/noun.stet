@@ -2,6 +2,7 @@
 import ./grammar { Ending, Exception, Grammar }
 import ./letters { Letters, Vowel, is_turkish, is_vowel, vowel }
 import ./pattern { Pattern, Sound }
+import ./stems
 
 // It's in small letters.
 pub type Word = Letters where it.size > 0 and it.any(letter => is_vowel(letter))
@@ -73,75 +74,23 @@ pub fn parse_word(typed: Str) -> Word {
 }
 
 pub fn Noun.new(word: Word, grammar: Grammar) -> Noun {
-  exception = grammar.exceptions.get(word) else Exception {}
+  Noun.with_row(word, grammar.exceptions.get(word) else Exception {})
+}
+
+// An empty row gives a noun that follows the usual rules.
+pub fn Noun.with_row(word: Word, exception: Exception) -> Noun {
   stem = exception.compound?.base else word
   last = stem.filter_map(letter => vowel(letter)).last() else panic("a Word has a vowel")
-  bound_stem = exception.bound_stem else softened(stem)
+  bound_stem = exception.bound_stem else stems.usual_bound_stem(stem)
   Noun {
     word,
     stem,
     bound_stem,
-    to_be_stem: with_vowel_kept(stem, bound_stem),
+    to_be_stem: stems.with_vowel_kept(stem, bound_stem),
     harmony: Vowel { ..last, is_front: exception.is_front else last.is_front },
     own_possessive: exception.compound?.possessive,
   }
 }
-
-// A final p, ç or k usually softens in a word of several syllables, and stays in a word of one. A
-// final t usually stays in both.
-fn softened(stem: Word) -> Word {
-  is_long = vowel_count(stem) > 1
-  soft = match stem {
-    [.., 'n', 'k'] => 'g'
-    [.., before, 'k'] if is_long and is_vowel(before) => 'ğ'
-    [.., 'o', 'g'] if is_long => 'ğ'
-    [.., 'p'] if is_long => 'b'
-    [.., 'ç'] if is_long => 'c'
-    else => return stem
-  }
-
-  stem[..stem.size - 1] + [soft]
-}
-
-// If the noun has no row of exceptions, returns what each likely row would make of it.
-pub fn Noun.with_likely_rows(self, grammar: Grammar) -> List<Noun> {
-  if grammar.exceptions.has(@word) { return [] }
-  var stems: List<Word> = [@word]
-  if without_last_vowel(@word) is some(shorter) { stems.push(shorter) }
-  stems += stems.filter_map(stem => with_soft_last_letter(stem))
-  stems[1..].map(stem => {
-    var with_row = Grammar {}
-    with_row.exceptions[@word] = Exception { bound_stem: stem }
-    Noun(@word, with_row)
-  })
-}
-
-fn without_last_vowel(word: Word) -> Word? {
-  [.., 'ı' | 'i' | 'u' | 'ü', last] = word else return none
-  Word.of(word[..word.size - 2] + [last])
-}
-
-fn with_soft_last_letter(word: Word) -> Word? {
-  soft = match word[word.size - 1] {
-    'p' => 'b'
-    'ç' => 'c'
-    't' => 'd'
-    'k' => 'ğ'
-    else => return none
-  }
-
-  word[..word.size - 1] + [soft]
-}
-
-// If the bound stem drops a vowel, returns the whole stem, softened just if the bound one is.
-fn with_vowel_kept(stem: Word, bound_stem: Word) -> Word {
-  if vowel_count(bound_stem) >= vowel_count(stem) { return bound_stem }
-  (hard, soft) = (stem[stem.size - 1], bound_stem[bound_stem.size - 1])
-  softens = (hard, soft) is ('p', 'b') | ('ç', 'c') | ('t', 'd') | ('k' | 'g', 'g' | 'ğ')
-  if softens { stem[..stem.size - 1] + [soft] } else { stem }
-}
-
-fn vowel_count(word: Word) -> Int { word.count(letter => is_vowel(letter)) }
 
 pub spec fn Analysis.has_endings_of(self, other: Analysis) -> Bool {
   self == Analysis { ..other, mark_before: @mark_before }
@@ -284,7 +233,7 @@ pub fn Noun.as_ordinary_noun(self) -> Noun? {
   claim (result is none) == (@own_possessive is none)
   claim if result is some(ordinary) { ordinary.stem == @word and ordinary.own_possessive is none }
 
-  if @own_possessive is none { none } else { Noun(@word, Grammar {}) }
+  if @own_possessive is none { none } else { Noun.with_row(@word, Exception {}) }
 }
 
 pub fn Analysis.has_mark_after_stem(self) -> Bool {
