@@ -179,6 +179,8 @@ fn Search.choices_for(self, found: Occurrence) -> List<Choice> {
     any each in candidates {
       @keeps_endings(each.text, found.word, found.particle_text, reading.analysis)
     }
+  } by {
+    prove candidates.has(@candidates(found, reading)[0])
   }
 
   merged = choices.merge(candidates)
@@ -203,6 +205,8 @@ fn Search.candidates(self, found: Occurrence, reading: Reading) -> List<Candidat
 
   // A word whose letters don't change keeps its bytes too.
   new_word: Text = if rebuilt == written { found.word } else { letters.to_text(rebuilt) }
+  prove @is_new_word(new_word, found.word, reading.analysis)
+
   @particles.respell_all(found.particle_text, found.sound, new_sound)
     .map(respelled => Candidate { text: new_word + respelled, reason: reading.analysis.describe() })
 }
